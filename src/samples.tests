@@ -1,0 +1,40 @@
+// Short ways for tests to write their inputs. Every date is a day of March 2027.
+import time { Date }
+import ./workshop { Applicant, Count, Priority, Stay, Workshop, Yen }
+
+pub fn march(day: Int) -> Date { Date.of(2027, 3, day) else panic("March has no such day") }
+
+pub fn stay(arrives: Int, departs: Int) -> Stay {
+  Stay { arrives: march(arrives), departs: march(departs) }
+}
+
+// `beds` begins with the night of March 1.
+pub fn workshop_with(budget: Yen, beds: [Count] = [], student_places: Count = 0) -> Workshop {
+  var by_night = Map<Date, Count>()
+  for index, count in beds { by_night[march(index + 1)] = count }
+  Workshop { budget, beds: by_night, student_places }
+}
+
+// Unless it's told otherwise, this is someone who stays for two nights and lodges for nothing.
+pub fn person(
+  name: Str,
+  travel: Yen,
+  hotel: Yen = 0,
+  funding: Yen = 0,
+  minimum: Yen? = none,
+  priority: Priority = 1,
+  is_student: Bool = false,
+  arrives: Int = 1,
+  departs: Int = 3,
+) -> Applicant {
+  Applicant {
+    name,
+    priority,
+    stay: stay(arrives, departs),
+    travel_cost: travel,
+    hotel_per_night: hotel,
+    own_funding: funding,
+    stated_minimum: minimum,
+    is_student,
+  }
+}

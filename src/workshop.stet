@@ -1,0 +1,76 @@
+// What the organizers supply: their resources, and the people who have applied for them.
+import time { Date }
+
+pub type Yen = Int where it >= 0
+pub type Count = Int where it >= 0
+
+// A higher score is a stronger wish to have the person come.
+pub type Priority = Int where it >= 0
+
+pub data Workshop {
+  budget: Yen,
+  // The guesthouse's beds, by the date on which each night begins.
+  beds: Map<Date, Count> = Map(),
+  student_places: Count = 0,
+}
+
+// The nights from `arrives` up to, but not including, `departs`. A day trip has none.
+pub data Stay { arrives: Date, departs: Date } where arrives.day_number() <= departs.day_number()
+
+pub data Applicant {
+  name: Text,
+  priority: Priority,
+  stay: Stay,
+  // Fares, visas and every other cost but lodging.
+  travel_cost: Yen,
+  // What a night costs without a guesthouse bed, and so what a night in one is worth.
+  hotel_per_night: Yen,
+  own_funding: Yen = 0,
+  // The least support with which they can come, if they can pay the rest from their own pocket.
+  stated_minimum: Yen? = none,
+  is_student: Bool = false,
+}
+
+pub fn Stay.night_count(self) -> Count { @departs.day_number() - @arrives.day_number() }
+
+pub fn Stay.has(self, night: Date) -> Bool {
+  @arrives.day_number() <= night.day_number() < @departs.day_number()
+}
+
+pub fn Stay.is_within(self, other: Stay) -> Bool {
+  other.arrives.day_number() <= @arrives.day_number()
+    and @departs.day_number() <= other.departs.day_number()
+}
+
+pub fn Applicant.costs(self) -> Yen { @travel_cost + @hotel_per_night * @stay.night_count() }
+
+// The costs that their own funding doesn't cover.
+pub fn Applicant.gap(self) -> Yen { max(@costs() - @own_funding, 0) }
+
+pub fn Applicant.minimum(self) -> Yen { @stated_minimum else @gap() }
+
+pub fn Workshop.beds_on(self, night: Date) -> Count { @beds.get(night) else 0 }
+
+// The nights on which the guesthouse has any beds, in order.
+pub fn Workshop.open_nights(self) -> List<Date> {
+  @beds.keys().filter(night => @beds_on(night) > 0).sorted()
+}
+
+// The nights for which this applicant could be given a bed: the longest unbroken run of open nights
+// in their stay, and the earliest if there's a tie. It's none if a bed would save them nothing.
+pub fn Workshop.bed_for(self, applicant: Applicant) -> Stay? {
+  if applicant.hotel_per_night == 0 { return none }
+
+  var runs = List<Stay>()
+  for night in @open_nights() {
+    if not applicant.stay.has(night) { continue }
+    morning = night.plus_days(1) else panic("a stay ends after each of its nights")
+    if runs.last() is some(run) and run.departs == night {
+      runs[runs.size - 1] = Stay { arrives: run.arrives, departs: morning }
+    } else {
+      runs.push(Stay { arrives: night, departs: morning })
+    }
+  }
+
+  runs.min_by(run => -run.night_count())
+}
