@@ -1,0 +1,43 @@
+// Finds mistakes in the applications. An offer can't be taken back, so a mistake stops the whole
+// allocation, and doesn't just leave one person out of it.
+import unicode
+import ./workshop { Applicant }
+
+pub table Problem  | message: Str {
+  blank_name       | "has no name"
+  repeated_name    | "has the same name as an earlier applicant"
+  minimum_too_high | "states a minimum above their costs less their own funding"
+  too_large        | "has costs or a priority too large to add up"
+}
+
+// `position` counts from 1.
+pub data Mistake { position: Int, name: Text, problem: Problem }
+
+Mistake is Shown {
+  fn text(self) -> Text { "applicant {@position}, \"{@name}\", {@problem.message}" }
+}
+
+// Once this has passed, any sum of the applicants' costs or priorities fits in an Int.
+pub fn check_applicants(applicants: [Applicant]) {
+  var names = Set<Text>(), total = 0
+  for index, applicant in applicants {
+    if problem_with(applicant, edit names, edit total) is some(problem) {
+      fail Mistake { position: index + 1, name: applicant.name, problem }
+    }
+  }
+}
+
+fn problem_with(applicant: Applicant, edit names: Set<Text>, edit total: Int) -> Problem? {
+  name = unicode.name_key(applicant.name)
+  if name.is_empty() { return :blank_name }
+  if not names.add(name) { return :repeated_name }
+  total = add_figures(total, applicant) else return :too_large
+  if applicant.minimum() > applicant.gap() { return :minimum_too_high }
+  none
+}
+
+fn add_figures(total: Int, applicant: Applicant) -> Int? {
+  lodging = try applicant.hotel_per_night.checked_mul(applicant.stay.night_count())
+  costs = try lodging.checked_add(applicant.travel_cost)
+  (try total.checked_add(costs)).checked_add(applicant.priority)
+}
