@@ -1,0 +1,141 @@
+// Who has been offered what. This module is the only one that can change a Plan, and it refuses any
+// offer that would break a rule, so the code that chooses offers needn't be trusted.
+import time { Date }
+import ./mistakes
+import ./offer { Offer }
+import ./workshop { Applicant, Count, Stay, Workshop, Yen }
+
+pub type Status =
+  | waiting
+  | offered(Offer)
+  | declined
+  | self_funded  // Their minimum is nothing, so they can come without an offer.
+
+pub data Entry { applicant: Applicant, status: Status }
+
+pub table Refusal | message: Str {
+  not_asking      | "goes to someone who isn't asking for one"
+  unsuitable      | "doesn't suit their minimum, their costs or their dates"
+  smaller         | "is smaller than the one they have"
+  over_budget     | "exceeds the budget"
+  no_bed          | "exceeds the guesthouse's beds"
+}
+
+// The entries are in the order of the applications.
+pub type Plan {
+  pub readonly workshop: Workshop,
+  pub readonly entries: List<Entry>,
+  pub readonly cash_left: Yen,
+}
+  claim every entry in @entries {
+    if entry.status is :offered(offer) { offer.suits(entry.applicant) }
+  }
+  // A Yen is never negative, so the offers are within the budget.
+  claim @entries.sum(entry => entry.cash()) + @cash_left == @workshop.budget
+  claim every night: Date {
+    @entries.count(entry => entry.has_bed_on(night)) <= (@workshop.beds.get(night) else 0)
+  }
+  claim every method { honors(self, old self) }
+
+// The later plan is for the same workshop and people. Whoever had declined still has, and every
+// offer has at least its cash and the same bed, unless it has been declined.
+pub spec fn honors(later: Plan, earlier: Plan) -> Bool {
+  identical(later.workshop, earlier.workshop)
+    and later.entries.size == earlier.entries.size
+    and every at in 0..earlier.entries.size { follows(later.entries[at], earlier.entries[at]) }
+}
+
+spec fn follows(now: Entry, was: Entry) -> Bool {
+  if now.applicant != was.applicant { return false }
+  if now.status is :declined { return true }
+  match was.status {
+    :offered(held) => now.status is :offered(offer)
+      and offer.cash >= held.cash
+      and (held.bed is none or offer.bed == held.bed)
+    :declined => false
+    :waiting | :self_funded => true
+  }
+}
+
+pub fn Entry.cash(self) -> Yen {
+  if @status is :offered(offer) { offer.cash } else { 0 }
+}
+
+pub fn Entry.bed(self) -> Stay? {
+  if @status is :offered(offer) { offer.bed } else { none }
+}
+
+pub fn Entry.has_bed_on(self, night: Date) -> Bool {
+  @status is :offered(offer) and offer.has_bed_on(night)
+}
+
+// A plan with no offers yet.
+pub fn Plan.new(workshop: Workshop, applicants: [Applicant]) -> Plan {
+  claim if succeeds {
+    identical(result.workshop, workshop)
+      and result.entries.size == applicants.size
+      and every at, entry in result.entries { entry.applicant == applicants[at] }
+  }
+
+  mistakes.check_applicants(applicants)
+  entries = applicants.map(applicant => Entry {
+    applicant,
+    status: if applicant.minimum() == 0 { :self_funded } else { :waiting },
+  })
+
+  Plan { workshop, entries, cash_left: workshop.budget }
+}
+
+pub fn Plan.guests_on(self, night: Date) -> Count {
+  @entries.count(entry => entry.has_bed_on(night))
+}
+
+pub fn Plan.free_beds_on(self, night: Date) -> Count {
+  @workshop.beds_on(night) - @guests_on(night)
+}
+
+fn Plan.has_free_bed(self, stay: Stay) -> Bool {
+  claim if result {
+    every night: Date {
+      if stay.has(night) { @free_beds_on(night) > 0 }
+    }
+  }
+
+  stay.arrives.through(stay.departs).all(night => not stay.has(night) or @free_beds_on(night) > 0)
+}
+
+// Why this offer can't be made to the applicant at this position, or none if it can.
+pub fn Plan.refusal(self, at: Size, offer: Offer) -> Refusal? {
+  entry = @entries[at]
+  if entry.status is :declined | :self_funded { return :not_asking }
+  if not offer.suits(entry.applicant) { return :unsuitable }
+  if offer.cash < entry.cash() { return :smaller }
+  if entry.bed() is not none and offer.bed != entry.bed() { return :smaller }
+  if offer.cash - entry.cash() > @cash_left { return :over_budget }
+  if entry.bed() is none and offer.bed is some(stay) and not @has_free_bed(stay) { return :no_bed }
+  none
+}
+
+// Makes an offer to the applicant at this position, or improves the one that they have.
+pub fn Plan.make_offer(edit self, at: Size, offer: Offer) {
+  claim if fails { identical(self, old self) }
+  claim if succeeds { only_status_changed(self, old self, at, :offered(offer)) }
+
+  if @refusal(at, offer) is some(refusal) { fail refusal }
+  @cash_left -= offer.cash - @entries[at].cash()
+  @entries[at].status = :offered(offer)
+}
+
+// Records that the applicant at this position isn't coming, which frees their cash and their bed.
+pub fn Plan.withdraw(edit self, at: Size) {
+  claim only_status_changed(self, old self, at, :declined)
+
+  @cash_left += @entries[at].cash()
+  @entries[at].status = :declined
+}
+
+pub spec fn only_status_changed(later: Plan, earlier: Plan, at: Int, status: Status) -> Bool {
+  later.entries.size == earlier.entries.size and every index in 0..earlier.entries.size {
+    later.entries[index].status == if index == at { status } else { earlier.entries[index].status }
+  }
+}
