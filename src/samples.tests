@@ -1,5 +1,6 @@
 // Short ways for tests to write their inputs. Every date is a day of March 2027.
 import time { Date }
+import ./selection { Candidate, Lodging }
 import ./workshop { Applicant, Count, Priority, Stay, Workshop, Yen }
 
 pub fn march(day: Int) -> Date { Date.of(2027, 3, day) else panic("March has no such day") }
@@ -37,4 +38,17 @@ pub fn person(
     stated_minimum: minimum,
     is_student,
   }
+}
+
+pub fn candidate(
+  priority: Priority,
+  cash: Yen,
+  lodging: Lodging? = none,
+  is_student: Bool = false,
+) -> Candidate {
+  Candidate { priority, is_student, cash, lodging }
+}
+
+pub fn nights(first_night: Size, end_night: Size, cash: Yen) -> Lodging {
+  Lodging { first_night, end_night, cash }
 }

@@ -5,7 +5,7 @@ import ./workshop { Count, Priority, Yen }
 // would still need.
 pub data Lodging { first_night: Size, end_night: Size, cash: Yen } where first_night < end_night
 
-// `cash` is what they need without a bed.
+// `cash` is what they need without a bed, which is more than they need with one.
 pub data Candidate { priority: Priority, is_student: Bool, cash: Yen, lodging: Lodging? }
 
 pub data Resources { cash: Yen, beds: List<Count>, student_places: Count }
@@ -36,6 +36,8 @@ pub type Selection {
   people: Int = 0,
   earliness: Int = 0,
 }
+
+pub fn Lodging.night_count(self) -> Size { @end_night - @first_night }
 
 pub fn Candidate.least_cash(self) -> Yen { @lodging?.cash else @cash }
 

@@ -1,19 +1,10 @@
-const candidates: List<Candidate> = [
-  Candidate {
-    priority: 5,
-    is_student: false,
-    cash: 60,
-    lodging: Lodging { first_night: 0, end_night: 2, cash: 20 },
-  },
-  Candidate {
-    priority: 1,
-    is_student: true,
-    cash: 70,
-    lodging: Lodging { first_night: 1, end_night: 2, cash: 50 },
-  },
-]
+import ./samples { candidate, nights }
 
 fn empty_selection(student_places: Count = 0) -> Selection {
+  candidates = [
+    candidate(5, 60, nights(0, 2, 20)),
+    candidate(1, 70, nights(1, 2, 50), is_student: true),
+  ]
   Selection(candidates, Resources { cash: 90, beds: [1, 1], student_places })
 }
 

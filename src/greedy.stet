@@ -1,0 +1,80 @@
+// Makes the selection that the search starts from.
+//
+// A bed is free to the budget but scarce, so it's weighed against cash by putting a price on a
+// night. At a given price, each candidate has one cost, and they're taken in order of priority per
+// yen. The right price isn't known, so several are tried.
+import ./selection { Candidate, Resources, Selection }
+import ./workshop { Yen }
+
+const sampled_prices = 8
+
+pub fn best_start(candidates: [Candidate], resources: Resources) -> Selection {
+  var best = Selection(candidates, resources)
+  for price in night_prices(candidates) {
+    by_value = by_priority_per_yen(candidates, candidate => cost(candidate, price))
+    by_cost = positions(candidates).sorted_by(at => cost(candidates[at], price))
+
+    // If money is tight, only the cheapest students can fill the reserved places.
+    for student_order in [by_value, by_cost] {
+      var selection = Selection(candidates, resources)
+      take_in_order(edit selection, student_order, by_value, price)
+      if selection.merit() > best.merit() { best = selection }
+    }
+  }
+
+  best
+}
+
+// The candidates' positions, with the best value first.
+pub fn by_priority_per_yen(candidates: [Candidate], cost_of: fn(Candidate) -> Yen) -> List<Size> {
+  // The extra yen keeps a cost of nothing from being a divisor.
+  values = candidates.map(candidate => F64(candidate.priority) / (F64(cost_of(candidate)) + 1.0))
+  positions(candidates).sorted_by(at => -values[at])
+}
+
+fn positions(candidates: [Candidate]) -> List<Size> { List.filled_by(candidates.size, at => at) }
+
+fn take_in_order(edit selection: Selection, student_order: [Size], order: [Size], price: Yen) {
+  for at in student_order {
+    if selection.students >= selection.student_places { break }
+    candidate = selection.candidates[at]
+    if candidate.is_student {
+      selection.bring(at, may_have_bed: nightly_saving(candidate) >= price)
+    }
+  }
+
+  for at in order {
+    if selection.choices[at] is not :wait { continue }
+    selection.bring(at, may_have_bed: nightly_saving(selection.candidates[at]) >= price)
+  }
+
+  selection.fill(order)
+}
+
+// A price at which beds are free, one at which cash alone counts, and a spread of those between.
+fn night_prices(candidates: [Candidate]) -> List<Yen> {
+  savings = candidates.map(nightly_saving).filter(saving => saving > 0).sorted()
+  var prices: List<Yen> = [0]
+  if savings.is_empty() { return prices }
+
+  for sample in 0..sampled_prices {
+    prices.push_unique(savings[sample * savings.size / sampled_prices])
+  }
+
+  prices.push(Int.max_value())
+  prices
+}
+
+// The cash that a bed would save for each night that it takes up.
+fn nightly_saving(candidate: Candidate) -> Yen {
+  lodging = candidate.lodging else return 0
+  (candidate.cash - lodging.cash) / lodging.night_count()
+}
+
+fn cost(candidate: Candidate, price: Yen) -> Yen {
+  if candidate.lodging is some(lodging) and nightly_saving(candidate) >= price {
+    lodging.cash + price * lodging.night_count()
+  } else {
+    candidate.cash
+  }
+}
