@@ -1,0 +1,40 @@
+import ./samples { candidate, nights }
+
+// The greedy start takes the first of these, and then can't afford either of the others.
+fn greedy_trap() -> List<Candidate> { [candidate(7, 60), candidate(5, 50), candidate(5, 50)] }
+
+fn only_cash(cash: Int) -> Resources { Resources { cash, beds: [], student_places: 0 } }
+
+test "the search finds what the greedy start misses" {
+  (choices, effort) = search(greedy_trap(), only_cash(100), 100)
+  expect choices == [Choice.wait, Choice.cash, Choice.cash]
+  expect effort.is_best and effort.steps < 100
+}
+
+test "a search that's cut short keeps its start, and doesn't call it the best" {
+  steps = each(0..4)
+  (choices, effort) = search(greedy_trap(), only_cash(100), steps)
+  expect choices == [Choice.cash, Choice.wait, Choice.wait]
+  expect effort == Effort { steps, is_best: false }
+}
+
+test "two short stays share the bed that one long stay would fill" {
+  candidates = [
+    candidate(9, 100, nights(0, 4, 0)),
+    candidate(5, 50, nights(0, 2, 0)),
+    candidate(5, 50, nights(2, 4, 0)),
+  ]
+  (choices, _) =
+    search(candidates, Resources { cash: 0, beds: [1, 1, 1, 1], student_places: 0 }, 100)
+  expect choices == [Choice.wait, Choice.bed, Choice.bed]
+}
+
+test "a tie goes to the earlier candidates" {
+  (choices, _) = search(List.filled(10, candidate(5, 50)), only_cash(120), 10_000)
+  expect choices == List.filled(2, Choice.cash) + List.filled(8, Choice.wait)
+}
+
+test "with no candidates there's nothing to improve" {
+  (choices, effort) = search([], only_cash(100), 100)
+  expect choices.is_empty() and effort.is_best
+}
