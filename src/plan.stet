@@ -71,11 +71,7 @@ pub fn Entry.has_bed_on(self, night: Date) -> Bool {
 
 // A plan with no offers yet.
 pub fn Plan.new(workshop: Workshop, applicants: [Applicant]) -> Plan {
-  claim if succeeds {
-    identical(result.workshop, workshop)
-      and result.entries.size == applicants.size
-      and every at, entry in result.entries { entry.applicant == applicants[at] }
-  }
+  claim if succeeds { result.is_for(workshop, applicants) }
 
   mistakes.check_applicants(applicants)
   entries = applicants.map(applicant => Entry {
@@ -85,6 +81,14 @@ pub fn Plan.new(workshop: Workshop, applicants: [Applicant]) -> Plan {
 
   Plan { workshop, entries, cash_left: workshop.budget }
 }
+
+pub spec fn Plan.is_for(self, workshop: Workshop, applicants: [Applicant]) -> Bool {
+  identical(@workshop, workshop)
+    and @entries.size == applicants.size
+    and every at in 0..applicants.size { @entries[at].applicant == applicants[at] }
+}
+
+pub fn Plan.positions(self) -> List<Size> { List.filled_by(@entries.size, at => at) }
 
 pub fn Plan.guests_on(self, night: Date) -> Count {
   @entries.count(entry => entry.has_bed_on(night))

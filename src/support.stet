@@ -1,0 +1,84 @@
+// The library's entry point. It shares a workshop's travel money and beds among its applicants.
+import time { Date }
+import ./offer
+import ./plan { Plan, honors }
+import ./search { Effort }
+import ./selection { Candidate, Lodging, Resources }
+import ./workshop { Applicant, Count, Workshop }
+
+pub const default_steps = 5_000_000
+
+pub data Outcome { plan: Plan, effort: Effort }
+
+// Makes the first offers. Fails with a `mistakes.Mistake` if an application has one.
+pub fn allocate(
+  workshop: Workshop,
+  applicants: [Applicant],
+  max_steps: Count = default_steps,
+) -> Outcome {
+  claim if succeeds { result.plan.is_for(workshop, applicants) }
+
+  var plan = Plan(workshop, applicants)
+  effort = invite(edit plan, max_steps)
+  Outcome { plan, effort }
+}
+
+// Those who still hope for an offer, with the highest priority first and ties in their first order.
+pub fn waiting_list(plan: Plan) -> List<Applicant> {
+  plan.entries
+    .filter(entry => entry.status is :waiting)
+    .map(entry => entry.applicant)
+    .sorted_by(applicant => -applicant.priority)
+}
+
+pub fn student_offer_count(plan: Plan) -> Count {
+  plan.entries.count(entry => entry.applicant.is_student and entry.status is :offered(_))
+}
+
+// Chooses among those who are waiting, and offers each the least that lets them come.
+fn invite(edit plan: Plan, max_steps: Count) -> Effort {
+  claim honors(plan, old plan)
+
+  nights = plan.workshop.open_nights()
+  waiting = plan.positions().filter(at => plan.entries[at].status is :waiting)
+  candidates = waiting.map(at => as_candidate(plan.entries[at].applicant, plan.workshop, nights))
+  resources = Resources {
+    cash: plan.cash_left,
+    beds: nights.map(night => plan.free_beds_on(night)),
+    student_places: max(plan.workshop.student_places - student_offer_count(plan), 0),
+  }
+
+  (choices, effort) = search.search(candidates, resources, max_steps)
+  for index, at in waiting {
+    applicant = plan.entries[at].applicant
+    bed = match choices[index] {
+      :wait => continue
+      :cash => none
+      :bed => plan.workshop.bed_for(applicant)
+    }
+
+    plan.make_offer(at, offer.least_offer(applicant, bed)) catch _ {
+      panic("the search chose an offer that breaks a rule")
+    }
+  }
+
+  effort
+}
+
+fn as_candidate(applicant: Applicant, workshop: Workshop, open_nights: [Date]) -> Candidate {
+  lodging = workshop.bed_for(applicant).map(stay => {
+    first_night = open_nights.find(stay.arrives) else panic("a bed is only for open nights")
+    Lodging {
+      first_night,
+      end_night: first_night + stay.night_count(),
+      cash: offer.least_cash(applicant, stay),
+    }
+  })
+
+  Candidate {
+    priority: applicant.priority,
+    is_student: applicant.is_student,
+    cash: applicant.minimum(),
+    lodging,
+  }
+}
