@@ -4,6 +4,7 @@ import ./offer
 import ./plan { Plan, honors }
 import ./search { Effort }
 import ./selection { Candidate, Lodging, Resources }
+import ./top_up
 import ./workshop { Applicant, Count, Workshop }
 
 pub const default_steps = 5_000_000
@@ -20,6 +21,7 @@ pub fn allocate(
 
   var plan = Plan(workshop, applicants)
   effort = invite(edit plan, max_steps)
+  top_up.add_cash(edit plan)
   Outcome { plan, effort }
 }
 

@@ -34,3 +34,14 @@ test "the waiting list is in order of priority, and leaves out those who need no
   ])
   expect waiting_list(outcome.plan).map(applicant => applicant.name) == ["Bo", "Aiko", "Dev"]
 }
+
+test "leftovers top up the offers, but only after everyone who can be brought has been" {
+  applicants = [
+    person("Aiko", 100, minimum: 40, priority: 9),
+    person("Bo", 80, funding: 10, minimum: 50),
+  ]
+  expect statuses(allocate(workshop_with(89), applicants)) == [offered(89), Status.waiting]
+  expect statuses(allocate(workshop_with(90), applicants)) == [offered(40), offered(50)]
+  expect statuses(allocate(workshop_with(130), applicants)) == [offered(70), offered(60)]
+  expect statuses(allocate(workshop_with(999), applicants)) == [offered(100), offered(70)]
+}
