@@ -45,6 +45,13 @@ pub spec fn honors(later: Plan, earlier: Plan) -> Bool {
     and every at in 0..earlier.entries.size { follows(later.entries[at], earlier.entries[at]) }
 }
 
+// The same, and nobody else has declined, so every offer still stands.
+pub spec fn only_adds_to(later: Plan, earlier: Plan) -> Bool {
+  honors(later, earlier) and every at in 0..earlier.entries.size {
+    (later.entries[at].status is :declined) == (earlier.entries[at].status is :declined)
+  }
+}
+
 spec fn follows(now: Entry, was: Entry) -> Bool {
   if now.applicant != was.applicant { return false }
   if now.status is :declined { return true }

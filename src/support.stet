@@ -1,7 +1,8 @@
 // The library's entry point. It shares a workshop's travel money and beds among its applicants.
 import time { Date }
+import unicode
 import ./offer
-import ./plan { Plan, honors }
+import ./plan { Plan, honors, only_adds_to }
 import ./search { Effort }
 import ./selection { Candidate, Lodging, Resources }
 import ./top_up
@@ -10,6 +11,12 @@ import ./workshop { Applicant, Count, Workshop }
 pub const default_steps = 5_000_000
 
 pub data Outcome { plan: Plan, effort: Effort }
+
+pub data UnknownName { name: Text }
+
+UnknownName is Shown {
+  fn text(self) -> Text { "no applicant is named \"{@name}\"" }
+}
 
 // Makes the first offers. Fails with a `mistakes.Mistake` if an application has one.
 pub fn allocate(
@@ -20,9 +27,16 @@ pub fn allocate(
   claim if succeeds { result.plan.is_for(workshop, applicants) }
 
   var plan = Plan(workshop, applicants)
-  effort = invite(edit plan, max_steps)
-  top_up.add_cash(edit plan)
+  effort = share_what_is_left(edit plan, max_steps)
   Outcome { plan, effort }
+}
+
+// Records that these people aren't coming, and reallocates what they held. Fails with `UnknownName`
+// if one of them never applied.
+pub fn decline(plan: Plan, names: [Text], max_steps: Count = default_steps) -> Outcome {
+  claim if succeeds { honors(result.plan, plan) }
+
+  reallocate(plan, names.map(name => position_of(plan, name)), max_steps)
 }
 
 // Those who still hope for an offer, with the highest priority first and ties in their first order.
@@ -37,9 +51,38 @@ pub fn student_offer_count(plan: Plan) -> Count {
   plan.entries.count(entry => entry.applicant.is_student and entry.status is :offered(_))
 }
 
+fn position_of(plan: Plan, name: Str) -> Size {
+  key = unicode.name_key(name)
+  plan.entries.find_where(entry => unicode.name_key(entry.applicant.name) == key)
+    else fail UnknownName { name }
+}
+
+fn reallocate(earlier: Plan, leaving: [Size], max_steps: Count) -> Outcome {
+  // No offer shrinks, and only those who are leaving lose theirs.
+  claim honors(result.plan, earlier)
+  claim every at in 0..earlier.entries.size {
+    (result.plan.entries[at].status is :declined)
+      == (leaving.has(at) or earlier.entries[at].status is :declined)
+  }
+
+  var plan = earlier
+  for at in leaving { plan.withdraw(at) }
+  effort = share_what_is_left(edit plan, max_steps)
+  Outcome { plan, effort }
+}
+
+fn share_what_is_left(edit plan: Plan, max_steps: Count) -> Effort {
+  claim only_adds_to(plan, old plan)
+
+  effort = invite(edit plan, max_steps)
+  top_up.add_beds(edit plan)
+  top_up.add_cash(edit plan)
+  effort
+}
+
 // Chooses among those who are waiting, and offers each the least that lets them come.
 fn invite(edit plan: Plan, max_steps: Count) -> Effort {
-  claim honors(plan, old plan)
+  claim only_adds_to(plan, old plan)
 
   nights = plan.workshop.open_nights()
   waiting = plan.positions().filter(at => plan.entries[at].status is :waiting)

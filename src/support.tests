@@ -45,3 +45,51 @@ test "leftovers top up the offers, but only after everyone who can be brought ha
   expect statuses(allocate(workshop_with(130), applicants)) == [offered(70), offered(60)]
   expect statuses(allocate(workshop_with(999), applicants)) == [offered(100), offered(70)]
 }
+
+test "a declined offer goes to the waiting list before it tops anyone up" {
+  first = allocate(workshop_with(100), [
+    person("Aiko", 60, priority: 9),
+    person("Bo", 100, minimum: 40, priority: 9),
+    person("Chen", 50),
+  ])
+  expect statuses(first) == [offered(60), offered(40), Status.waiting]
+  expect statuses(decline(first.plan, [" AIKO"])) == [Status.declined, offered(50), offered(50)]
+}
+
+test "a top-up isn't taken back, even to bring one more person" {
+  first = allocate(workshop_with(100), [
+    person("Aiko", 30, priority: 9),
+    person("Bo", 100, minimum: 40, priority: 9),
+    person("Chen", 50),
+  ])
+  expect statuses(first) == [offered(30), offered(70), Status.waiting]
+  expect statuses(decline(first.plan, ["Aiko"])) == [Status.declined, offered(100), Status.waiting]
+}
+
+test "a freed bed is added to a cash offer, unless the cash already pays for the hotel" {
+  bo_cash = each(100, 101)
+  first = allocate(workshop_with(bo_cash, [1, 1]), [
+    person("Aiko", 0, hotel: 90),
+    person("Bo", 100, hotel: 10, minimum: bo_cash),
+  ])
+  expect statuses(first) == [offered(0, stay(1, 3)), offered(bo_cash)]
+  expect statuses(decline(first.plan, ["Aiko"]))[1]
+    == if bo_cash == 100 { offered(100, stay(1, 3)) } else { offered(101) }
+}
+
+test "a reserved place passes to another student only if a student gave it up" {
+  first = allocate(workshop_with(100, student_places: 1), [
+    person("Aiko", 50, priority: 9),
+    person("Bo", 50, priority: 8),
+    person("Chen", 50, priority: 2, is_student: true),
+    person("Dev", 50, priority: 1, is_student: true),
+  ])
+  expect waiting_list(decline(first.plan, ["Chen"]).plan).map(each => each.name) == ["Bo"]
+  expect waiting_list(decline(first.plan, ["Aiko"]).plan).map(each => each.name) == ["Dev"]
+}
+
+test "someone may leave the waiting list, or decline twice, but has to have applied" {
+  first = allocate(workshop_with(50), [person("Aiko", 50), person("Bo", 60)])
+  expect statuses(decline(first.plan, ["Bo", "Bo"])) == [offered(50), Status.declined]
+  expect decline(first.plan, ["Aiko", "Zed"]) fails UnknownName { name: "Zed" }
+}

@@ -1,20 +1,35 @@
 // Shares out what's left once nobody else can be brought.
 import ./offer { Offer }
-import ./plan { Entry, Plan, honors }
+import ./plan { Entry, Plan, only_adds_to }
 import ./workshop { Yen }
+
+// Gives spare beds to those who hold cash alone, with the highest priority first. Their cash can't
+// be cut, so it passes over anyone for whom the two together would be too much.
+pub fn add_beds(edit plan: Plan) {
+  claim only_adds_to(plan, old plan)
+
+  order = plan.positions().sorted_by(at => -plan.entries[at].applicant.priority)
+  for at in order {
+    :offered(held) = plan.entries[at].status else continue
+    with_bed = Offer { cash: held.cash, bed: plan.workshop.bed_for(plan.entries[at].applicant) }
+    if plan.refusal(at, with_bed) is none { raise(edit plan, at, with_bed) }
+  }
+}
 
 // Pays the same fraction of what each person with an offer would still pay from their own pocket.
 pub fn add_cash(edit plan: Plan) {
-  claim honors(plan, old plan)
+  claim only_adds_to(plan, old plan)
 
   shares = share_out(plan.cash_left, plan.entries.map(out_of_pocket))
   for at, share in shares {
     if share == 0 { continue }
     entry = plan.entries[at]
-    plan.make_offer(at, Offer { cash: entry.cash() + share, bed: entry.bed() }) catch _ {
-      panic("a top-up breaks a rule")
-    }
+    raise(edit plan, at, Offer { cash: entry.cash() + share, bed: entry.bed() })
   }
+}
+
+fn raise(edit plan: Plan, at: Size, larger: Offer) {
+  plan.make_offer(at, larger) catch _ { panic("a top-up breaks a rule") }
 }
 
 // The costs that neither an offer nor the applicant's own funding covers, or 0 if there's no offer.
