@@ -1,0 +1,253 @@
+// Compares the library with slow, plain versions of the rules, which call none of its helpers.
+import random { Rng }
+import ./plan { Entry, Plan }
+import ./samples { march, person, workshop_with }
+import ./support
+import ./workshop { Applicant, Count, Workshop }
+
+const last_day = 6
+
+// An offer in days of March. With no bed, `from` and `to` are equal.
+data Award { cash: Int, from: Int = 0, to: Int = 0 }
+
+// Reserved places filled, total priority, people, and the least cash that they need, negated.
+type Score = (Int, Int, Int, Int)
+
+fn random_workshop(edit rng: Rng, size: Int) -> Workshop {
+  beds = List.filled_by(last_day - 1, _ => Count(rng.below(size / 4 + 3)))
+  workshop_with(rng.below(12 * size + 1), beds, student_places: rng.below(size / 2 + 2))
+}
+
+fn random_applicants(edit rng: Rng, size: Int) -> List<Applicant> {
+  List.filled_by(size, number => {
+    arrives = 1 + rng.below(3)
+    var applicant = person(
+      "{number}",
+      rng.below(30),
+      hotel: rng.below(8),
+      funding: rng.below(15),
+      priority: rng.below(6),
+      is_student: rng.chance(0.4),
+      arrives: arrives,
+      departs: arrives + rng.below(last_day - arrives + 1),
+    )
+    if rng.chance(0.7) {
+      applicant.stated_minimum = rng.below(unfunded(applicant) + 1)
+    }
+
+    applicant
+  })
+}
+
+fn costs(applicant: Applicant) -> Int {
+  nights = applicant.stay.departs.day - applicant.stay.arrives.day
+  applicant.travel_cost + applicant.hotel_per_night * nights
+}
+
+fn unfunded(applicant: Applicant) -> Int { max(costs(applicant) - applicant.own_funding, 0) }
+
+fn needed(applicant: Applicant) -> Int { applicant.stated_minimum else unfunded(applicant) }
+
+fn award_of(entry: Entry) -> Award? {
+  :offered(offer) = entry.status else return none
+  bed = offer.bed else return Award { cash: offer.cash }
+  Award { cash: offer.cash, from: bed.arrives.day, to: bed.departs.day }
+}
+
+// Indexed by the day of March.
+fn beds_by_day(workshop: Workshop) -> List<Int> {
+  List.filled_by(last_day + 1, day => if day == 0 {
+    0
+  } else {
+    workshop.beds.get(march(day)) else 0
+  })
+}
+
+// The least that brings this applicant: cash alone, or the longest open run of nights with cash.
+fn least_awards(applicant: Applicant, workshop: Workshop) -> List<Award> {
+  beds = beds_by_day(workshop)
+  var lodged = Award { cash: needed(applicant) }
+  for from in Int(applicant.stay.arrives.day)..applicant.stay.departs.day {
+    for to in from + 1..=applicant.stay.departs.day {
+      if beds[from..to].has(0) or to - from <= lodged.to - lodged.from { continue }
+      lodged = Award {
+        cash: max(needed(applicant) - applicant.hotel_per_night * (to - from), 0),
+        from,
+        to,
+      }
+    }
+  }
+
+  [Award { cash: needed(applicant) }, lodged]
+}
+
+fn fits(awards: [Award], workshop: Workshop) -> Bool {
+  for day, beds in beds_by_day(workshop) {
+    if awards.count(award => award.from <= day < award.to) > beds { return false }
+  }
+
+  awards.sum(award => award.cash) <= workshop.budget
+}
+
+fn score(before: Plan, invited: [(Applicant, Award)]) -> Score {
+  students = before.entries.count(
+    entry => entry.applicant.is_student and award_of(entry) is not none
+  ) + invited.count(pair => pair.0.is_student)
+  (
+    min(students, before.workshop.student_places),
+    invited.sum(pair => pair.0.priority),
+    invited.size,
+    -invited.sum(pair => pair.1.cash),
+  )
+}
+
+// Tries every way to invite those who are waiting, from position `at` on.
+fn best_score(before: Plan, at: Int, invited: List<(Applicant, Award)>) -> Score {
+  entry = before.entries.get(at) else return score(before, invited)
+  var best = best_score(before, at + 1, invited)
+  if entry.status is not :waiting { return best }
+  for award in least_awards(entry.applicant, before.workshop) {
+    more = invited + [(entry.applicant, award)]
+    if not fits(before.entries.filter_map(award_of) + more.map(pair => pair.1), before.workshop) {
+      continue
+    }
+
+    found = best_score(before, at + 1, more)
+    if found > best { best = found }
+  }
+
+  best
+}
+
+// The new offers, without their top-ups.
+fn invitations(before: Plan, after: Plan) -> List<(Applicant, Award)> {
+  var invited = List<(Applicant, Award)>()
+  for at, entry in after.entries {
+    if before.entries[at].status is :waiting and award_of(entry) is some(award) {
+      cash =
+        max(needed(entry.applicant) - entry.applicant.hotel_per_night * (award.to - award.from), 0)
+      invited.push((entry.applicant, Award { ..award, cash }))
+    }
+  }
+
+  invited
+}
+
+// The rules of NOTES.md. In `before`, the declines are recorded but nothing is reallocated.
+fn expect_rules(before: Plan, after: Plan) {
+  awards = after.entries.filter_map(award_of)
+  expect fits(awards, before.workshop)
+  is_spent = awards.sum(award => award.cash) == before.workshop.budget
+  committed = before.entries.filter_map(award_of) + invitations(before, after).map(pair => pair.1)
+
+  for at, entry in after.entries {
+    applicant = entry.applicant
+    expect (entry.status is :declined) == (before.entries[at].status is :declined)
+    if entry.status is :self_funded { expect needed(applicant) == 0 }
+    if entry.status is :waiting {
+      for least in least_awards(applicant, before.workshop) {
+        expect not fits(committed + [least], before.workshop)
+      }
+    }
+
+    if award_of(entry) is some(award) {
+      worth = award.cash + applicant.hotel_per_night * (award.to - award.from)
+      expect 0 < needed(applicant) <= worth <= costs(applicant)
+      expect award.cash == 0 or worth <= unfunded(applicant)
+      expect is_spent or worth >= unfunded(applicant)
+    }
+
+    if award_of(before.entries[at]) is some(held) {
+      expect award_of(entry) is some(now)
+        and now.cash >= held.cash
+        and (held.from == held.to or (now.from, now.to) == (held.from, held.to))
+    }
+  }
+}
+
+// Allocates a random workshop and then has three people decline, calling `check` each time.
+fn play(seed: u32, size: Int, steps: Count, check: fn(Plan, support.Outcome)) {
+  var rng = random.new(seed)
+  workshop = random_workshop(edit rng, size)
+  applicants = random_applicants(edit rng, size)
+  var outcome = support.allocate(workshop, applicants, steps)
+  check(Plan(workshop, applicants), outcome)
+
+  for _ in 0..3 {
+    leaver = rng.below(size)
+    var before = copy outcome.plan
+    before.withdraw(leaver)
+    outcome = support.decline(outcome.plan, ["{leaver}"], steps)
+    check(before, outcome)
+  }
+}
+
+test "a small workshop gets the best offers that exist" {
+  for seed in u32(0)..400 {
+    play(seed, 1 + seed % 9, 100_000, (before, outcome) => {
+      expect_rules(before, outcome.plan)
+      expect outcome.effort.is_best
+      expect score(before, invitations(before, outcome.plan)) == best_score(before, 0, [])
+    })
+  }
+}
+
+test "the rules hold however early the search stops" (seed: u32, size: u8, steps: u8) {
+  play(seed, 1 + size % 40, steps, (before, outcome) => {
+    expect_rules(before, outcome.plan)
+    expect outcome.effort.steps <= steps
+  })
+}
+
+test "no reserved place is empty that cash alone could fill" (seed: u32, steps: u8) {
+  var rng = random.new(seed)
+  workshop = random_workshop(edit rng, 12)
+  applicants = random_applicants(edit rng, 20)
+  needs = applicants.filter(each => each.is_student).map(needed).filter(need => need > 0).sorted()
+  entries = support.allocate(workshop, applicants, steps).plan.entries
+  filled = entries.count(entry => entry.applicant.is_student and award_of(entry) is not none)
+  expect filled >= min(workshop.student_places, needs.size)
+    or needs[..filled + 1].sum() > workshop.budget
+}
+
+// The highest total priority when everyone stays for the same five nights, by dynamic programming.
+fn best_priority(applicants: [Applicant], budget: Int, beds: Int) -> Int {
+  total = applicants.sum(applicant => applicant.priority)
+
+  // The least cash that reaches each total priority, with at most each number of beds.
+  var cheapest = List.filled(beds + 1, [0] + List.filled(total, budget + 1))
+  for applicant in applicants {
+    alone = needed(applicant)
+    lodged = max(alone - 5 * applicant.hotel_per_night, 0)
+    for used in reverse 0..=beds {
+      for priority in reverse applicant.priority..=total {
+        rest = priority - applicant.priority
+        var least = min(cheapest[used][priority], cheapest[used][rest] + alone)
+        if used > 0 { least = min(least, cheapest[used - 1][rest] + lodged) }
+        cheapest[used][priority] = least
+      }
+    }
+  }
+
+  cheapest[beds].find_last_where(cash => cash <= budget) else panic("bringing nobody is free")
+}
+
+test "with 100 applicants, a short search is within half a percent of the best" {
+  var rng = random.new(each(0..10))
+  applicants = List.filled_by(
+    100,
+    number => person(
+      "{number}",
+      10_000 + rng.below(250_000),
+      hotel: 6_000 + rng.below(8_000),
+      priority: 1 + rng.below(100),
+      departs: 6,
+    ),
+  )
+  outcome = support.allocate(workshop_with(3_000_000, [12, 12, 12, 12, 12]), applicants, 200_000)
+  found = outcome.plan.entries
+    .filter(entry => entry.status is :offered(_))
+    .sum(entry => entry.applicant.priority)
+  best = best_priority(applicants, 3_000_000, 12)
+  expect best * 995 <= found * 1000 <= best * 1000
+}
