@@ -1,4 +1,5 @@
 // What the organizers supply: their resources, and the people who have applied for them.
+import json { Json }
 import time { Date }
 
 pub type Yen = Int where it >= 0
@@ -13,6 +14,8 @@ pub data Workshop {
   beds: Map<Date, Count> = Map(),
   student_places: Count = 0,
 }
+
+pub Workshop is Json
 
 // The nights from `arrives` up to, but not including, `departs`. A day trip has none.
 pub data Stay { arrives: Date, departs: Date } where arrives.day_number() <= departs.day_number()

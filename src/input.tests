@@ -1,0 +1,53 @@
+import ./samples { person, workshop_with }
+
+const header =
+  "name,student,priority,arrives,departs,travel_cost,hotel_per_night,own_funding,minimum"
+
+test "each column goes to its field, and other columns are ignored" {
+  text = """
+    {header},email
+    愛子, yes, 7, 2027-03-01, 2027-03-03, 100, 10, 30, 60, aiko@example.org
+    "Bo, Jr.",no,1,2027-03-01,2027-03-03,200,0,0,,
+    """
+  expect read_applicants(text) == [
+    person("愛子", 100, hotel: 10, funding: 30, minimum: 60, priority: 7, is_student: true),
+    person("Bo, Jr.", 200),
+  ]
+}
+
+test "a bad row is refused, with its line" {
+  row = each(
+    "Bo,no,1,2027-03-03,2027-03-01,200,0,0,",
+    "Bo,no,1,2027-02-30,2027-03-03,200,0,0,",
+    "Bo,no,1,2027-03-01,2027-03-03,-1,0,0,",
+    "Bo,no,1,2027-03-01,2027-03-03,200.5,0,0,",
+    "Bo,no,1,2027-03-01,2027-03-03,200,0,,",
+    "Bo,maybe,1,2027-03-01,2027-03-03,200,0,0,",
+  )
+  expect read_applicants("{header}\n{row}") fails csv.RecordError { line: 2, .. }
+}
+
+test "a misspelled column is refused" {
+  expect read_applicants(header.replace("minimum", "minimun")) fails csv.RecordError {
+    column: "minimum",
+    ..,
+  }
+}
+
+test "a workshop needs only a budget" {
+  expect read_workshop(`{"budget": 5}`) == workshop_with(5)
+  expect read_workshop(`{"budget": 5, "student_places": 2, "beds": {"2027-03-01": 3}}`)
+    == workshop_with(5, [3], student_places: 2)
+}
+
+test "a bad workshop is refused" {
+  text = each(
+    `{}`,
+    `{"budget": -5}`,
+    `{"budget": 5.5}`,
+    `{"budget": 5, "students": 2}`,
+    `{"budget": 5, "beds": {"2027-03-01": -1}}`,
+    `{"budget": 5, "beds": {"2027-03-01": 3, "2027-03-01": 4}}`,
+  )
+  expect read_workshop(text) fails json.Error { .. }
+}
