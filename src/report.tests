@@ -1,0 +1,48 @@
+import ./samples { person, workshop_with }
+
+test "a report shows the offers, who's waiting, and what's used" {
+  first = support.allocate(workshop_with(1_500, [1, 1], student_places: 2), [
+    person("愛子", 2_000, hotel: 100, minimum: 1_600, priority: 7, is_student: true),
+    person("Bo", 5_000, hotel: 100),
+    person("Chen", 10, funding: 10),
+    person("Dev", 700),
+  ])
+  expect describe(support.decline(first.plan, ["Dev"]).plan) == """
+    Offers
+    Name  Student  Priority  Minimum    Cash  Bed                       Own pocket
+    愛子  yes             7   ¥1,600  ¥1,500  2027-03-01 to 2027-03-03        ¥500
+
+    Waiting list
+    Name  Student  Priority  Minimum  With a bed
+    Bo    no              1   ¥5,200      ¥5,000
+
+    Can come without support: Chen
+    Declined: Dev
+
+    Guesthouse
+    Night       Guests  Beds
+    2027-03-01       1     1
+    2027-03-02       1     1
+
+    Cash: ¥1,500 offered of ¥1,500, with ¥0 left
+    Students: 1 offer, with 2 places reserved
+
+    """
+}
+
+test "the changes leave out offers that are the same" {
+  first = support.allocate(workshop_with(20), [
+    person("Aiko", 10),
+    person("Bo", 10),
+    person("Chen", 10),
+  ]).plan
+  changes = describe_changes(first, support.decline(first, ["Aiko"]).plan)
+  expect ["Aiko", "Bo", "Chen"].filter(name => changes.contains(name)) == ["Chen"]
+  expect describe_changes(first, first) == "New or larger offers: none\n"
+}
+
+test "a name can't send control characters to the terminal" {
+  escape = "{Char(u8(27))}"
+  plan = support.allocate(workshop_with(10), [person("A{escape}[2J", each(0, 10, 20))]).plan
+  expect not describe(plan).contains(escape)
+}
