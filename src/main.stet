@@ -12,15 +12,23 @@ import ./workshop { Count }
 // Shares a workshop's travel money and guesthouse beds among its applicants.
 type Command =
   | allocate(workshop: cli.File, applicants: cli.File, Allocate)  // make the first offers
-  | show(plan: cli.File)                                          // print a saved plan
+  | decline(plan: cli.File, names: Names, Decline)  // reallocate what these people held
+  | show(plan: cli.File)  // print a saved plan
 
 data Allocate {
   save: cli.File?,                       // keep the plan in this new file
   steps: Count = support.default_steps,  // search for at most N steps
 }
 
+data Decline {
+  steps: Count = support.default_steps,  // search for at most N steps
+}
+
+type Names = List<Text> where it.size > 0
+
 Command is cli.Cli
 Allocate is cli.Cli { save as "--save PLAN" }
+Decline is cli.Cli
 
 // Why a file's contents can't be used.
 data Refused { reason: Text }
@@ -45,6 +53,24 @@ fn allocate(workshop_file: cli.File, applicants_file: cli.File, options: Allocat
   report.describe(outcome.plan) + report.describe_effort(outcome.effort)
 }
 
+fn decline(file: cli.File, names: Names, options: Decline) -> Text {
+  var output = ""
+  io.update(file.path(), contents => {
+    earlier = read_plan(contents else fail io.error(file.path(), :missing))
+    outcome = support.decline(earlier, names, options.steps) catch e {
+      fail Refused { reason: "{e}" }
+    }
+
+    output = report.describe_changes(earlier, outcome.plan)
+      + "\n"
+      + report.describe(outcome.plan)
+      + report.describe_effort(outcome.effort)
+    plan_file.encode(outcome.plan).into_bytes()
+  })
+
+  output
+}
+
 fn read_plan(contents: [u8]) -> Plan {
   plan_file.decode(contents) catch e { fail Refused { reason: "in the plan: {e}" } }
 }
@@ -52,6 +78,7 @@ fn read_plan(contents: [u8]) -> Plan {
 fn run(command: Command) -> Text {
   match command {
     :allocate(workshop, applicants, options) => allocate(workshop, applicants, options)
+    :decline(file, names, options) => decline(file, names, options)
     :show(file) => report.describe(read_plan(io.read(file.path())))
   }
 }

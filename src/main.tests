@@ -1,5 +1,7 @@
 // These tests run the real main on a simulated machine.
-import server/scenarios { CommandResult, check_all_or_nothing, read_file, run_command, write_file }
+import server/scenarios {
+  CommandResult, check_all_or_nothing, check_concurrent, read_file, run_command, write_file,
+}
 
 const applicants = """
   name,student,priority,arrives,departs,travel_cost,hotel_per_night,own_funding,minimum
@@ -60,4 +62,35 @@ test "bad input is explained, and nothing is saved" with scenarios {
 
 test "whatever fails, allocate saves a whole plan or none" with scenarios {
   with_tool(() => check_all_or_nothing("allocate w.json a.csv --save plan", reads: ["show plan"]))
+}
+
+test "decline saves the new offers, and lists them first" with scenarios {
+  with_plan(() => {
+    changes = """
+      New or larger offers
+      Name  Student  Priority  Minimum  Cash  Bed                       Own pocket
+      Chen  no              7      ¥60   ¥50  2027-03-01 to 2027-03-02          ¥0
+      """
+    declined = run_command("decline plan Aiko").stdout
+    expect declined.starts_with("{changes}\n\n" + run_command("show plan").stdout)
+    expect run_command("decline plan Aiko").stdout.starts_with("New or larger offers: none\n")
+  })
+}
+
+test "a decline that fails changes nothing" with scenarios {
+  with_plan(() => {
+    before = read_file("plan")
+    expect run_command("decline plan Aiko Zed") == failure(1, `no applicant is named "Zed"`)
+    expect read_file("plan") == before
+    expect run_command("decline other Aiko") == failure(2, `"other": no such file or folder`)
+    expect read_file("other") is none
+  })
+}
+
+test "two declines at once act as if one came after the other" with scenarios {
+  with_plan(() => check_concurrent("decline plan Aiko", "decline plan Bo", reads: ["show plan"]))
+}
+
+test "whatever fails, a decline is saved whole or not at all" with scenarios {
+  with_plan(() => check_all_or_nothing("decline plan Aiko", reads: ["show plan"]))
 }

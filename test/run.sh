@@ -11,3 +11,8 @@ END
 
 "$PROGRAM" allocate workshop.json applicants.csv --save plan.json > out
 grep -q '^佐藤 愛子 .*¥100,000  2027-03-01 to 2027-03-02' out
+
+"$PROGRAM" decline plan.json '佐藤 愛子' > out
+"$PROGRAM" show plan.json > out
+grep -q '^Bo .*¥80,000  2027-03-01 to 2027-03-02' out
+grep -q '^Declined: 佐藤 愛子$' out
