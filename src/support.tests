@@ -1,6 +1,6 @@
 import ./offer { Offer }
 import ./plan { Status }
-import ./samples { person, stay, workshop_with }
+import ./samples { march, person, stay, workshop_with }
 import ./workshop { Stay, Yen }
 
 fn statuses(outcome: Outcome) -> List<Status> { outcome.plan.entries.map(entry => entry.status) }
@@ -92,4 +92,26 @@ test "someone may leave the waiting list, or decline twice, but has to have appl
   first = allocate(workshop_with(50), [person("Aiko", 50), person("Bo", 60)])
   expect statuses(decline(first.plan, ["Bo", "Bo"])) == [offered(50), Status.declined]
   expect decline(first.plan, ["Aiko", "Zed"]) fails UnknownName { name: "Zed" }
+}
+
+test "the largest figures and the longest stay don't overflow" {
+  most = Int.max_value()
+  forever_stay = Stay {
+    arrives: Date { year: 0, month: 1, day: 1 },
+    departs: Date { year: 9999, month: 12, day: 31 },
+  }
+
+  applicants = [
+    person("Aiko", most / 4, minimum: 1, priority: most / 4, is_student: true),
+    Applicant { ..person("Bo", most / 4, hotel: 1 << 30, minimum: 1), stay: forever_stay },
+  ]
+  workshop = Workshop {
+    budget: each(most / 4, most),
+    beds: Map.of_pairs([(march(1), most), (forever_stay.departs, most)]),
+    student_places: most,
+  }
+
+  first = allocate(workshop, applicants, most)
+  expect first.plan.entries.map(entry => entry.bed()) == [none, some(stay(1, 2))]
+  expect statuses(decline(first.plan, ["Bo"])) == [offered(most / 4), Status.declined]
 }

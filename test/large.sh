@@ -1,0 +1,35 @@
+#!/bin/sh
+# Runs each command on 10,000 applicants, and adds up the printed offers for itself.
+set -e
+
+awk 'BEGIN {
+  printf "{\"budget\": 300000000, \"student_places\": 2000, \"beds\": {"
+  for (day = 1; day <= 28; day++) printf "%s\"2027-03-%02d\": 300", (day > 1 ? ", " : ""), day
+  print "}}"
+}' > workshop.json
+
+awk 'BEGIN {
+  print "name,student,priority,arrives,departs,travel_cost,hotel_per_night,own_funding,minimum"
+  for (i = 0; i < 10000; i++) {
+    arrives = 1 + i % 17
+    fare = 10000 + i * 7919 % 250000
+    printf "p%d,%d,%d,2027-03-%02d,2027-03-%02d,%d,9000,0,%d\n",
+      i, i % 3 == 0, i % 101, arrives, arrives + i % 13, fare, fare
+  }
+}' > applicants.csv
+
+# The offers use up the budget exactly, and no night has more than 300 guests.
+check_offers() {
+  "$PROGRAM" show plan.json > report
+  sed -e '1,2d' -e '/^$/,$d' -e 's/¥//g' -e 's/,//g' -e 's/2027-03-//g' report > offers
+  awk '
+    { cash += $5 }
+    $7 == "to" { for (day = $6 + 0; day < $8 + 0; day++) if (++guests[day] > 300) overfull = 1 }
+    END { exit overfull || cash != 300000000 }
+  ' offers
+}
+
+"$PROGRAM" allocate workshop.json applicants.csv --save plan.json > out
+check_offers
+"$PROGRAM" decline plan.json $(awk 'NR <= 100 { print $1 }' offers) > out
+check_offers
