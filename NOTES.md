@@ -4,6 +4,7 @@
 - **What is the "stated minimum gap"?** It's read as a figure that the applicant gives: the least support with which they can come. If they give none, it's all of their costs less their own funding.
 - **May a top-up replace someone's own funding?** No. Cash stops at what their own funding and their bed leave unpaid, so nobody is paid twice for one cost.
 - **What is a place reserved for students?** The spec has no total number of places, so it's read as "at least this many offers go to students". If that can't be done, as many as can be are filled, and the rest of the money goes to others.
+- **What makes a set of offers "strong"?** Its total priority. So two people with modest needs can displace one with a higher score and a dear flight, and a freed offer needn't go to the top of the waiting list.
 - **Can a bed be shared out night by night?** No. A guest gets the longest unbroken run of their nights on which the guesthouse has beds, or no bed. That can leave a bed empty, but nobody moves out to make room for someone else.
 - **Should leftovers be held back for the waiting list?** No, they top up offers at once, and can't be taken back. So two declines that are recorded together may fund someone whom they wouldn't one at a time.
 
@@ -17,3 +18,10 @@
 7. Nobody is left waiting whom the leftovers could have brought, before they went to top-ups.
 
 ## Other rules
+- Someone whose minimum is 0, or whose own funding covers their costs, gets no offer or top-up, isn't on the waiting list, and doesn't fill a student place.
+- A minimum above the applicant's costs less their own funding is taken for a mistake. Like a blank or repeated name, it stops the whole allocation.
+- Names are compared without regard to case or to spaces around them.
+- A bed may be worth more than the applicant's gap, and then comes with no cash. Nobody whose hotel price is 0 gets one.
+- A freed bed that no new offer takes goes to someone who holds cash alone, highest priority first, unless their cash already pays for those nights.
+- Someone on the waiting list may decline too. Declining twice changes nothing, and a decline can't be undone.
+- The command exits with 1 if it refuses a file's contents or a name, with 2 for a wrong option or a file that it can't read or write, and with 3 if the report was lost. The plan is saved before the report is printed.
