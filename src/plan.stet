@@ -31,11 +31,24 @@ pub type Plan {
     if entry.status is :offered(offer) { offer.suits(entry.applicant) }
   }
   // A Yen is never negative, so the offers are within the budget.
-  claim @entries.sum(entry => entry.cash()) + @cash_left == @workshop.budget
+  claim @entries.sum(entry => promised_cash(entry)) + @cash_left == @workshop.budget
   claim every night: Date {
-    @entries.count(entry => entry.has_bed_on(night)) <= (@workshop.beds.get(night) else 0)
+    @entries.count(entry => is_guest(entry, night)) <= (@workshop.beds.get(night) else 0)
   }
   claim every method { honors(self, old self) }
+
+// These two repeat `Entry.cash` and `Entry.has_bed_on` on purpose, so that a slip in one of those
+// can't change the claims too.
+spec fn promised_cash(entry: Entry) -> Int {
+  :offered(offer) = entry.status else return 0
+  offer.cash
+}
+
+spec fn is_guest(entry: Entry, night: Date) -> Bool {
+  entry.status is :offered(offer)
+    and offer.bed is some(stay)
+    and stay.arrives.day_number() <= night.day_number() < stay.departs.day_number()
+}
 
 // The later plan is for the same workshop and people. Whoever had declined still has, and every
 // offer has at least its cash and the same bed, unless it has been declined.
