@@ -6,6 +6,7 @@ import ./support
 import ./workshop { Applicant, Count, Workshop }
 
 const last_day = 6
+const top_priority = 5
 
 // An offer in days of March. With no bed, `from` and `to` are equal.
 data Award { cash: Int, from: Int = 0, to: Int = 0 }
@@ -26,7 +27,7 @@ fn random_applicants(edit rng: Rng, size: Int) -> List<Applicant> {
       rng.below(30),
       hotel: rng.below(8),
       funding: rng.below(15),
-      priority: rng.below(6),
+      priority: rng.below(top_priority + 1),
       is_student: rng.chance(0.4),
       arrives: arrives,
       departs: arrives + rng.below(last_day - arrives + 1),
@@ -63,10 +64,15 @@ fn beds_by_day(workshop: Workshop) -> List<Int> {
   })
 }
 
+fn worth(award: Award, applicant: Applicant) -> Int {
+  award.cash + applicant.hotel_per_night * (award.to - award.from)
+}
+
 // The least that brings this applicant: cash alone, or the longest open run of nights with cash.
 fn least_awards(applicant: Applicant, workshop: Workshop) -> List<Award> {
   beds = beds_by_day(workshop)
   var lodged = Award { cash: needed(applicant) }
+  if applicant.hotel_per_night == 0 { return [lodged, lodged] }
   for from in Int(applicant.stay.arrives.day)..applicant.stay.departs.day {
     for to in from + 1..=applicant.stay.departs.day {
       if beds[from..to].has(0) or to - from <= lodged.to - lodged.from { continue }
@@ -133,10 +139,64 @@ fn invitations(before: Plan, after: Plan) -> List<(Applicant, Award)> {
   invited
 }
 
+// Each row's offer before any top-up: the one that was held, or the least that brings its holder.
+fn without_top_ups(before: Plan, after: Plan) -> List<Award?> {
+  List.filled_by(after.entries.size, at => {
+    if award_of(before.entries[at]) is some(held) { return some(held) }
+    award = try award_of(after.entries[at])
+    [alone, lodged] = least_awards(after.entries[at].applicant, before.workshop) else {
+      panic("there are two ways to bring someone")
+    }
+
+    if award.from == award.to { alone } else { lodged }
+  })
+}
+
+// Hands the spare beds to those who hold cash alone, from the highest priority down.
+fn with_spare_beds(before: Plan, take awards: List<Award?>) -> List<Award?> {
+  for priority in reverse 0..=top_priority {
+    for at, entry in before.entries {
+      held = awards[at] else continue
+      if entry.applicant.priority != priority or held.from != held.to { continue }
+      lodged = Award { ..least_awards(entry.applicant, before.workshop)[1], cash: held.cash }
+      if worth(lodged, entry.applicant) > unfunded(entry.applicant) { continue }
+      awards[at] = lodged
+      if not fits(awards.filter_map(award => award), before.workshop) { awards[at] = held }
+    }
+  }
+
+  awards
+}
+
+// Everyone has the bed that the rules give them, and their share of the cash to within a yen.
+fn expect_top_ups(before: Plan, after: Plan) {
+  awards = with_spare_beds(before, without_top_ups(before, after))
+  needs = List.filled_by(awards.size, at => {
+    applicant = before.entries[at].applicant
+    if awards[at] is some(award) {
+      max(unfunded(applicant) - worth(award, applicant), 0)
+    } else {
+      0
+    }
+  })
+
+  committed = awards.sum(award => award?.cash else 0)
+  shared = min(before.workshop.budget - committed, needs.sum())
+  expect after.entries.filter_map(award_of).sum(award => award.cash) == committed + shared
+  for at, entry in after.entries {
+    expected = awards[at] else continue
+    expect award_of(entry) is some(award)
+      and (award.from, award.to) == (expected.from, expected.to)
+      and ((award.cash - expected.cash) * needs.sum() - shared * needs[at]).abs()
+        < max(needs.sum(), 1)
+  }
+}
+
 // The rules of NOTES.md. In `before`, the declines are recorded but nothing is reallocated.
 fn expect_rules(before: Plan, after: Plan) {
   awards = after.entries.filter_map(award_of)
   expect fits(awards, before.workshop)
+  expect_top_ups(before, after)
   is_spent = awards.sum(award => award.cash) == before.workshop.budget
   committed = before.entries.filter_map(award_of) + invitations(before, after).map(pair => pair.1)
 
@@ -151,10 +211,10 @@ fn expect_rules(before: Plan, after: Plan) {
     }
 
     if award_of(entry) is some(award) {
-      worth = award.cash + applicant.hotel_per_night * (award.to - award.from)
-      expect 0 < needed(applicant) <= worth <= costs(applicant)
-      expect award.cash == 0 or worth <= unfunded(applicant)
-      expect is_spent or worth >= unfunded(applicant)
+      value = worth(award, applicant)
+      expect 0 < needed(applicant) <= value <= costs(applicant)
+      expect award.cash == 0 or value <= unfunded(applicant)
+      expect is_spent or value >= unfunded(applicant)
     }
 
     if award_of(before.entries[at]) is some(held) {
