@@ -1,6 +1,7 @@
 // Compares the library with slow, plain versions of the rules, which call none of its helpers.
 import random { Rng }
 import ./plan { Entry, Plan }
+import ./plan_file
 import ./samples { march, person, workshop_with }
 import ./support
 import ./workshop { Applicant, Count, Workshop }
@@ -10,6 +11,8 @@ const top_priority = 5
 
 // An offer in days of March. With no bed, `from` and `to` are equal.
 data Award { cash: Int, from: Int = 0, to: Int = 0 }
+
+data Invitation { row: Size, award: Award }
 
 // Reserved places filled, total priority, people, and the least cash that they need, negated.
 type Score = (Int, Int, Int, Int)
@@ -95,48 +98,66 @@ fn fits(awards: [Award], workshop: Workshop) -> Bool {
   awards.sum(award => award.cash) <= workshop.budget
 }
 
-fn score(before: Plan, invited: [(Applicant, Award)]) -> Score {
+fn score(before: Plan, invited: [Invitation]) -> Score {
   students = before.entries.count(
     entry => entry.applicant.is_student and award_of(entry) is not none
-  ) + invited.count(pair => pair.0.is_student)
+  ) + invited.count(each => before.entries[each.row].applicant.is_student)
   (
     min(students, before.workshop.student_places),
-    invited.sum(pair => pair.0.priority),
+    invited.sum(each => before.entries[each.row].applicant.priority),
     invited.size,
-    -invited.sum(pair => pair.1.cash),
+    -invited.sum(each => each.award.cash),
   )
 }
 
-// Tries every way to invite those who are waiting, from position `at` on.
-fn best_score(before: Plan, at: Int, invited: List<(Applicant, Award)>) -> Score {
-  entry = before.entries.get(at) else return score(before, invited)
-  var best = best_score(before, at + 1, invited)
-  if entry.status is not :waiting { return best }
-  for award in least_awards(entry.applicant, before.workshop) {
-    more = invited + [(entry.applicant, award)]
-    if not fits(before.entries.filter_map(award_of) + more.map(pair => pair.1), before.workshop) {
-      continue
-    }
-
-    found = best_score(before, at + 1, more)
-    if found > best { best = found }
+// Every way to invite those who are waiting that the cash and the beds allow.
+fn possible_invitations(before: Plan) -> List<List<Invitation>> {
+  held = before.entries.filter_map(award_of)
+  var ways: List<List<Invitation>> = [[]]
+  for row, entry in before.entries {
+    if entry.status is not :waiting { continue }
+    awards = least_awards(entry.applicant, before.workshop)
+    ways += ways
+      .flat_map(way => awards.map(award => way + [Invitation { row, award }]))
+      .filter(way => fits(held + way.map(each => each.award), before.workshop))
   }
 
-  best
+  ways
 }
 
 // The new offers, without their top-ups.
-fn invitations(before: Plan, after: Plan) -> List<(Applicant, Award)> {
-  var invited = List<(Applicant, Award)>()
-  for at, entry in after.entries {
-    if before.entries[at].status is :waiting and award_of(entry) is some(award) {
-      cash =
-        max(needed(entry.applicant) - entry.applicant.hotel_per_night * (award.to - award.from), 0)
-      invited.push((entry.applicant, Award { ..award, cash }))
+fn invitations(before: Plan, after: Plan) -> List<Invitation> {
+  var invited = List<Invitation>()
+  for row, least in without_top_ups(before, after) {
+    if before.entries[row].status is :waiting and least is some(award) {
+      invited.push(Invitation { row, award })
     }
   }
 
   invited
+}
+
+// Whether one way's rows are no later than another's, one for one, and aren't all the same.
+fn has_earlier_rows(way: [Invitation], other: [Invitation]) -> Bool {
+  var is_earlier = false
+  for at, each in way {
+    if each.row > other[at].row { return false }
+    if each.row < other[at].row { is_earlier = true }
+  }
+
+  is_earlier
+}
+
+// No way to invite people scores higher, or scores the same with earlier rows.
+fn expect_best(before: Plan, outcome: support.Outcome) {
+  expect outcome.effort.is_best
+  chosen = invitations(before, outcome.plan)
+  chosen_score = score(before, chosen)
+  for way in possible_invitations(before) {
+    way_score = score(before, way)
+    expect way_score <= chosen_score
+    expect way_score < chosen_score or not has_earlier_rows(way, chosen)
+  }
 }
 
 // Each row's offer before any top-up: the one that was held, or the least that brings its holder.
@@ -198,7 +219,7 @@ fn expect_rules(before: Plan, after: Plan) {
   expect fits(awards, before.workshop)
   expect_top_ups(before, after)
   is_spent = awards.sum(award => award.cash) == before.workshop.budget
-  committed = before.entries.filter_map(award_of) + invitations(before, after).map(pair => pair.1)
+  committed = without_top_ups(before, after).filter_map(award => award)
 
   for at, entry in after.entries {
     applicant = entry.applicant
@@ -225,29 +246,61 @@ fn expect_rules(before: Plan, after: Plan) {
   }
 }
 
-// Allocates a random workshop and then has three people decline, calling `check` each time.
-fn play(seed: u32, size: Int, steps: Count, check: fn(Plan, support.Outcome)) {
-  var rng = random.new(seed)
-  workshop = random_workshop(edit rng, size)
-  applicants = random_applicants(edit rng, size)
+// Allocates a workshop, and then has up to three people decline at once, three times over. As in
+// the command, the plan goes through its file each time. Calls `check` after each allocation.
+fn play_with(
+  edit rng: Rng,
+  workshop: Workshop,
+  applicants: [Applicant],
+  steps: Count,
+  check: fn(Plan, support.Outcome),
+) {
   var outcome = support.allocate(workshop, applicants, steps)
   check(Plan(workshop, applicants), outcome)
 
   for _ in 0..3 {
-    leaver = rng.below(size)
+    leavers = List.filled_by(1 + rng.below(3), _ => rng.below(applicants.size))
     var before = copy outcome.plan
-    before.withdraw(leaver)
-    outcome = support.decline(outcome.plan, ["{leaver}"], steps)
+    for leaver in leavers { before.withdraw(leaver) }
+    saved = plan_file.decode(plan_file.encode(outcome.plan))
+    outcome = support.decline(saved, leavers.map(leaver => applicants[leaver].name), steps)
     check(before, outcome)
   }
+}
+
+fn play(seed: u32, size: Int, steps: Count, check: fn(Plan, support.Outcome)) {
+  var rng = random.new(seed)
+  workshop = random_workshop(edit rng, size)
+  applicants = random_applicants(edit rng, size)
+  play_with(edit rng, workshop, applicants, steps, check)
 }
 
 test "a small workshop gets the best offers that exist" {
   for seed in u32(0)..400 {
     play(seed, 1 + seed % 9, 100_000, (before, outcome) => {
       expect_rules(before, outcome.plan)
-      expect outcome.effort.is_best
-      expect score(before, invitations(before, outcome.plan)) == best_score(before, 0, [])
+      expect_best(before, outcome)
+    })
+  }
+}
+
+test "among applicants who are nearly alike, ties favor earlier rows" {
+  for seed in u32(0)..150 {
+    var rng = random.new(seed)
+    workshop = workshop_with(10 * rng.below(10), [rng.below(3), 1], student_places: rng.below(3))
+    applicants = List.filled_by(
+      8,
+      number => person(
+        "{number}",
+        10 + 10 * rng.below(2),
+        hotel: 5 * rng.below(2),
+        priority: 1 + rng.below(2),
+        is_student: rng.chance(0.3),
+      ),
+    )
+    play_with(edit rng, workshop, applicants, 100_000, (before, outcome) => {
+      expect_rules(before, outcome.plan)
+      expect_best(before, outcome)
     })
   }
 }
