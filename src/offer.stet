@@ -1,5 +1,6 @@
 // One offer to one person, and the rules about its size.
 import time { Date }
+import ./terms { covers, is_suitable, nights_in }
 import ./workshop { Applicant, Stay, Yen }
 
 pub data Offer { cash: Yen, bed: Stay? = none }
@@ -42,8 +43,15 @@ pub fn Offer.suits(self, applicant: Applicant) -> Bool {
   claim if result { worth <= costs }
   claim if result and @cash > 0 { worth + applicant.own_funding <= costs }
 
+  // They're never given a bed for a night when they aren't there.
+  claim if result and @bed is some(bed) {
+    every night: Date {
+      if covers(bed, night) { covers(applicant.stay, night) }
+    }
+  }
+
+  claim result == is_suitable(self, applicant)
+
   if @bed is some(stay) and not stay.is_within(applicant.stay) { return false }
   least_cash(applicant, @bed) <= @cash <= most_cash(applicant, @bed)
 }
-
-spec fn nights_in(stay: Stay) -> Int { stay.departs.day_number() - stay.arrives.day_number() }

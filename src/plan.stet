@@ -3,6 +3,7 @@
 import time { Date }
 import ./mistakes
 import ./offer { Offer }
+import ./terms { bed_worth, capacity, covers, is_suitable, real_costs }
 import ./workshop { Applicant, Count, Stay, Workshop, Yen }
 
 pub type Status =
@@ -28,12 +29,12 @@ pub type Plan {
   pub readonly cash_left: Yen,
 }
   claim every entry in @entries {
-    if entry.status is :offered(offer) { offer.suits(entry.applicant) }
+    if entry.status is :offered(offer) { is_suitable(offer, entry.applicant) }
   }
   // A Yen is never negative, so the offers are within the budget.
   claim @entries.sum(entry => promised_cash(entry)) + @cash_left == @workshop.budget
   claim every night: Date {
-    @entries.count(entry => is_guest(entry, night)) <= (@workshop.beds.get(night) else 0)
+    @entries.count(entry => is_guest(entry, night)) <= capacity(@workshop, night)
   }
   claim every method { honors(self, old self) }
 
@@ -45,9 +46,7 @@ spec fn promised_cash(entry: Entry) -> Int {
 }
 
 spec fn is_guest(entry: Entry, night: Date) -> Bool {
-  entry.status is :offered(offer)
-    and offer.bed is some(stay)
-    and stay.arrives.day_number() <= night.day_number() < stay.departs.day_number()
+  entry.status is :offered(offer) and offer.bed is some(stay) and covers(stay, night)
 }
 
 // The later plan is for the same workshop and people. Whoever had declined still has, and every
@@ -75,6 +74,18 @@ spec fn follows(now: Entry, was: Entry) -> Bool {
     :declined => false
     :waiting | :self_funded => true
   }
+}
+
+// In any plan, nobody makes a profit on the trip or has a bed for a night when they aren't there.
+pub proof fn no_offer_is_excessive(plan: Plan, at: Size, night: Date) {
+  require at < plan.entries.size
+
+  spec entry = plan.entries[at]
+  claim if entry.status is :offered(offer) {
+    offer.cash + bed_worth(entry.applicant, offer.bed) <= real_costs(entry.applicant)
+  }
+
+  claim if is_guest(entry, night) { covers(entry.applicant.stay, night) }
 }
 
 pub fn Entry.cash(self) -> Yen {

@@ -1,0 +1,49 @@
+// The terms that the claims use. They work from the application's own figures in exact arithmetic,
+// and repeat some of the code's helpers on purpose, so that a slip in one can't change a claim too.
+import time { Date }
+import ./offer { Offer }
+import ./workshop { Applicant, Stay, Workshop }
+
+pub spec fn nights_in(stay: Stay) -> Int { stay.departs.day_number() - stay.arrives.day_number() }
+
+pub spec fn covers(stay: Stay, night: Date) -> Bool {
+  stay.arrives.day_number() <= night.day_number() < stay.departs.day_number()
+}
+
+pub spec fn capacity(workshop: Workshop, night: Date) -> Int { workshop.beds.get(night) else 0 }
+
+pub spec fn real_costs(applicant: Applicant) -> Int {
+  applicant.travel_cost + applicant.hotel_per_night * nights_in(applicant.stay)
+}
+
+pub spec fn unfunded(applicant: Applicant) -> Int {
+  max(real_costs(applicant) - applicant.own_funding, 0)
+}
+
+// The least support with which they can come.
+pub spec fn needed(applicant: Applicant) -> Int {
+  applicant.stated_minimum else unfunded(applicant)
+}
+
+pub spec fn bed_worth(applicant: Applicant, bed: Stay?) -> Int {
+  if bed is some(stay) { applicant.hotel_per_night * nights_in(stay) } else { 0 }
+}
+
+// The part of that support which this bed leaves to be paid in cash.
+pub spec fn cash_needed(applicant: Applicant, bed: Stay?) -> Int {
+  max(needed(applicant) - bed_worth(applicant, bed), 0)
+}
+
+pub spec fn is_during_stay(bed: Stay, applicant: Applicant) -> Bool {
+  applicant.stay.arrives.day_number() <= bed.arrives.day_number()
+    and bed.departs.day_number() <= applicant.stay.departs.day_number()
+}
+
+// The offer is enough for them to come, its cash pays for nothing that's already covered, and its
+// bed is only for nights of their stay.
+pub spec fn is_suitable(offer: Offer, applicant: Applicant) -> Bool {
+  worth = offer.cash + bed_worth(applicant, offer.bed)
+  worth >= needed(applicant)
+    and (offer.cash == 0 or worth <= unfunded(applicant))
+    and (if offer.bed is some(bed) { is_during_stay(bed, applicant) } else { true })
+}
