@@ -1,6 +1,7 @@
 // Finds mistakes in the applications. An offer can't be taken back, so a mistake stops the whole
 // allocation, and doesn't just leave one person out of it.
 import unicode
+import ./terms { is_same_name, needed, real_costs, unfunded }
 import ./workshop { Applicant }
 
 pub table Problem  | message: Str {
@@ -17,10 +18,32 @@ Mistake is Shown {
   fn text(self) -> Text { "applicant {@position}, \"{@name}\", {@problem.message}" }
 }
 
+pub spec fn has_no_mistakes(applicants: [Applicant]) -> Bool {
+  applicants.all(applicant => unicode.name_key(applicant.name).size > 0)
+    and applicants.all(applicant => needed(applicant) <= unfunded(applicant))
+    and total_figures(applicants) <= Int.max_value()
+    and every at in 0..applicants.size {
+      every earlier in 0..at {
+        not is_same_name(applicants[earlier].name, applicants[at].name)
+      }
+    }
+}
+
+spec fn total_figures(applicants: [Applicant]) -> Int {
+  applicants.sum(applicant => real_costs(applicant) + applicant.priority)
+}
+
 // Once this has passed, any sum of the applicants' costs or priorities fits in an Int.
 pub fn check_applicants(applicants: [Applicant]) {
+  claim succeeds == has_no_mistakes(applicants)
+
   var names = Set<Text>(), total = 0
   for index, applicant in applicants {
+    invariant has_no_mistakes(applicants[..index]) and total == total_figures(applicants[..index])
+    invariant every key: Text {
+      names.has(key) == any at in 0..index { unicode.name_key(applicants[at].name) == key }
+    }
+
     if problem_with(applicant, edit names, edit total) is some(problem) {
       fail Mistake { position: index + 1, name: applicant.name, problem }
     }

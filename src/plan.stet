@@ -1,7 +1,7 @@
 // Who has been offered what. This module is the only one that can change a Plan, and it refuses any
 // offer that would break a rule, so the code that chooses offers needn't be trusted.
 import time { Date }
-import ./mistakes
+import ./mistakes { has_no_mistakes }
 import ./offer { Offer }
 import ./terms { bed_worth, capacity, covers, is_suitable, real_costs }
 import ./workshop { Applicant, Count, Stay, Workshop, Yen }
@@ -36,6 +36,7 @@ pub type Plan {
   claim every night: Date {
     @entries.count(entry => is_guest(entry, night)) <= capacity(@workshop, night)
   }
+  claim has_no_mistakes(@entries.map(entry => entry.applicant))
   claim every method { honors(self, old self) }
 
 // These two repeat `Entry.cash` and `Entry.has_bed_on` on purpose, so that a slip in one of those
@@ -102,6 +103,7 @@ pub fn Entry.has_bed_on(self, night: Date) -> Bool {
 
 // A plan with no offers yet.
 pub fn Plan.new(workshop: Workshop, applicants: [Applicant]) -> Plan {
+  claim succeeds == has_no_mistakes(applicants)
   claim if succeeds { result.is_for(workshop, applicants) }
 
   mistakes.check_applicants(applicants)

@@ -1,10 +1,12 @@
 // The library's entry point. It shares a workshop's travel money and beds among its applicants.
 import time { Date }
 import unicode
+import ./mistakes { has_no_mistakes }
 import ./offer
 import ./plan { Plan, honors, only_adds_to }
 import ./search { Effort }
 import ./selection { Candidate, Lodging, Resources }
+import ./terms { is_same_name }
 import ./top_up
 import ./workshop { Applicant, Count, Workshop }
 
@@ -24,7 +26,11 @@ pub fn allocate(
   applicants: [Applicant],
   max_steps: Count = default_steps,
 ) -> Outcome {
+  claim succeeds == has_no_mistakes(applicants)
   claim if succeeds { result.plan.is_for(workshop, applicants) }
+  claim if succeeds {
+    result.plan.entries.all(entry => entry.status is not :declined)
+  }
 
   var plan = Plan(workshop, applicants)
   effort = share_what_is_left(edit plan, max_steps)
@@ -34,9 +40,21 @@ pub fn allocate(
 // Records that these people aren't coming, and reallocates what they held. Fails with `UnknownName`
 // if one of them never applied.
 pub fn decline(plan: Plan, names: [Text], max_steps: Count = default_steps) -> Outcome {
-  claim if succeeds { honors(result.plan, plan) }
+  claim succeeds == every name in names {
+    any entry in plan.entries { is_same_name(entry.applicant.name, name) }
+  }
+
+  claim if succeeds { only_these_declined(result.plan, plan, names) }
 
   reallocate(plan, names.map(name => position_of(plan, name)), max_steps)
+}
+
+// Everyone who's named has declined, and nobody else has lost a yen or a night.
+pub spec fn only_these_declined(later: Plan, earlier: Plan, names: [Text]) -> Bool {
+  honors(later, earlier) and every at, was in earlier.entries {
+    (later.entries[at].status is :declined)
+      == (was.status is :declined or any name in names { is_same_name(was.applicant.name, name) })
+  }
 }
 
 // Those who still hope for an offer, with the highest priority first and ties in their first order.
@@ -52,6 +70,12 @@ pub fn student_offer_count(plan: Plan) -> Count {
 }
 
 fn position_of(plan: Plan, name: Str) -> Size {
+  claim every at, entry in plan.entries {
+    is_same_name(entry.applicant.name, name) == (succeeds and result == at)
+  }
+
+  claim if succeeds { result < plan.entries.size }
+
   key = unicode.name_key(name)
   plan.entries.find_where(entry => unicode.name_key(entry.applicant.name) == key)
     else fail UnknownName { name }
