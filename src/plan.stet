@@ -3,7 +3,7 @@
 import time { Date }
 import ./mistakes { has_no_mistakes }
 import ./offer { Offer }
-import ./terms { bed_worth, capacity, covers, is_suitable, real_costs }
+import ./terms { bed_worth, capacity, covers, is_suitable, needed, real_costs }
 import ./workshop { Applicant, Count, Stay, Workshop, Yen }
 
 pub type Status =
@@ -33,21 +33,47 @@ pub type Plan {
   }
   // A Yen is never negative, so the offers are within the budget.
   claim @entries.sum(entry => promised_cash(entry)) + @cash_left == @workshop.budget
-  claim every night: Date {
-    @entries.count(entry => is_guest(entry, night)) <= capacity(@workshop, night)
+  claim every night: Date { guest_count(@entries, night) <= capacity(@workshop, night) }
+  // Nobody who needs support is passed over as self-funded, and nobody else waits or has an offer.
+  claim every entry in @entries {
+    entry.status is :declined or (entry.status is :self_funded) == (needed(entry.applicant) == 0)
   }
   claim has_no_mistakes(@entries.map(entry => entry.applicant))
   claim every method { honors(self, old self) }
 
-// These two repeat `Entry.cash` and `Entry.has_bed_on` on purpose, so that a slip in one of those
-// can't change the claims too.
-spec fn promised_cash(entry: Entry) -> Int {
+// These repeat the methods below on purpose, so that a slip in one can't change the claims too.
+pub spec fn promised_cash(entry: Entry) -> Int {
   :offered(offer) = entry.status else return 0
   offer.cash
 }
 
-spec fn is_guest(entry: Entry, night: Date) -> Bool {
-  entry.status is :offered(offer) and offer.bed is some(stay) and covers(stay, night)
+pub spec fn promised_bed(entry: Entry) -> Stay? {
+  :offered(offer) = entry.status else return none
+  offer.bed
+}
+
+pub spec fn is_guest(entry: Entry, night: Date) -> Bool {
+  promised_bed(entry) is some(stay) and covers(stay, night)
+}
+
+pub spec fn guest_count(entries: [Entry], night: Date) -> Int {
+  entries.count(entry => is_guest(entry, night))
+}
+
+pub spec fn Plan.has_room(self, stay: Stay) -> Bool {
+  every night: Date {
+    if covers(stay, night) { guest_count(@entries, night) < capacity(@workshop, night) }
+  }
+}
+
+// Making this offer to the applicant at this position would break no rule.
+pub spec fn Plan.allows(self, at: Int, offer: Offer) -> Bool {
+  entry = @entries.get(at) else return false
+  entry.status is :waiting | :offered(_)
+    and is_suitable(offer, entry.applicant)
+    and 0 <= offer.cash - promised_cash(entry) <= @cash_left
+    and (offer.bed == promised_bed(entry)
+      or (promised_bed(entry) is none and offer.bed is some(stay) and @has_room(stay)))
 }
 
 // The later plan is for the same workshop and people. Whoever had declined still has, and every
@@ -105,6 +131,9 @@ pub fn Entry.has_bed_on(self, night: Date) -> Bool {
 pub fn Plan.new(workshop: Workshop, applicants: [Applicant]) -> Plan {
   claim succeeds == has_no_mistakes(applicants)
   claim if succeeds { result.is_for(workshop, applicants) }
+  claim if succeeds {
+    result.entries.all(entry => entry.status is :waiting | :self_funded)
+  }
 
   mistakes.check_applicants(applicants)
   entries = applicants.map(applicant => Entry {
@@ -128,21 +157,21 @@ pub fn Plan.guests_on(self, night: Date) -> Count {
 }
 
 pub fn Plan.free_beds_on(self, night: Date) -> Count {
+  claim result == capacity(@workshop, night) - guest_count(@entries, night)
+
   @workshop.beds_on(night) - @guests_on(night)
 }
 
 fn Plan.has_free_bed(self, stay: Stay) -> Bool {
-  claim if result {
-    every night: Date {
-      if stay.has(night) { @free_beds_on(night) > 0 }
-    }
-  }
+  claim result == @has_room(stay)
 
   stay.arrives.through(stay.departs).all(night => not stay.has(night) or @free_beds_on(night) > 0)
 }
 
 // Why this offer can't be made to the applicant at this position, or none if it can.
 pub fn Plan.refusal(self, at: Size, offer: Offer) -> Refusal? {
+  claim (result is none) == @allows(at, offer)
+
   entry = @entries[at]
   if entry.status is :declined | :self_funded { return :not_asking }
   if not offer.suits(entry.applicant) { return :unsuitable }
@@ -155,6 +184,7 @@ pub fn Plan.refusal(self, at: Size, offer: Offer) -> Refusal? {
 
 // Makes an offer to the applicant at this position, or improves the one that they have.
 pub fn Plan.make_offer(edit self, at: Size, offer: Offer) {
+  claim succeeds == (old self).allows(at, offer)
   claim if fails { identical(self, old self) }
   claim if succeeds { only_status_changed(self, old self, at, :offered(offer)) }
 
