@@ -4,9 +4,9 @@ import io
 import system
 import ./input
 import ./plan { Plan }
-import ./plan_file
+import ./plan_file { is_file_of }
 import ./report
-import ./support
+import ./support { only_these_declined }
 import ./workshop { Count }
 
 // Shares a workshop's travel money and guesthouse beds among its applicants.
@@ -33,7 +33,15 @@ Decline is cli.Cli
 // Why a file's contents can't be used.
 data Refused { reason: Text }
 
+// Only these two commands write anything.
+claim never uses files except [files.read, allocate, decline]
+
 fn allocate(workshop_file: cli.File, applicants_file: cli.File, options: Allocate) -> Text {
+  claim never uses files except [files.read, io.save_new]
+  claim before io.save_new(_, saved, _) {
+    last support.allocate returned outcome and is_file_of(saved, outcome.plan)
+  }
+
   workshop_text = io.read_text(workshop_file.path())
   applicants_text = io.read_text(applicants_file.path())
   workshop = input.read_workshop(workshop_text) catch e {
@@ -54,8 +62,18 @@ fn allocate(workshop_file: cli.File, applicants_file: cli.File, options: Allocat
 }
 
 fn decline(file: cli.File, names: Names, options: Decline) -> Text {
+  claim never uses files except [io.update]
+  claim io.update.calls.size <= 1
+
   var output = ""
   io.update(file.path(), contents => {
+    // What's saved differs from what was read only as a decline by these people allows.
+    claim if succeeds {
+      contents is some(saved) and plan_file.decode(saved) returns was and any now: Plan {
+        is_file_of(result, now) and only_these_declined(now, was, names)
+      }
+    }
+
     earlier = read_plan(contents else fail io.error(file.path(), :missing))
     outcome = support.decline(earlier, names, options.steps) catch e {
       fail Refused { reason: "{e}" }
