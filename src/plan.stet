@@ -91,6 +91,13 @@ pub spec fn only_adds_to(later: Plan, earlier: Plan) -> Bool {
   }
 }
 
+// The same, and nobody else has an offer, so the two differ only in the size of their offers.
+pub spec fn only_tops_up(later: Plan, earlier: Plan) -> Bool {
+  only_adds_to(later, earlier) and every at in 0..earlier.entries.size {
+    (later.entries[at].status is :offered(_)) == (earlier.entries[at].status is :offered(_))
+  }
+}
+
 spec fn follows(now: Entry, was: Entry) -> Bool {
   if now.applicant != was.applicant { return false }
   if now.status is :declined { return true }
@@ -191,6 +198,16 @@ pub fn Plan.make_offer(edit self, at: Size, offer: Offer) {
   if @refusal(at, offer) is some(refusal) { fail refusal }
   @cash_left -= offer.cash - @entries[at].cash()
   @entries[at].status = :offered(offer)
+}
+
+// The same, for an offer that the caller proves is allowed.
+pub fn Plan.grant(edit self, at: Size, offer: Offer) {
+  proved require @allows(at, offer)
+  claim never panics
+  claim only_status_changed(self, old self, at, :offered(offer))
+  claim @cash_left == old @cash_left + promised_cash((old @entries)[at]) - offer.cash
+
+  @make_offer(at, offer) catch _ { never }
 }
 
 // Records that the applicant at this position isn't coming, which frees their cash and their bed.

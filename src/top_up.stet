@@ -1,39 +1,57 @@
 // Shares out what's left once nobody else can be brought.
 import ./offer { Offer }
-import ./plan { Entry, Plan, only_adds_to }
+import ./plan { Entry, Plan, only_tops_up }
+import ./terms { bed_worth, unfunded }
 import ./workshop { Yen }
 
 // Gives spare beds to those who hold cash alone, with the highest priority first. Their cash can't
 // be cut, so it passes over anyone for whom the two together would be too much.
 pub fn add_beds(edit plan: Plan) {
-  claim only_adds_to(plan, old plan)
+  claim only_tops_up(plan, old plan)
 
   order = plan.positions().sorted_by(at => -plan.entries[at].applicant.priority)
   for at in order {
     :offered(held) = plan.entries[at].status else continue
     with_bed = Offer { cash: held.cash, bed: plan.workshop.bed_for(plan.entries[at].applicant) }
-    if plan.refusal(at, with_bed) is none { raise(edit plan, at, with_bed) }
+    if plan.refusal(at, with_bed) is none { plan.grant(at, with_bed) }
   }
 }
 
 // Pays the same fraction of what each person with an offer would still pay from their own pocket.
 pub fn add_cash(edit plan: Plan) {
-  claim only_adds_to(plan, old plan)
+  claim only_tops_up(plan, old plan)
+  claim leaves_no_cash_idle(plan)
 
+  spec needs = plan.entries.map(entry => still_to_pay(entry))
   shares = share_out(plan.cash_left, plan.entries.map(out_of_pocket))
+  prove shares.sum() == min(plan.cash_left, needs.sum())
   for at, share in shares {
+    invariant only_tops_up(plan, old plan)
+    invariant plan.cash_left == old plan.cash_left - shares[..at].sum()
+    invariant every index, entry in plan.entries {
+      still_to_pay(entry) == needs[index] - if index < at { shares[index] } else { 0 }
+    }
+
     if share == 0 { continue }
     entry = plan.entries[at]
-    raise(edit plan, at, Offer { cash: entry.cash() + share, bed: entry.bed() })
+    plan.grant(at, Offer { cash: entry.cash() + share, bed: entry.bed() })
   }
 }
 
-fn raise(edit plan: Plan, at: Size, larger: Offer) {
-  plan.make_offer(at, larger) catch _ { panic("a top-up breaks a rule") }
+// Cash is only left over if nobody with an offer has anything more to pay.
+pub spec fn leaves_no_cash_idle(plan: Plan) -> Bool {
+  plan.cash_left == 0 or every entry in plan.entries { still_to_pay(entry) == 0 }
+}
+
+spec fn still_to_pay(entry: Entry) -> Int {
+  :offered(held) = entry.status else return 0
+  max(unfunded(entry.applicant) - bed_worth(entry.applicant, held.bed) - held.cash, 0)
 }
 
 // The costs that neither an offer nor the applicant's own funding covers, or 0 if there's no offer.
 pub fn out_of_pocket(entry: Entry) -> Yen {
+  claim result == still_to_pay(entry)
+
   :offered(held) = entry.status else return 0
   offer.most_cash(entry.applicant, held.bed) - held.cash
 }
