@@ -50,3 +50,21 @@ pub spec fn is_suitable(offer: Offer, applicant: Applicant) -> Bool {
     and (offer.cash == 0 or worth <= unfunded(applicant))
     and (if offer.bed is some(bed) { is_during_stay(bed, applicant) } else { true })
 }
+
+// One or more of the applicant's nights in a row, on each of which the guesthouse has beds.
+pub spec fn is_open_run(run: Stay, applicant: Applicant, workshop: Workshop) -> Bool {
+  nights_in(run) > 0 and is_during_stay(run, applicant) and every night: Date {
+    if covers(run, night) { capacity(workshop, night) > 0 }
+  }
+}
+
+// The one bed that this applicant may be offered: their longest open run, or the first of several.
+pub spec fn is_bed_for(bed: Stay, applicant: Applicant, workshop: Workshop) -> Bool {
+  applicant.hotel_per_night > 0 and is_open_run(bed, applicant, workshop) and every other: Stay {
+    if is_open_run(other, applicant, workshop) {
+      nights_in(other) < nights_in(bed)
+        or (nights_in(other) == nights_in(bed)
+          and bed.arrives.day_number() <= other.arrives.day_number())
+    }
+  }
+}

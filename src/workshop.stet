@@ -1,6 +1,7 @@
 // What the organizers supply: their resources, and the people who have applied for them.
 import json { Json }
 import time { Date }
+import ./terms { capacity, covers, is_bed_for, is_open_run }
 
 pub type Yen = Int where it >= 0
 pub type Count = Int where it >= 0
@@ -56,16 +57,57 @@ pub fn Workshop.beds_on(self, night: Date) -> Count { @beds.get(night) else 0 }
 
 // The nights on which the guesthouse has any beds, in order.
 pub fn Workshop.open_nights(self) -> List<Date> {
-  @beds.keys().filter(night => @beds_on(night) > 0).sorted()
+  claim every night: Date { result.has(night) == (capacity(self, night) > 0) }
+  claim is_in_order(result)
+
+  @beds.keys().filter(night => @beds_on(night) > 0).sorted_by(night => night.day_number())
+}
+
+pub spec fn is_in_order(nights: [Date]) -> Bool {
+  every later in 0..nights.size {
+    every earlier in 0..later { nights[earlier].day_number() < nights[later].day_number() }
+  }
 }
 
 // The nights for which this applicant could be given a bed: the longest unbroken run of open nights
 // in their stay, and the earliest if there's a tie. It's none if a bed would save them nothing.
 pub fn Workshop.bed_for(self, applicant: Applicant) -> Stay? {
+  claim every bed: Stay { (result == bed) == is_bed_for(bed, applicant, self) }
+
   if applicant.hotel_per_night == 0 { return none }
 
+  runs = @open_runs(applicant)
+  runs.min_by(run => -run.night_count())
+}
+
+// The unbroken runs of open nights in this applicant's stay, in order.
+fn Workshop.open_runs(self, applicant: Applicant) -> List<Stay> {
+  claim every run in result { is_open_run(run, applicant, self) }
+  claim are_apart(result)
+  claim every other: Stay {
+    if is_open_run(other, applicant, self) {
+      any run in result {
+        run.arrives.day_number() <= other.arrives.day_number()
+          and other.departs.day_number() <= run.departs.day_number()
+      }
+    }
+  }
+
+  nights = @open_nights()
   var runs = List<Stay>()
-  for night in @open_nights() {
+  for at, night in nights {
+    invariant every run in runs { is_open_run(run, applicant, self) }
+    invariant are_apart(runs)
+    invariant every run in runs {
+      at > 0 and run.departs.day_number() <= nights[at - 1].day_number() + 1
+    }
+
+    invariant every done in 0..at {
+      if covers(applicant.stay, nights[done]) {
+        any run in runs { covers(run, nights[done]) }
+      }
+    }
+
     if not applicant.stay.has(night) { continue }
     morning = night.plus_days(1) else panic("a stay ends after each of its nights")
     if runs.last() is some(run) and run.departs == night {
@@ -75,5 +117,27 @@ pub fn Workshop.bed_for(self, applicant: Applicant) -> Stay? {
     }
   }
 
-  runs.min_by(run => -run.night_count())
+  prove every night: Date {
+    if covers(applicant.stay, night) and capacity(self, night) > 0 {
+      any run in runs { covers(run, night) }
+    }
+  }
+
+  prove every other: Stay {
+    every run in runs {
+      if is_open_run(other, applicant, self) and covers(run, other.arrives) {
+        not covers(other, run.departs)
+      }
+    }
+  }
+
+  runs
+}
+
+spec fn are_apart(runs: [Stay]) -> Bool {
+  every later in 0..runs.size {
+    every earlier in 0..later {
+      runs[earlier].departs.day_number() < runs[later].arrives.day_number()
+    }
+  }
 }
