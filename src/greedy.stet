@@ -3,12 +3,15 @@
 // A bed is free to the budget but scarce, so it's weighed against cash by putting a price on a
 // night. At a given price, each candidate has one cost, and they're taken in order of priority per
 // yen. The right price isn't known, so several are tried.
-import ./selection { Candidate, Resources, Selection }
+import ./selection { Candidate, Resources, Selection, is_same_problem, is_well_posed }
 import ./workshop { Yen }
 
 const sampled_prices = 8
 
 pub fn best_start(candidates: [Candidate], resources: Resources) -> Selection {
+  proved require is_well_posed(candidates, resources)
+  claim result.candidates == candidates and result.resources == resources
+
   var best = Selection(candidates, resources)
   for price in night_prices(candidates) {
     by_value = by_priority_per_yen(candidates, candidate => cost(candidate, price))
@@ -27,6 +30,8 @@ pub fn best_start(candidates: [Candidate], resources: Resources) -> Selection {
 
 // The candidates' positions, with the best value first.
 pub fn by_priority_per_yen(candidates: [Candidate], cost_of: fn(Candidate) -> Yen) -> List<Size> {
+  claim every at: Size { result.has(at) == (at < candidates.size) }
+
   // The extra yen keeps a cost of nothing from being a divisor.
   values = candidates.map(candidate => F64(candidate.priority) / (F64(cost_of(candidate)) + 1.0))
   positions(candidates).sorted_by(at => -values[at])
@@ -35,8 +40,10 @@ pub fn by_priority_per_yen(candidates: [Candidate], cost_of: fn(Candidate) -> Ye
 fn positions(candidates: [Candidate]) -> List<Size> { List.filled_by(candidates.size, at => at) }
 
 fn take_in_order(edit selection: Selection, student_order: [Size], order: [Size], price: Yen) {
+  claim is_same_problem(selection, old selection)
+
   for at in student_order {
-    if selection.students >= selection.student_places { break }
+    if selection.totals.students >= selection.resources.student_places { break }
     candidate = selection.candidates[at]
     if candidate.is_student {
       selection.bring(at, may_have_bed: nightly_saving(candidate) >= price)

@@ -5,7 +5,10 @@
 // everyone in its group, no better selection exists.
 import random { Rng }
 import ./greedy
-import ./selection { Candidate, Choice, Merit, Resources, Selection }
+import ./selection {
+  Candidate, Choice, Merit, Resources, Selection, is_feasible, is_full, is_same_problem,
+  is_well_posed,
+}
 import ./workshop { Count }
 
 const first_group_size = 6
@@ -21,6 +24,10 @@ pub fn search(
   resources: Resources,
   max_steps: Count,
 ) -> (List<Choice>, Effort) {
+  proved require is_well_posed(candidates, resources)
+  claim is_feasible(candidates, result.0, resources)
+  claim is_full(candidates, result.0, resources)
+
   var selection = greedy.best_start(candidates, resources)
   ranking = greedy.by_priority_per_yen(candidates, candidate => candidate.cash)
 
@@ -73,6 +80,8 @@ type Round {
 
 // Gives a group the best choices that can be found for it. Returns false if the steps ran out.
 fn improve(edit selection: Selection, take group: List<Size>, edit steps_left: Count) -> Bool {
+  claim is_same_problem(selection, old selection)
+
   group.sort_with((a, b) => is_better_value(selection.candidates[a], selection.candidates[b]))
   var round = Round {
     group,
@@ -97,6 +106,8 @@ fn is_better_value(a: Candidate, b: Candidate) -> Bool {
 
 // Tries the choices for the undecided candidates, who are waiting before and after the call.
 fn Round.explore(edit self, edit selection: Selection, undecided: [Size]) {
+  claim is_same_problem(selection, old selection)
+
   if @steps_left == 0 {
     @is_cut_short = true
     return
@@ -120,14 +131,14 @@ fn Round.explore(edit self, edit selection: Selection, undecided: [Size]) {
 
 // Returns false only if no choices for the undecided candidates can reach this merit.
 fn could_match(selection: Selection, undecided: [Size], merit: Merit) -> Bool {
-  students = selection.students + undecided.count(at => selection.candidates[at].is_student)
-  places_filled = min(students, selection.student_places)
+  students = selection.totals.students + undecided.count(at => selection.candidates[at].is_student)
+  places_filled = min(students, selection.resources.student_places)
   (places_filled, priority_ceiling(selection, undecided)) >= (merit.places_filled, merit.priority)
 }
 
 // The total priority if there were beds for all, and the last person could be brought in part.
 fn priority_ceiling(selection: Selection, undecided: [Size]) -> Int {
-  var priority = selection.merit().priority, cash = selection.cash_left
+  var priority = selection.merit().priority, cash = selection.totals.cash_left
   for at in undecided {
     candidate = selection.candidates[at]
     if candidate.least_cash() > cash {

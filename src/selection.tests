@@ -11,7 +11,7 @@ fn empty_selection(student_places: Count = 0) -> Selection {
 test "a choice uses up cash and beds until it's undone" {
   var selection = empty_selection()
   selection.choose(0, :bed)
-  expect selection.cash_left == 70
+  expect selection.totals.cash_left == 70
   expect selection.can_afford(1, :cash) and not selection.can_afford(1, :bed)
   selection.choose(0, :wait)
   expect selection.can_afford(1, :bed)

@@ -136,10 +136,9 @@ fn invite(edit plan: Plan, max_steps: Count) -> Effort {
 
 fn as_candidate(applicant: Applicant, workshop: Workshop, open_nights: [Date]) -> Candidate {
   lodging = workshop.bed_for(applicant).map(stay => {
-    first_night = open_nights.find(stay.arrives) else panic("a bed is only for open nights")
     Lodging {
-      first_night,
-      end_night: first_night + stay.night_count(),
+      first_night: count_before(stay.arrives, open_nights),
+      end_night: count_before(stay.departs, open_nights),
       cash: offer.least_cash(applicant, stay),
     }
   })
@@ -150,4 +149,8 @@ fn as_candidate(applicant: Applicant, workshop: Workshop, open_nights: [Date]) -
     cash: applicant.minimum(),
     lodging,
   }
+}
+
+fn count_before(date: Date, nights: [Date]) -> Size {
+  nights.partition_point(night => night.day_number() < date.day_number())
 }
