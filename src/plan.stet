@@ -206,6 +206,12 @@ pub fn Plan.grant(edit self, at: Size, offer: Offer) {
   claim never panics
   claim only_status_changed(self, old self, at, :offered(offer))
   claim @cash_left == old @cash_left + promised_cash((old @entries)[at]) - offer.cash
+  claim every night: Date {
+    guest_count(@entries, night)
+      == guest_count(old @entries, night)
+        - Int(is_guest((old @entries)[at], night))
+        + Int(is_guest(@entries[at], night))
+  }
 
   @make_offer(at, offer) catch _ { never }
 }

@@ -291,3 +291,52 @@ proof fn one_choice_changes(
     prove changed[..last] == choices[..last]
   }
 }
+
+// If all the choices fit, then each fits in what's left after those before it.
+pub proof fn next_choice_fits(
+  candidates: [Candidate],
+  choices: [Choice],
+  resources: Resources,
+  at: Int,
+) {
+  require is_feasible(candidates, choices, resources) and 0 <= at < choices.size
+
+  claim 0
+    <= cash_after(candidates, choices[..at + 1], resources)
+    == cash_after(candidates, choices[..at], resources) - cash_used(candidates[at], choices[at])
+  claim every night in 0..resources.beds.size {
+    0
+      <= beds_after(candidates, choices[..at + 1], resources, night)
+      == beds_after(candidates, choices[..at], resources, night)
+        - beds_used(candidates[at], choices[at], night)
+  }
+
+  fewer_choices_leave_more(candidates, choices[..at + 1], choices, resources)
+  prove choices[..at + 1][..at] == choices[..at]
+}
+
+proof fn fewer_choices_leave_more(
+  candidates: [Candidate],
+  fewer: [Choice],
+  choices: [Choice],
+  resources: Resources,
+) {
+  require fewer.size <= choices.size <= candidates.size
+  require every at, choice in fewer { choice is :wait or choice == choices[at] }
+  decreases choices.size
+
+  claim cash_after(candidates, fewer, resources) >= cash_after(candidates, choices, resources)
+  claim every night in 0..resources.beds.size {
+    beds_after(candidates, fewer, resources, night)
+      >= beds_after(candidates, choices, resources, night)
+  }
+
+  if choices.size > 0 {
+    last = choices.size - 1
+    if fewer.size > last {
+      fewer_choices_leave_more(candidates, fewer[..last], choices[..last], resources)
+    } else {
+      fewer_choices_leave_more(candidates, fewer, choices[..last], resources)
+    }
+  }
+}

@@ -1,14 +1,18 @@
 // The library's entry point. It shares a workshop's travel money and beds among its applicants.
+part invitation
+
 import time { Date }
 import unicode
 import ./mistakes { has_no_mistakes }
-import ./offer
-import ./plan { Plan, honors, only_adds_to }
+import ./offer { Offer }
+import ./plan { Plan, guest_count, honors, only_adds_to }
 import ./search { Effort }
-import ./selection { Candidate, Lodging, Resources }
-import ./terms { is_same_name }
+import ./selection {
+  Candidate, Choice, Lodging, Resources, beds_after, beds_used, cash_after, cash_used,
+}
+import ./terms { capacity, cash_needed, covers, is_bed_for, is_same_name, needed }
 import ./top_up
-import ./workshop { Applicant, Count, Workshop }
+import ./workshop { Applicant, Count, Stay, Workshop, is_in_order }
 
 pub const default_steps = 5_000_000
 
@@ -57,6 +61,36 @@ pub spec fn only_these_declined(later: Plan, earlier: Plan, names: [Text]) -> Bo
   }
 }
 
+// Apart from declines, all that has changed is that some who were waiting have their least offer.
+pub spec fn only_invites(later: Plan, earlier: Plan) -> Bool {
+  honors(later, earlier) and every at, was in earlier.entries {
+    later.entries[at].status == was.status
+      or later.entries[at].status is :declined
+      or (was.status is :waiting
+        and later.entries[at].status is :offered(offer)
+        and is_least_offer(offer, was.applicant, earlier.workshop))
+  }
+}
+
+pub spec fn is_least_offer(offer: Offer, applicant: Applicant, workshop: Workshop) -> Bool {
+  offer.cash == cash_needed(applicant, offer.bed)
+    and if offer.bed is some(bed) { is_bed_for(bed, applicant, workshop) } else { true }
+}
+
+pub spec fn nobody_waits_needlessly(plan: Plan) -> Bool {
+  every entry in plan.entries {
+    if entry.status is :waiting { not leftovers_could_bring(plan, entry.applicant) }
+  }
+}
+
+pub spec fn leftovers_could_bring(plan: Plan, applicant: Applicant) -> Bool {
+  needed(applicant) <= plan.cash_left or any bed: Stay {
+    is_bed_for(bed, applicant, plan.workshop)
+      and plan.has_room(bed)
+      and cash_needed(applicant, bed) <= plan.cash_left
+  }
+}
+
 // Those who still hope for an offer, with the highest priority first and ties in their first order.
 pub fn waiting_list(plan: Plan) -> List<Applicant> {
   plan.entries
@@ -102,55 +136,4 @@ fn share_what_is_left(edit plan: Plan, max_steps: Count) -> Effort {
   top_up.add_beds(edit plan)
   top_up.add_cash(edit plan)
   effort
-}
-
-// Chooses among those who are waiting, and offers each the least that lets them come.
-fn invite(edit plan: Plan, max_steps: Count) -> Effort {
-  claim only_adds_to(plan, old plan)
-
-  nights = plan.workshop.open_nights()
-  waiting = plan.positions().filter(at => plan.entries[at].status is :waiting)
-  candidates = waiting.map(at => as_candidate(plan.entries[at].applicant, plan.workshop, nights))
-  resources = Resources {
-    cash: plan.cash_left,
-    beds: nights.map(night => plan.free_beds_on(night)),
-    student_places: max(plan.workshop.student_places - student_offer_count(plan), 0),
-  }
-
-  (choices, effort) = search.search(candidates, resources, max_steps)
-  for index, at in waiting {
-    applicant = plan.entries[at].applicant
-    bed = match choices[index] {
-      :wait => continue
-      :cash => none
-      :bed => plan.workshop.bed_for(applicant)
-    }
-
-    plan.make_offer(at, offer.least_offer(applicant, bed)) catch _ {
-      panic("the search chose an offer that breaks a rule")
-    }
-  }
-
-  effort
-}
-
-fn as_candidate(applicant: Applicant, workshop: Workshop, open_nights: [Date]) -> Candidate {
-  lodging = workshop.bed_for(applicant).map(stay => {
-    Lodging {
-      first_night: count_before(stay.arrives, open_nights),
-      end_night: count_before(stay.departs, open_nights),
-      cash: offer.least_cash(applicant, stay),
-    }
-  })
-
-  Candidate {
-    priority: applicant.priority,
-    is_student: applicant.is_student,
-    cash: applicant.minimum(),
-    lodging,
-  }
-}
-
-fn count_before(date: Date, nights: [Date]) -> Size {
-  nights.partition_point(night => night.day_number() < date.day_number())
 }

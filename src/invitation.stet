@@ -1,0 +1,174 @@
+// Puts a plan's waiting list to the search as numbers, and turns its choices into offers.
+part of support
+
+// Chooses among those who are waiting, and offers each the least that lets them come.
+fn invite(edit plan: Plan, max_steps: Count) -> Effort {
+  claim only_adds_to(plan, old plan) and only_invites(plan, old plan)
+  claim nobody_waits_needlessly(plan)
+
+  nights = plan.workshop.open_nights()
+  waiting = waiting_positions(plan)
+  candidates = waiting.map(at => as_candidate(plan.entries[at].applicant, plan.workshop, nights))
+  resources = Resources {
+    cash: plan.cash_left,
+    beds: nights.map(night => plan.free_beds_on(night)),
+    student_places: max(plan.workshop.student_places - student_offer_count(plan), 0),
+  }
+
+  prove every index, at in waiting {
+    stands_for(candidates[index], plan.entries[at].applicant, plan.workshop, nights)
+  }
+
+  (choices, effort) = search.search(candidates, resources, max_steps)
+  for index, at in waiting {
+    invariant only_adds_to(plan, old plan) and only_invites(plan, old plan)
+    invariant has_left(plan, nights, candidates, choices[..index], resources)
+    invariant every other, row in waiting {
+      (plan.entries[row].status is :waiting) == (other >= index or choices[other] is :wait)
+    }
+
+    proof selection.next_choice_fits(candidates, choices, resources, index)
+    applicant = plan.entries[at].applicant
+    bed = match choices[index] {
+      :wait => continue
+      :cash => none
+      :bed => plan.workshop.bed_for(applicant)
+    }
+
+    prove stands_for(candidates[index], applicant, plan.workshop, nights)
+    prove cash_needed(applicant, bed) == cash_used(candidates[index], choices[index])
+    prove every night, date in nights {
+      beds_used(candidates[index], choices[index], night)
+        == Int(bed is some(stay) and covers(stay, date))
+    }
+
+    prove if bed is some(stay) { plan.has_room(stay) } by {
+      room_is_on_open_nights(plan, applicant, nights)
+    }
+
+    plan.grant(at, offer.least_offer(applicant, bed))
+  }
+
+  prove choices[..waiting.size] == choices
+  prove every index, at in waiting {
+    if choices[index] is :wait { not leftovers_could_bring(plan, plan.entries[at].applicant) }
+  } by {
+    cannot_be_brought(
+      plan,
+      plan.entries[at].applicant,
+      nights,
+      candidates,
+      choices,
+      resources,
+      index,
+    )
+  }
+
+  effort
+}
+
+fn waiting_positions(plan: Plan) -> List<Size> {
+  claim every at: Size {
+    result.has(at) == (at < plan.entries.size and plan.entries[at].status is :waiting)
+  }
+
+  claim every index, at in result {
+    every earlier in 0..index { result[earlier] < at }
+  }
+
+  plan.positions().filter(at => plan.entries[at].status is :waiting)
+}
+
+fn as_candidate(applicant: Applicant, workshop: Workshop, open_nights: [Date]) -> Candidate {
+  claim if is_in_order(open_nights) { stands_for(result, applicant, workshop, open_nights) }
+
+  lodging = workshop.bed_for(applicant).map(stay => Lodging {
+    first_night: count_before(stay.arrives, open_nights),
+    end_night: count_before(stay.departs, open_nights),
+    cash: offer.least_cash(applicant, stay),
+  })
+
+  Candidate {
+    priority: applicant.priority,
+    is_student: applicant.is_student,
+    cash: applicant.minimum(),
+    lodging,
+  }
+}
+
+fn count_before(date: Date, nights: [Date]) -> Size {
+  claim result <= nights.size
+  claim if is_in_order(nights) {
+    every index, night in nights { (index < result) == (night.day_number() < date.day_number()) }
+  }
+
+  nights.partition_point(night => night.day_number() < date.day_number())
+}
+
+// The candidate needs the same cash as the applicant, and their bed is for the same nights.
+spec fn stands_for(
+  candidate: Candidate,
+  applicant: Applicant,
+  workshop: Workshop,
+  nights: [Date],
+) -> Bool {
+  candidate.cash == needed(applicant)
+    and (candidate.lodging is none or any bed: Stay { is_bed_for(bed, applicant, workshop) })
+    and every bed: Stay {
+      if is_bed_for(bed, applicant, workshop) {
+        candidate.lodging is some(lodging)
+          and lodging.cash == cash_needed(applicant, bed)
+          and lodging.end_night <= nights.size
+          and every index, night in nights {
+            covers(bed, night) == (lodging.first_night <= index < lodging.end_night)
+          }
+      }
+    }
+}
+
+// The plan has the cash and the beds that the search counts on being left after these choices.
+spec fn has_left(
+  plan: Plan,
+  nights: [Date],
+  candidates: [Candidate],
+  choices: [Choice],
+  resources: Resources,
+) -> Bool {
+  plan.cash_left == cash_after(candidates, choices, resources) and every index, night in nights {
+    capacity(plan.workshop, night) - guest_count(plan.entries, night)
+      == beds_after(candidates, choices, resources, index)
+  }
+}
+
+proof fn room_is_on_open_nights(plan: Plan, applicant: Applicant, nights: [Date]) {
+  require every night: Date {
+    if capacity(plan.workshop, night) > 0 { nights.has(night) }
+  }
+
+  claim every bed: Stay {
+    if is_bed_for(bed, applicant, plan.workshop) and every night in nights {
+      if covers(bed, night) {
+        guest_count(plan.entries, night) < capacity(plan.workshop, night)
+      }
+    } {
+      plan.has_room(bed)
+    }
+  }
+}
+
+proof fn cannot_be_brought(
+  plan: Plan,
+  applicant: Applicant,
+  nights: [Date],
+  candidates: [Candidate],
+  choices: [Choice],
+  resources: Resources,
+  index: Int,
+) {
+  require selection.is_full(candidates, choices, resources)
+  require has_left(plan, nights, candidates, choices, resources)
+  require 0 <= index < candidates.size and choices[index] is :wait
+  require stands_for(candidates[index], applicant, plan.workshop, nights)
+
+  claim not leftovers_could_bring(plan, applicant)
+}
