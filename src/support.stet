@@ -5,7 +5,7 @@ import time { Date }
 import unicode
 import ./mistakes { has_no_mistakes }
 import ./offer { Offer }
-import ./plan { Plan, guest_count, honors, only_adds_to }
+import ./plan { Plan, guest_count, honors, only_adds_to, only_tops_up }
 import ./search { Effort }
 import ./selection {
   Candidate, Choice, Lodging, Resources, beds_after, beds_used, cash_after, cash_used,
@@ -36,8 +36,22 @@ pub fn allocate(
     result.plan.entries.all(entry => entry.status is not :declined)
   }
 
+  claim if succeeds { is_shared_out(result.plan, Plan(workshop, applicants)) }
+
+  // If the budget alone could bring anyone who needs support, then someone gets an offer.
+  claim if succeeds and applicants.any(applicant => 0 < needed(applicant) <= workshop.budget) {
+    result.plan.entries.any(entry => entry.status is :offered(_))
+  }
+
   var plan = Plan(workshop, applicants)
+  spec empty = plan
   effort = share_what_is_left(edit plan, max_steps)
+  proof no_cash_is_withheld(plan, empty)
+  prove plan.cash_left == workshop.budget or plan.entries.any(entry => entry.status is :offered(_))
+  prove every at, applicant in applicants {
+    plan.entries[at].applicant == applicant and plan.entries[at].status is not :declined
+  }
+
   Outcome { plan, effort }
 }
 
@@ -49,6 +63,7 @@ pub fn decline(plan: Plan, names: [Text], max_steps: Count = default_steps) -> O
   }
 
   claim if succeeds { only_these_declined(result.plan, plan, names) }
+  claim if succeeds { is_shared_out(result.plan, plan) }
 
   reallocate(plan, names.map(name => position_of(plan, name)), max_steps)
 }
@@ -58,6 +73,16 @@ pub spec fn only_these_declined(later: Plan, earlier: Plan, names: [Text]) -> Bo
   honors(later, earlier) and every at, was in earlier.entries {
     (later.entries[at].status is :declined)
       == (was.status is :declined or any name in names { is_same_name(was.applicant.name, name) })
+  }
+}
+
+// People were invited at their minimum until the leftovers could bring nobody else. Only then were
+// the offers topped up, with all of the cash that they had any use for.
+pub spec fn is_shared_out(later: Plan, earlier: Plan) -> Bool {
+  top_up.leaves_no_cash_idle(later) and any invited: Plan {
+    only_invites(invited, earlier)
+      and nobody_waits_needlessly(invited)
+      and only_tops_up(later, invited)
   }
 }
 
@@ -99,6 +124,15 @@ pub fn waiting_list(plan: Plan) -> List<Applicant> {
     .sorted_by(applicant => -applicant.priority)
 }
 
+// Nobody waits while the plan holds back cash that would bring them.
+pub proof fn no_cash_is_withheld(later: Plan, earlier: Plan) {
+  require is_shared_out(later, earlier)
+
+  claim every entry in later.entries {
+    if entry.status is :waiting { needed(entry.applicant) > later.cash_left }
+  }
+}
+
 pub fn student_offer_count(plan: Plan) -> Count {
   plan.entries.count(entry => entry.applicant.is_student and entry.status is :offered(_))
 }
@@ -123,14 +157,20 @@ fn reallocate(earlier: Plan, leaving: [Size], max_steps: Count) -> Outcome {
       == (leaving.has(at) or earlier.entries[at].status is :declined)
   }
 
+  claim is_shared_out(result.plan, earlier)
+
   var plan = earlier
   for at in leaving { plan.withdraw(at) }
+  prove every at, entry in plan.entries {
+    entry.status is :declined or entry.status == earlier.entries[at].status
+  }
+
   effort = share_what_is_left(edit plan, max_steps)
   Outcome { plan, effort }
 }
 
 fn share_what_is_left(edit plan: Plan, max_steps: Count) -> Effort {
-  claim only_adds_to(plan, old plan)
+  claim only_adds_to(plan, old plan) and is_shared_out(plan, old plan)
 
   effort = invite(edit plan, max_steps)
   top_up.add_beds(edit plan)
