@@ -4,7 +4,7 @@ part of support
 // Chooses among those who are waiting, and offers each the least that lets them come.
 fn invite(edit plan: Plan, max_steps: Count) -> Effort {
   claim only_adds_to(plan, old plan) and only_invites(plan, old plan)
-  claim nobody_waits_needlessly(plan)
+  claim nobody_waits_needlessly(plan) and no_bed_is_passed_over(plan, old plan)
 
   nights = plan.workshop.open_nights()
   waiting = waiting_positions(plan)
@@ -25,6 +25,9 @@ fn invite(edit plan: Plan, max_steps: Count) -> Effort {
     invariant has_left(plan, nights, candidates, choices[..index], resources)
     invariant every other, row in waiting {
       (plan.entries[row].status is :waiting) == (other >= index or choices[other] is :wait)
+        and (other >= index
+          or choices[other] is not :bed
+          or promised_bed(plan.entries[row]) is not none)
     }
 
     proof selection.next_choice_fits(candidates, choices, resources, index)
@@ -51,9 +54,10 @@ fn invite(edit plan: Plan, max_steps: Count) -> Effort {
 
   prove choices[..waiting.size] == choices
   prove every index, at in waiting {
-    if choices[index] is :wait { not leftovers_could_bring(plan, plan.entries[at].applicant) }
+    (choices[index] is not :wait or not leftovers_could_bring(plan, plan.entries[at].applicant))
+      and (choices[index] is not :cash or not has_bed_free(plan, plan.entries[at].applicant))
   } by {
-    cannot_be_brought(
+    nothing_more_fits(
       plan,
       plan.entries[at].applicant,
       nights,
@@ -156,7 +160,7 @@ proof fn room_is_on_open_nights(plan: Plan, applicant: Applicant, nights: [Date]
   }
 }
 
-proof fn cannot_be_brought(
+proof fn nothing_more_fits(
   plan: Plan,
   applicant: Applicant,
   nights: [Date],
@@ -167,8 +171,9 @@ proof fn cannot_be_brought(
 ) {
   require selection.is_full(candidates, choices, resources)
   require has_left(plan, nights, candidates, choices, resources)
-  require 0 <= index < candidates.size and choices[index] is :wait
+  require 0 <= index < candidates.size
   require stands_for(candidates[index], applicant, plan.workshop, nights)
 
-  claim not leftovers_could_bring(plan, applicant)
+  claim if choices[index] is :wait { not leftovers_could_bring(plan, applicant) }
+  claim if choices[index] is :cash { not has_bed_free(plan, applicant) }
 }

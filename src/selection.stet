@@ -47,10 +47,12 @@ pub type Totals {
   earliness: Int = 0,
 }
 
-// Every bed is for nights that the resources list.
+// Every bed is for nights that the resources list, and never adds to the cash that its guest needs.
 pub spec fn is_well_posed(candidates: [Candidate], resources: Resources) -> Bool {
   every candidate in candidates {
-    if candidate.lodging is some(lodging) { lodging.end_night <= resources.beds.size }
+    if candidate.lodging is some(lodging) {
+      lodging.end_night <= resources.beds.size and lodging.cash <= candidate.cash
+    }
   }
 }
 
@@ -105,18 +107,17 @@ pub spec fn is_feasible(candidates: [Candidate], choices: [Choice], resources: R
     }
 }
 
-// What's left after these choices couldn't bring anyone who's waiting, with a bed or without.
+// What's left after these choices couldn't bring anyone who's waiting, with a bed or without, and
+// has no bed for anyone who was chosen without one.
 pub spec fn is_full(candidates: [Candidate], choices: [Choice], resources: Resources) -> Bool {
   cash_left = cash_after(candidates, choices, resources)
   choices.size == candidates.size and every at, candidate in candidates {
-    choices[at] is not :wait
-      or (candidate.cash > cash_left
-        and if candidate.lodging is some(lodging) {
-          lodging.cash > cash_left or any night in lodging.first_night..lodging.end_night {
-            beds_after(candidates, choices, resources, night) == 0
-          }
-        } else {
-          true
+    (choices[at] is not :wait or candidate.cash > cash_left)
+      and (choices[at] is :bed
+        or candidate.lodging is not some(lodging)
+        or (choices[at] is :wait and lodging.cash > cash_left)
+        or any night in lodging.first_night..lodging.end_night {
+          beds_after(candidates, choices, resources, night) == 0
         })
   }
 }
@@ -129,8 +130,16 @@ pub spec fn Selection.has_enough_for(self, at: Int, choice: Choice) -> Bool {
     and every night, beds in @totals.beds_left { beds_used(candidate, choice, night) <= beds }
 }
 
-pub spec fn Selection.could_bring(self, at: Int) -> Bool {
-  @has_enough_for(at, :cash) or @has_enough_for(at, :bed)
+spec fn Selection.could_bring(self, at: Int) -> Bool {
+  @choices.get(at) == Choice.wait and (@has_enough_for(at, :cash) or @has_enough_for(at, :bed))
+}
+
+spec fn Selection.could_lodge(self, at: Int) -> Bool {
+  @choices.get(at) == Choice.cash
+    and @candidates.get(at)?.lodging is some(lodging)
+    and every night, beds in @totals.beds_left {
+      beds > 0 or not (lodging.first_night <= night < lodging.end_night)
+    }
 }
 
 pub fn Lodging.night_count(self) -> Size { @end_night - @first_night }
@@ -197,6 +206,14 @@ pub fn Selection.choose(edit self, at: Size, choice: Choice) {
 
 // Replaces a candidate's choice with the cheapest way to bring them, if any can be afforded.
 pub fn Selection.bring(edit self, at: Size, may_have_bed: Bool = true) {
+  claim @choices == (old @choices).with_item_at(at, @choices[at])
+  claim not @could_bring(at) and not @could_lodge(at) or not may_have_bed
+  claim if (old @choices)[at] is not :bed {
+    every night, beds in @totals.beds_left { beds <= (old @totals.beds_left)[night] }
+  }
+
+  claim if (old @choices)[at] is :wait { @totals.cash_left <= old @totals.cash_left }
+
   @choose(at, :wait)
   if may_have_bed and @can_afford(at, :bed) {
     @choose(at, :bed)
@@ -208,19 +225,21 @@ pub fn Selection.bring(edit self, at: Size, may_have_bed: Bool = true) {
 // Saves cash by moving those who are coming into spare beds, and then brings everyone else who can
 // be afforded, in this order.
 pub fn Selection.fill(edit self, order: [Size]) {
-  claim every at in order {
-    at < @choices.size and (@choices[at] is not :wait or not @could_bring(at))
+  claim if every at: Size { order.has(at) == (at < @candidates.size) } {
+    is_full(@candidates, @choices, @resources)
   }
 
-  for at in order {
+  for done, at in order {
+    invariant is_same_problem(self, old self)
+    invariant every each in order[..done] { not @could_lodge(each) }
+
     if @choices[at] is :cash { @bring(at) }
   }
 
   for done, at in order {
     invariant is_same_problem(self, old self)
-    invariant every each in order[..done] {
-      each < @choices.size and (@choices[each] is not :wait or not @could_bring(each))
-    }
+    invariant every each in order { not @could_lodge(each) }
+    invariant every each in order[..done] { not @could_bring(each) }
 
     if @choices[at] is :wait { @bring(at) }
   }

@@ -5,7 +5,7 @@ import time { Date }
 import unicode
 import ./mistakes { has_no_mistakes }
 import ./offer { Offer }
-import ./plan { Plan, guest_count, honors, only_adds_to, only_tops_up }
+import ./plan { Plan, guest_count, honors, only_adds_to, only_tops_up, promised_bed }
 import ./search { Effort }
 import ./selection {
   Candidate, Choice, Lodging, Resources, beds_after, beds_used, cash_after, cash_used,
@@ -81,6 +81,7 @@ pub spec fn only_these_declined(later: Plan, earlier: Plan, names: [Text]) -> Bo
 pub spec fn is_shared_out(later: Plan, earlier: Plan) -> Bool {
   top_up.leaves_no_cash_idle(later) and any invited: Plan {
     only_invites(invited, earlier)
+      and no_bed_is_passed_over(invited, earlier)
       and nobody_waits_needlessly(invited)
       and only_tops_up(later, invited)
   }
@@ -105,6 +106,23 @@ pub spec fn is_least_offer(offer: Offer, applicant: Applicant, workshop: Worksho
 pub spec fn nobody_waits_needlessly(plan: Plan) -> Bool {
   every entry in plan.entries {
     if entry.status is :waiting { not leftovers_could_bring(plan, entry.applicant) }
+  }
+}
+
+// Everyone who was invited without a bed found theirs taken, so no cash went where a bed would do.
+pub spec fn no_bed_is_passed_over(later: Plan, earlier: Plan) -> Bool {
+  later.entries.size == earlier.entries.size and every at, was in earlier.entries {
+    if was.status is :waiting
+        and later.entries[at].status is :offered(offer)
+        and offer.bed is none {
+      not has_bed_free(later, was.applicant)
+    }
+  }
+}
+
+pub spec fn has_bed_free(plan: Plan, applicant: Applicant) -> Bool {
+  any bed: Stay {
+    is_bed_for(bed, applicant, plan.workshop) and plan.has_room(bed)
   }
 }
 
