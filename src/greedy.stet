@@ -40,6 +40,7 @@ pub fn by_priority_per_yen(candidates: [Candidate], cost_of: fn(Candidate) -> Ye
 fn positions(candidates: [Candidate]) -> List<Size> { List.filled_by(candidates.size, at => at) }
 
 fn take_in_order(edit selection: Selection, student_order: [Size], order: [Size], price: Yen) {
+  proved require every at in student_order + order { at < selection.candidates.size }
   claim is_same_problem(selection, old selection)
 
   for at in student_order {

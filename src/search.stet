@@ -6,8 +6,8 @@
 import random { Rng }
 import ./greedy
 import ./selection {
-  Candidate, Choice, Merit, Resources, Selection, is_feasible, is_full, is_same_problem,
-  is_well_posed,
+  Candidate, Choice, Merit, Resources, Selection, has_enough_for_the_rest, is_feasible, is_full,
+  is_same_problem, is_well_posed,
 }
 import ./workshop { Count }
 
@@ -59,6 +59,8 @@ fn patience(candidate_count: Size, group_size: Size) -> Int {
 // Picks candidates from a stretch of the ranking around the cutoff. The closest calls are there, so
 // a short stretch is as likely as one that's twice as long, up to the whole ranking.
 fn pick_group(ranking: [Size], cutoff: Size, size: Size, edit rng: Rng) -> List<Size> {
+  claim has_no_repeats(result) and every at in result { ranking.has(at) }
+
   var doublings = 0
   while (size << doublings) < ranking.size { doublings += 1 }
   reach = size << rng.below(doublings + 1)
@@ -69,30 +71,66 @@ fn pick_group(ranking: [Size], cutoff: Size, size: Size, edit rng: Rng) -> List<
   group
 }
 
+spec fn has_no_repeats(group: [Size]) -> Bool {
+  every index, at in group {
+    every earlier in 0..index { group[earlier] != at }
+  }
+}
+
 // A branch-and-bound search of one group's choices.
 type Round {
   group: List<Size>,
   best_choices: List<Choice>,
   best_merit: Merit,
+  best: ProofOnly<Selection>,
   steps_left: Count,
   is_cut_short: Bool = false,
 }
 
+// The round's best choices come from a selection that only differs from this one within the group.
+spec fn Round.is_about(self, selection: Selection) -> Bool {
+  is_same_problem(@best, selection)
+    and @best_choices.size == @group.size
+    and (every index, at in @group {
+      at < selection.choices.size and @best_choices[index] == @best.choices[at]
+    })
+    and every at: Size {
+      at >= selection.choices.size or @group.has(at) or selection.choices[at] == @best.choices[at]
+    }
+}
+
 // Gives a group the best choices that can be found for it. Returns false if the steps ran out.
 fn improve(edit selection: Selection, take group: List<Size>, edit steps_left: Count) -> Bool {
+  proved require has_no_repeats(group) and every at in group { at < selection.choices.size }
   claim is_same_problem(selection, old selection)
 
   group.sort_with((a, b) => is_better_value(selection.candidates[a], selection.candidates[b]))
+  prove has_no_repeats(group) and every at in group { at < selection.choices.size }
   var round = Round {
     group,
     best_choices: group.map(at => selection.choices[at]),
     best_merit: selection.merit(),
+    best: proof_only(selection),
     steps_left,
   }
 
-  for at in group { selection.choose(at, :wait) }
+  for index, at in group {
+    invariant round.is_about(selection) and is_same_problem(selection, old selection)
+    invariant every done in group[..index] { selection.choices[done] is :wait }
+
+    selection.choose(at, :wait)
+  }
+
   round.explore(edit selection, group)
-  for index, at in group { selection.choose(at, round.best_choices[index]) }
+  for index, at in group {
+    invariant round.is_about(selection) and is_same_problem(selection, old selection)
+    invariant every other, each in group {
+      selection.choices[each] == if other < index { round.best_choices[other] } else { Choice.wait }
+    }
+
+    proof has_enough_for_the_rest(selection, round.best, at)
+    selection.choose(at, round.best_choices[index])
+  }
 
   steps_left = round.steps_left
   not round.is_cut_short
@@ -106,7 +144,10 @@ fn is_better_value(a: Candidate, b: Candidate) -> Bool {
 
 // Tries the choices for the undecided candidates, who are waiting before and after the call.
 fn Round.explore(edit self, edit selection: Selection, undecided: [Size]) {
-  claim is_same_problem(selection, old selection)
+  proved require @is_about(selection) and has_no_repeats(undecided)
+  proved require every at in undecided { @group.has(at) and selection.choices[at] is :wait }
+  claim is_same_problem(selection, old selection) and selection.choices == old selection.choices
+  claim @group == old @group and @is_about(selection)
 
   if @steps_left == 0 {
     @is_cut_short = true
@@ -116,12 +157,17 @@ fn Round.explore(edit self, edit selection: Selection, undecided: [Size]) {
   @steps_left -= 1
   if selection.merit() > @best_merit {
     @best_merit = selection.merit()
+    @best = proof_only(selection)
     @best_choices = @group.map(at => selection.choices[at])
   }
 
   next = undecided.first() else return
   if not could_match(selection, undecided, @best_merit) { return }
   for choice in [Choice.bed, Choice.cash, Choice.wait] {
+    invariant is_same_problem(selection, old selection)
+      and selection.choices == old selection.choices
+    invariant @group == old @group and @is_about(selection)
+
     if not selection.can_afford(next, choice) { continue }
     selection.choose(next, choice)
     @explore(edit selection, undecided[1..])

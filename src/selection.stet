@@ -186,7 +186,9 @@ pub fn Selection.can_afford(self, at: Size, choice: Choice) -> Bool {
 
 // Replaces a candidate's choice with one that can be afforded.
 pub fn Selection.choose(edit self, at: Size, choice: Choice) {
-  claim at < @choices.size and @choices == (old @choices).with_item_at(at, choice)
+  proved require at < @choices.size
+  proved require choice is :wait or (@choices[at] is :wait and @has_enough_for(at, choice))
+  claim @choices == (old @choices).with_item_at(at, choice)
   claim @totals.cash_left
     == old @totals.cash_left
       + cash_used(@candidates[at], (old @choices)[at])
@@ -206,6 +208,7 @@ pub fn Selection.choose(edit self, at: Size, choice: Choice) {
 
 // Replaces a candidate's choice with the cheapest way to bring them, if any can be afforded.
 pub fn Selection.bring(edit self, at: Size, may_have_bed: Bool = true) {
+  proved require at < @choices.size
   claim @choices == (old @choices).with_item_at(at, @choices[at])
   claim not @could_bring(at) and not @could_lodge(at) or not may_have_bed
   claim if (old @choices)[at] is not :bed {
@@ -225,6 +228,7 @@ pub fn Selection.bring(edit self, at: Size, may_have_bed: Bool = true) {
 // Saves cash by moving those who are coming into spare beds, and then brings everyone else who can
 // be afforded, in this order.
 pub fn Selection.fill(edit self, order: [Size]) {
+  proved require every at in order { at < @choices.size }
   claim if every at: Size { order.has(at) == (at < @candidates.size) } {
     is_full(@candidates, @choices, @resources)
   }
@@ -358,4 +362,24 @@ proof fn fewer_choices_leave_more(
       fewer_choices_leave_more(candidates, fewer, choices[..last], resources)
     }
   }
+}
+
+// A selection that has only some of another's choices has enough for any of the rest.
+pub proof fn has_enough_for_the_rest(some_of: Selection, whole: Selection, at: Int) {
+  require is_same_problem(some_of, whole)
+  require every index, choice in some_of.choices {
+    choice is :wait or choice == whole.choices[index]
+  }
+
+  require 0 <= at < some_of.choices.size and some_of.choices[at] is :wait
+
+  claim some_of.has_enough_for(at, whole.choices[at])
+
+  one_choice_changes(whole.candidates, some_of.choices, whole.resources, at, whole.choices[at])
+  fewer_choices_leave_more(
+    whole.candidates,
+    some_of.choices.with_item_at(at, whole.choices[at]),
+    whole.choices,
+    whole.resources,
+  )
 }
