@@ -188,6 +188,9 @@ pub fn Selection.can_afford(self, at: Size, choice: Choice) -> Bool {
 pub fn Selection.choose(edit self, at: Size, choice: Choice) {
   proved require at < @choices.size
   proved require choice is :wait or (@choices[at] is :wait and @has_enough_for(at, choice))
+
+  // It never overdraws the cash or a night's beds. That the scores can't overflow is only tested.
+  claim never panics except [Totals.score]
   claim @choices == (old @choices).with_item_at(at, choice)
   claim @totals.cash_left
     == old @totals.cash_left
@@ -269,6 +272,10 @@ fn Totals.tally(edit self, candidate: Candidate, at: Size, choice: Choice, sign:
     }
   }
 
+  @score(candidate, at, sign)
+}
+
+fn Totals.score(edit self, candidate: Candidate, at: Size, sign: Int) {
   if candidate.is_student { @students += sign }
   @priority += sign * candidate.priority
   @people += sign
