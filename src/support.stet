@@ -136,6 +136,11 @@ pub spec fn leftovers_could_bring(plan: Plan, applicant: Applicant) -> Bool {
 
 // Those who still hope for an offer, with the highest priority first and ties in their first order.
 pub fn waiting_list(plan: Plan) -> List<Applicant> {
+  spec waiting =
+    plan.entries.filter(entry => entry.status is :waiting).map(entry => entry.applicant)
+  claim is_permutation(result, waiting)
+  claim every at in 1..result.size { result[at - 1].priority >= result[at].priority }
+
   plan.entries
     .filter(entry => entry.status is :waiting)
     .map(entry => entry.applicant)

@@ -66,6 +66,18 @@ test "a top-up isn't taken back, even to bring one more person" {
   expect statuses(decline(first.plan, ["Aiko"])) == [Status.declined, offered(100), Status.waiting]
 }
 
+test "two declines together can bring someone whom they wouldn't one at a time" {
+  first = allocate(workshop_with(100), [
+    person("Aiko", 30, priority: 9),
+    person("Bo", 30, priority: 9),
+    person("Chen", 100, minimum: 40, priority: 9),
+    person("Dev", 60),
+  ])
+  expect statuses(decline(first.plan, ["Aiko", "Bo"]))[2..] == [offered(40), offered(60)]
+  expect statuses(decline(decline(first.plan, ["Aiko"]).plan, ["Bo"]))[2..]
+    == [offered(100), Status.waiting]
+}
+
 test "a freed bed is added to a cash offer, unless the cash already pays for the hotel" {
   bo_cash = each(100, 101)
   first = allocate(workshop_with(bo_cash, [1, 1]), [
@@ -114,4 +126,58 @@ test "the largest figures and the longest stay don't overflow" {
   first = allocate(workshop, applicants, most)
   expect first.plan.entries.map(entry => entry.bed()) == [none, some(stay(1, 2))]
   expect statuses(decline(first.plan, ["Bo"])) == [offered(most / 4), Status.declined]
+}
+
+type Scale = nothing | tiny | modest | huge
+
+fn figure(scale: Scale) -> Yen {
+  match scale {
+    :nothing => 0
+    :tiny => 1
+    :modest => 70_000
+    :huge => Int.max_value() / 64
+  }
+}
+
+data Figures {
+  travel: Scale,
+  hotel: Scale,
+  funding: Scale,
+  minimum: Scale,
+  priority: Scale,
+  is_student: Bool,
+}
+
+// Twelve of the largest come just short of figures that are too large to add up.
+type Applications = List<Figures> where it.size <= 12
+
+fn with_figures(name: Str, figures: Figures) -> Applicant {
+  var applicant = person(
+    name,
+    figure(figures.travel),
+    hotel: figure(figures.hotel),
+    funding: figure(figures.funding),
+    priority: figure(figures.priority),
+    is_student: figures.is_student,
+    departs: 4,
+  )
+  if figure(figures.minimum) <= applicant.gap() {
+    applicant.stated_minimum = figure(figures.minimum)
+  }
+
+  applicant
+}
+
+test "no mix of huge and tiny figures stops the search or the top-ups" (
+  applications: Applications,
+  budget: Scale,
+  multiple: u8,
+  beds: [Scale; 3],
+  places: Scale,
+) {
+  applicants = List.filled_by(applications.size, at => with_figures("{at}", applications[at]))
+  workshop = workshop_with(figure(budget) * (multiple % 65), beds.map(figure), figure(places))
+  var plan = allocate(workshop, applicants, 2_000).plan
+  for applicant in applicants { plan = decline(plan, [applicant.name], 2_000).plan }
+  expect plan.cash_left == workshop.budget
 }
