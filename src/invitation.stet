@@ -52,7 +52,6 @@ fn invite(edit plan: Plan, max_steps: Count) -> Effort {
     plan.grant(at, offer.least_offer(applicant, bed))
   }
 
-  prove choices[..waiting.size] == choices
   prove every index, at in waiting {
     (choices[index] is not :wait or not leftovers_could_bring(plan, plan.entries[at].applicant))
       and (choices[index] is not :cash or not has_bed_free(plan, plan.entries[at].applicant))

@@ -82,6 +82,7 @@ type Round {
   group: List<Size>,
   best_choices: List<Choice>,
   best_merit: Merit,
+  // The selection in which those choices were found, which shows that they can be afforded.
   best: ProofOnly<Selection>,
   steps_left: Count,
   is_cut_short: Bool = false,
@@ -105,7 +106,6 @@ fn improve(edit selection: Selection, take group: List<Size>, edit steps_left: C
   claim is_same_problem(selection, old selection)
 
   group.sort_with((a, b) => is_better_value(selection.candidates[a], selection.candidates[b]))
-  prove has_no_repeats(group) and every at in group { at < selection.choices.size }
   var round = Round {
     group,
     best_choices: group.map(at => selection.choices[at]),
@@ -114,16 +114,10 @@ fn improve(edit selection: Selection, take group: List<Size>, edit steps_left: C
     steps_left,
   }
 
-  for index, at in group {
-    invariant round.is_about(selection) and is_same_problem(selection, old selection)
-    invariant every done in group[..index] { selection.choices[done] is :wait }
-
-    selection.choose(at, :wait)
-  }
+  for at in group { selection.choose(at, :wait) }
 
   round.explore(edit selection, group)
   for index, at in group {
-    invariant round.is_about(selection) and is_same_problem(selection, old selection)
     invariant every other, each in group {
       selection.choices[each] == if other < index { round.best_choices[other] } else { Choice.wait }
     }

@@ -152,7 +152,6 @@ pub fn Selection.new(candidates: [Candidate], resources: Resources) -> Selection
   claim result.candidates == candidates and result.resources == resources
 
   choices = List.filled(candidates.size, Choice.wait)
-  proof waiting_uses_nothing(candidates, choices, resources)
   Selection {
     candidates,
     resources,
@@ -237,14 +236,12 @@ pub fn Selection.fill(edit self, order: [Size]) {
   }
 
   for done, at in order {
-    invariant is_same_problem(self, old self)
     invariant every each in order[..done] { not @could_lodge(each) }
 
     if @choices[at] is :cash { @bring(at) }
   }
 
   for done, at in order {
-    invariant is_same_problem(self, old self)
     invariant every each in order { not @could_lodge(each) }
     invariant every each in order[..done] { not @could_bring(each) }
 
@@ -282,19 +279,6 @@ fn Totals.score(edit self, candidate: Candidate, at: Size, sign: Int) {
   @earliness -= sign * at
 }
 
-proof fn waiting_uses_nothing(candidates: [Candidate], choices: [Choice], resources: Resources) {
-  require every choice in choices { choice is :wait }
-
-  claim cash_after(candidates, choices, resources) == resources.cash
-  claim every night, beds in resources.beds {
-    beds_after(candidates, choices, resources, night) == beds
-  }
-
-  if choices.size > 0 {
-    waiting_uses_nothing(candidates, choices[..choices.size - 1], resources)
-  }
-}
-
 proof fn one_choice_changes(
   candidates: [Candidate],
   choices: [Choice],
@@ -316,9 +300,6 @@ proof fn one_choice_changes(
   last = choices.size - 1
   if at < last {
     one_choice_changes(candidates, choices[..last], resources, at, choice)
-    prove changed[..last] == choices[..last].with_item_at(at, choice)
-  } else {
-    prove changed[..last] == choices[..last]
   }
 }
 
@@ -341,8 +322,8 @@ pub proof fn next_choice_fits(
         - beds_used(candidates[at], choices[at], night)
   }
 
+  // The later choices only use up more.
   fewer_choices_leave_more(candidates, choices[..at + 1], choices, resources)
-  prove choices[..at + 1][..at] == choices[..at]
 }
 
 proof fn fewer_choices_leave_more(

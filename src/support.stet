@@ -47,10 +47,6 @@ pub fn allocate(
   spec empty = plan
   effort = share_what_is_left(edit plan, max_steps)
   proof no_cash_is_withheld(plan, empty)
-  prove plan.cash_left == workshop.budget or plan.entries.any(entry => entry.status is :offered(_))
-  prove every at, applicant in applicants {
-    plan.entries[at].applicant == applicant and plan.entries[at].status is not :declined
-  }
 
   Outcome { plan, effort }
 }

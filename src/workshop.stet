@@ -123,6 +123,7 @@ fn Workshop.open_runs(self, applicant: Applicant) -> List<Stay> {
     }
   }
 
+  // No open run reaches past the one that it begins in, since that one's next night is closed.
   prove every other: Stay {
     every run in runs {
       if is_open_run(other, applicant, self) and covers(run, other.arrives) {
