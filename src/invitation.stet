@@ -15,6 +15,7 @@ fn invite(edit plan: Plan, max_steps: Count) -> Effort {
     student_places: max(plan.workshop.student_places - student_offer_count(plan), 0),
   }
 
+  // This is what ties the search's claims to the plan's.
   prove every index, at in waiting {
     stands_for(candidates[index], plan.entries[at].applicant, plan.workshop, nights)
   }
@@ -143,6 +144,7 @@ spec fn has_left(
   }
 }
 
+// A bed is only for open nights, so those are the only ones that need a spare bed.
 proof fn room_is_on_open_nights(plan: Plan, applicant: Applicant, nights: [Date]) {
   require every night: Date {
     if capacity(plan.workshop, night) > 0 { nights.has(night) }
@@ -159,6 +161,7 @@ proof fn room_is_on_open_nights(plan: Plan, applicant: Applicant, nights: [Date]
   }
 }
 
+// What the search found no room for, the plan has no room for either.
 proof fn nothing_more_fits(
   plan: Plan,
   applicant: Applicant,

@@ -1,4 +1,6 @@
 // The problem that the search works on, reduced to numbers: whom to bring, and who gets a bed.
+part selection_lemmas
+
 import ./workshop { Count, Priority, Yen }
 
 // A bed for the nights at `first_night..end_night` of `Resources.beds`, and the cash that its guest
@@ -212,7 +214,7 @@ pub fn Selection.choose(edit self, at: Size, choice: Choice) {
 pub fn Selection.bring(edit self, at: Size, may_have_bed: Bool = true) {
   proved require at < @choices.size
   claim @choices == (old @choices).with_item_at(at, @choices[at])
-  claim not @could_bring(at) and not @could_lodge(at) or not may_have_bed
+  claim if may_have_bed { not @could_bring(at) and not @could_lodge(at) }
   claim if (old @choices)[at] is not :bed {
     every night, beds in @totals.beds_left { beds <= (old @totals.beds_left)[night] }
   }
@@ -277,97 +279,4 @@ fn Totals.score(edit self, candidate: Candidate, at: Size, sign: Int) {
   @priority += sign * candidate.priority
   @people += sign
   @earliness -= sign * at
-}
-
-proof fn one_choice_changes(
-  candidates: [Candidate],
-  choices: [Choice],
-  resources: Resources,
-  at: Int,
-  choice: Choice,
-) {
-  require 0 <= at < choices.size <= candidates.size
-
-  spec changed = choices.with_item_at(at, choice)
-  claim cash_after(candidates, changed, resources) + cash_used(candidates[at], choice)
-    == cash_after(candidates, choices, resources) + cash_used(candidates[at], choices[at])
-  claim every night in 0..resources.beds.size {
-    beds_after(candidates, changed, resources, night) + beds_used(candidates[at], choice, night)
-      == beds_after(candidates, choices, resources, night)
-        + beds_used(candidates[at], choices[at], night)
-  }
-
-  last = choices.size - 1
-  if at < last {
-    one_choice_changes(candidates, choices[..last], resources, at, choice)
-  }
-}
-
-// If all the choices fit, then each fits in what's left after those before it.
-pub proof fn next_choice_fits(
-  candidates: [Candidate],
-  choices: [Choice],
-  resources: Resources,
-  at: Int,
-) {
-  require is_feasible(candidates, choices, resources) and 0 <= at < choices.size
-
-  claim 0
-    <= cash_after(candidates, choices[..at + 1], resources)
-    == cash_after(candidates, choices[..at], resources) - cash_used(candidates[at], choices[at])
-  claim every night in 0..resources.beds.size {
-    0
-      <= beds_after(candidates, choices[..at + 1], resources, night)
-      == beds_after(candidates, choices[..at], resources, night)
-        - beds_used(candidates[at], choices[at], night)
-  }
-
-  // The later choices only use up more.
-  fewer_choices_leave_more(candidates, choices[..at + 1], choices, resources)
-}
-
-proof fn fewer_choices_leave_more(
-  candidates: [Candidate],
-  fewer: [Choice],
-  choices: [Choice],
-  resources: Resources,
-) {
-  require fewer.size <= choices.size <= candidates.size
-  require every at, choice in fewer { choice is :wait or choice == choices[at] }
-  decreases choices.size
-
-  claim cash_after(candidates, fewer, resources) >= cash_after(candidates, choices, resources)
-  claim every night in 0..resources.beds.size {
-    beds_after(candidates, fewer, resources, night)
-      >= beds_after(candidates, choices, resources, night)
-  }
-
-  if choices.size > 0 {
-    last = choices.size - 1
-    if fewer.size > last {
-      fewer_choices_leave_more(candidates, fewer[..last], choices[..last], resources)
-    } else {
-      fewer_choices_leave_more(candidates, fewer, choices[..last], resources)
-    }
-  }
-}
-
-// A selection that has only some of another's choices has enough for any of the rest.
-pub proof fn has_enough_for_the_rest(some_of: Selection, whole: Selection, at: Int) {
-  require is_same_problem(some_of, whole)
-  require every index, choice in some_of.choices {
-    choice is :wait or choice == whole.choices[index]
-  }
-
-  require 0 <= at < some_of.choices.size and some_of.choices[at] is :wait
-
-  claim some_of.has_enough_for(at, whole.choices[at])
-
-  one_choice_changes(whole.candidates, some_of.choices, whole.resources, at, whole.choices[at])
-  fewer_choices_leave_more(
-    whole.candidates,
-    some_of.choices.with_item_at(at, whole.choices[at]),
-    whole.choices,
-    whole.resources,
-  )
 }
