@@ -148,7 +148,11 @@ fn has_earlier_rows(way: [Invitation], other: [Invitation]) -> Bool {
   is_earlier
 }
 
-// No way to invite people scores higher, or scores the same with earlier rows.
+fn guests(way: [Invitation]) -> List<Invitation> {
+  way.filter(each => each.award.from < each.award.to)
+}
+
+// No way to invite people scores higher, or scores the same with earlier rows or earlier guests.
 fn expect_best(before: Plan, outcome: support.Outcome) {
   expect outcome.effort.is_best
   chosen = invitations(before, outcome.plan)
@@ -157,6 +161,10 @@ fn expect_best(before: Plan, outcome: support.Outcome) {
     way_score = score(before, way)
     expect way_score <= chosen_score
     expect way_score < chosen_score or not has_earlier_rows(way, chosen)
+    expect way_score < chosen_score
+      or way.map(each => each.row) != chosen.map(each => each.row)
+      or guests(way).size != guests(chosen).size
+      or not has_earlier_rows(guests(way), guests(chosen))
   }
 }
 

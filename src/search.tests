@@ -34,6 +34,16 @@ test "a tie goes to the earlier candidates" {
   expect choices == List.filled(2, Choice.cash) + List.filled(8, Choice.wait)
 }
 
+test "a tie for a bed goes to the earlier candidate" {
+  twin = candidate(5, 60, nights(0, 1, 40))
+
+  // The greedy start takes one of these, so it's the search that has to choose between the twins.
+  others = List.filled(each(1..16), candidate(9, 61))
+  resources = Resources { cash: 100, beds: [1], student_places: 0 }
+  (choices, _) = search(others + [twin, twin], resources, 100_000)
+  expect choices == List.filled(others.size, Choice.wait) + [Choice.bed, Choice.cash]
+}
+
 test "with no candidates there's nothing to improve" {
   (choices, effort) = search([], only_cash(100), 100)
   expect choices.is_empty() and effort.is_best

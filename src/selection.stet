@@ -22,6 +22,8 @@ pub data Merit {
   cash_left: Int,
   // The sum of the chosen candidates' positions, negated, so that a tie goes to the earlier one.
   earliness: Int,
+  // The same for those who have a bed.
+  guest_earliness: Int,
 }
 
 pub Merit is Ordered
@@ -47,6 +49,7 @@ pub type Totals {
   priority: Int = 0,
   people: Int = 0,
   earliness: Int = 0,
+  guest_earliness: Int = 0,
 }
 
 // Every bed is for nights that the resources list, and never adds to the cash that its guest needs.
@@ -169,6 +172,7 @@ pub fn Selection.merit(self) -> Merit {
     people: @totals.people,
     cash_left: @totals.cash_left,
     earliness: @totals.earliness,
+    guest_earliness: @totals.guest_earliness,
   }
 }
 
@@ -271,12 +275,13 @@ fn Totals.tally(edit self, candidate: Candidate, at: Size, choice: Choice, sign:
     }
   }
 
-  @score(candidate, at, sign)
+  @score(candidate, at, choice, sign)
 }
 
-fn Totals.score(edit self, candidate: Candidate, at: Size, sign: Int) {
+fn Totals.score(edit self, candidate: Candidate, at: Size, choice: Choice, sign: Int) {
   if candidate.is_student { @students += sign }
   @priority += sign * candidate.priority
   @people += sign
   @earliness -= sign * at
+  if choice is :bed { @guest_earliness -= sign * at }
 }
