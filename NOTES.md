@@ -16,12 +16,14 @@
 5. When someone declines, nobody else loses a yen or a night that they were offered.
 6. Someone who has declined is never made another offer.
 7. Nobody is left waiting whom the leftovers could have brought, before they went to top-ups.
+8. A bed is only for nights of its guest's stay.
+9. A saved plan reads back with the same offers and declines.
 
 ## Other rules
 - Someone whose minimum is 0, or whose own funding covers their costs, gets no offer or top-up, isn't on the waiting list, and doesn't fill a student place.
 - A minimum above the applicant's costs less their own funding is taken for a mistake. Like a blank or repeated name, it stops the whole allocation.
 - Names are compared without regard to case or to spaces around them.
 - A bed may be worth more than the applicant's gap, and then comes with no cash. Nobody whose hotel price is 0 gets one.
-- A freed bed that no new offer takes goes to someone who holds cash alone, highest priority first, unless their cash already pays for those nights.
+- A freed bed that no new offer takes goes to someone who holds cash alone, highest priority first and then the earlier row, unless their cash already pays for those nights.
 - Someone on the waiting list may decline too. Declining twice changes nothing, and a decline can't be undone.
 - The command exits with 1 if it refuses a file's contents or a name, with 2 for a wrong option or a file that it can't read or write, and with 3 if the report was lost. The plan is saved before the report is printed.

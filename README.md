@@ -30,7 +30,7 @@ The applicants are CSV in UTF-8, with all of these columns. Others are ignored. 
 | minimum | The least support, in cash and lodging, with which they can come. If it's empty, it's their costs less their own funding |
 
 ## How it chooses
-1. It searches for whom to bring, and who gets a bed, counting each person at their minimum. It wants the reserved student places filled, then the highest total priority, then the most people, and then the least cash spent. Ties favor earlier rows.
+1. It searches for whom to bring, and who gets a bed, counting each person at their minimum. It wants the reserved student places filled, then the highest total priority, then the most people, and then the least cash spent. Ties favor earlier rows, first for an offer and then for a bed.
 2. Leftover cash pays the same fraction of what each of them would still pay from their own pocket.
 3. After a decline, the offers that were made stay, and both steps run again on what's free.
 
@@ -48,19 +48,37 @@ src/support.stet is the entry point, and src/workshop.stet has the types that it
     for applicant in support.waiting_list(second) { Console.print("{applicant.name} is waiting") }
 
 ## What's proved
-These hold for every plan that the library returns:
+The claims are stated in the terms of src/terms.stet, which work from the application's own figures and not from the code's helpers. They're about calls that return. Names count as the same if the `unicode` library's `name_key` says so.
+
+Of every plan, including one that's read from a file:
 - Each offer's cash and bed together reach the applicant's minimum.
 - No offer is worth more than the applicant's costs. One that has cash isn't worth more than their costs less their own funding.
+- A bed is only for nights of its guest's stay.
 - The cash is within the budget, and each night's guests are within its beds.
-- Reallocating takes no cash or bed from anyone but those who decline, and they get no further offer. Finding them by name is only tested.
+- Unless they've declined, those whose minimum is above 0, and only those, have an offer or are waiting.
+- `waiting_list` has just those who are waiting, with the highest priority first.
 
-Each offer is checked at run time as it enters a plan, including a plan that's read from a file. The proof is that those checks keep the rules, and that nothing gets around them. If the search proposed a bad offer, the program would stop without saving.
+Of `allocate` and `decline`, however few steps they're given:
+- `allocate` only refuses applications that have a blank or repeated name, too high a minimum, or figures too large to add up, and always refuses those. `decline` refuses just when a name matches nobody.
+- Everyone who's named in a decline has declined, and nobody else loses a yen or a night. Whoever has declined gets no further offer.
+- Each new offer starts at the person's minimum. It has a bed for their longest run of open nights, unless that bed is taken or would save them nothing.
+- Nobody is left waiting whom the cash and beds that were then left, before any top-up, could have brought. So if the budget covers the minimum of anyone who needs support, `allocate` makes an offer.
+- Cash is only left over if nobody with an offer has anything more to pay.
+- The search never overdraws the cash or a night's beds, and the plan never refuses an offer that it chose, or a top-up.
 
-It's also proved that the shares for a top-up add up to all the leftover cash, or to all that's needed if that's less.
+Of the saved plan:
+- Every plan reads back from its file with the same workshop, applicants, offers and declines.
+- `allocate --save` writes the plan that the library returned, and only to a new file. What `decline` saves keeps the rule about declines above, compared with the plan that it read. `show` writes no file.
+
+## What's checked at run time
+A plan file may have been edited, so its applicants and each of its offers are checked as it's read. It's proved that those checks keep the rules of every plan. They can't tell that an offer was changed by hand to another that's allowed.
+
+Sums and indexes that aren't proved safe are checked as they run. If one failed, the command would stop without saving.
 
 ## What's only tested
-- The search proposes no bad offer, keeps to its steps, and leaves nobody waiting whom the leftovers could bring.
+- No such check fails, even with huge figures or 10,000 applicants. The search ends, and keeps to its steps.
+- The search's choice is the best there is on small workshops, including how it breaks ties, and is within 0.5% of the best total priority on ten workshops of 100 applicants. A search that didn't finish may not have favored the earlier rows.
 - It fills at least the student places that cash alone could fill.
-- Its choice equals an exhaustive search's on small workshops, and is within 0.5% of the best total priority on ten workshops of 100 applicants.
-- Which nights a stay covers, the proportions of top-ups, and the order of the waiting list.
-- Reading, saving and printing, including crashes and two declines at once.
+- Who gets a freed bed and for which nights, and that each share of a top-up is within a yen of its proportion. These are compared with a plain model on drawn workshops, with up to three people declining at once and the plan going through its file each time.
+- Ties on the waiting list stay in the order of their rows.
+- Reading the organizers' files, printing, and that a save is whole despite a crash or two declines at once.
