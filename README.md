@@ -73,7 +73,7 @@ Of the saved plan:
 ## What's checked at run time
 A plan file may have been edited, so its applicants and each of its offers are checked as it's read. It's proved that those checks keep the rules of every plan. They can't tell that an offer was changed by hand to another that's allowed.
 
-Sums and indexes that aren't proved safe are checked as they run. If one failed, the command would stop without saving.
+Sums and indexes that aren't proved safe are checked as they run. If one failed during an allocation, the command would stop without saving.
 
 ## What's only tested
 - No such check fails, even with huge figures or 10,000 applicants. The search ends, and keeps to its steps.
