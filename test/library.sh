@@ -5,12 +5,53 @@ set -e
 stet new . tool empty
 stet add "$(dirname "$0")/../src" travel/support
 
+# It names each type and failure that a caller meets, and keeps a plan from one call to the next.
 cat > src/main.stet <<'END'
-import travel/support
-import travel/support/workshop { Workshop }
+import time { Date }
+import travel/support { Effort, UnknownName }
+import travel/support/mistakes { Mistake }
+import travel/support/offer { Offer }
+import travel/support/plan { Plan }
+import travel/support/plan_file
+import travel/support/workshop { Applicant, Stay, Workshop }
 
-fn main() { Console.print("{support.allocate(Workshop { budget: 100 }, []).plan.cash_left}") }
+fn person(name: Str) -> Applicant {
+  day = Date { year: 2027, month: 3, day: 1 }
+  stay = Stay { arrives: day, departs: day }
+  Applicant { name, priority: 1, stay, travel_cost: 60, hotel_per_night: 0 }
+}
+
+fn print_offer(name: Str, offer: Offer) { Console.print("{name}: {offer.cash}") }
+
+fn print_plan(plan: Plan, effort: Effort) {
+  for entry in plan.entries {
+    if entry.status is :offered(offer) { print_offer(entry.applicant.name, offer) }
+  }
+
+  for applicant in support.waiting_list(plan) { Console.print("{applicant.name} is waiting") }
+  Console.print("best: {effort.is_best}")
+}
+
+fn main() {
+  workshop = Workshop { budget: 100 }
+  first = support.allocate(workshop, [person("Aiko"), person("Bo")])
+  print_plan(first.plan, first.effort)
+
+  second = support.decline(plan_file.decode(plan_file.encode(first.plan)), ["Aiko"])
+  print_plan(second.plan, second.effort)
+
+  _ = support.allocate(workshop, [person("")]) catch Mistake(e) { Console.print("{e.problem}") }
+  _ = support.decline(first.plan, ["Zed"]) catch UnknownName(e) { Console.print("{e}") }
+}
 END
 
 stet run > out
-echo 100 | diff - out
+diff - out <<END
+Aiko: 60
+Bo is waiting
+best: true
+Bo: 60
+best: true
+blank_name
+no applicant is named "Zed"
+END
