@@ -37,7 +37,10 @@ The applicants are CSV in UTF-8, with all of these columns. Others are ignored. 
 The report says whether the search finished, as it usually does for up to 20 applicants. If it didn't, you get the best that it found. The same input always gives the same offers.
 
 ## The library
-src/support.stet is the entry point, and src/workshop.stet has the types that it takes. It uses no files, clock or network.
+To use it in another Stet project, run `stet add DIR/src travel/support` there, where DIR is this folder. `support` is the entry point, `workshop` has the types that it takes, and `plan_file` turns a plan into JSON and back. It uses no files, clock or network.
+
+    import travel/support
+    import travel/support/workshop { Applicant, Stay, Workshop }
 
     first = support.allocate(workshop, applicants).plan
     second = support.decline(first, ["Amara Okafor"]).plan

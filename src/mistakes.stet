@@ -1,5 +1,7 @@
 // Finds mistakes in the applications. An offer can't be taken back, so a mistake stops the whole
 // allocation, and doesn't just leave one person out of it.
+pub module
+
 import unicode
 import ./terms { is_same_name, needed, real_costs, unfunded }
 import ./workshop { Applicant }
@@ -34,7 +36,7 @@ spec fn total_figures(applicants: [Applicant]) -> Int {
 }
 
 // Once this has passed, any sum of the applicants' costs or priorities fits in an Int.
-pub fn check_applicants(applicants: [Applicant]) {
+pub fn check_applicants(applicants: [Applicant]) fails Mistake {
   claim succeeds == has_no_mistakes(applicants)
 
   var names = Set<Text>(), total = 0

@@ -1,4 +1,6 @@
 // One offer to one person, and the rules about its size.
+pub module
+
 import time { Date }
 import ./terms { covers, is_suitable, nights_in }
 import ./workshop { Applicant, Stay, Yen }

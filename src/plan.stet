@@ -1,7 +1,9 @@
 // Who has been offered what. This module is the only one that can change a Plan, and it refuses any
 // offer that would break a rule, so the code that chooses offers needn't be trusted.
+pub module
+
 import time { Date }
-import ./mistakes { has_no_mistakes }
+import ./mistakes { Mistake, has_no_mistakes }
 import ./offer { Offer }
 import ./terms { bed_worth, capacity, covers, is_suitable, needed, real_costs }
 import ./workshop { Applicant, Count, Stay, Workshop, Yen }
@@ -135,7 +137,7 @@ pub fn Entry.has_bed_on(self, night: Date) -> Bool {
 }
 
 // A plan with no offers yet.
-pub fn Plan.new(workshop: Workshop, applicants: [Applicant]) -> Plan {
+pub fn Plan.new(workshop: Workshop, applicants: [Applicant]) -> Plan fails Mistake {
   claim succeeds == has_no_mistakes(applicants)
   claim if succeeds { result.is_for(workshop, applicants) }
   claim if succeeds {
@@ -190,7 +192,7 @@ pub fn Plan.refusal(self, at: Size, offer: Offer) -> Refusal? {
 }
 
 // Makes an offer to the applicant at this position, or improves the one that they have.
-pub fn Plan.make_offer(edit self, at: Size, offer: Offer) {
+pub fn Plan.make_offer(edit self, at: Size, offer: Offer) fails Refusal {
   claim succeeds == (old self).allows(at, offer)
   claim if fails { identical(self, old self) }
   claim if succeeds { only_status_changed(self, old self, at, :offered(offer)) }

@@ -1,5 +1,8 @@
 // A plan as JSON, which keeps its offers from one run to the next.
+pub module
+
 import json { Json }
+import ./mistakes { Mistake }
 import ./plan { Entry, Plan, Refusal, promised_bed, promised_cash }
 import ./workshop { Workshop }
 
@@ -20,7 +23,7 @@ pub fn encode(plan: Plan) -> Text {
 }
 
 // Every offer is made again, so a file that was edited by hand is refused if it breaks a rule.
-pub fn decode(contents: [u8]) -> Plan {
+pub fn decode(contents: [u8]) -> Plan fails json.Error | Mistake | BadOffer {
   claim every plan: Plan {
     if is_file_of(contents, plan) { succeeds and is_same_plan(result, plan) }
   }

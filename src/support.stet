@@ -1,18 +1,22 @@
 // The library's entry point. It shares a workshop's travel money and beds among its applicants.
+pub module
+
 part invitation
 
 import time { Date }
 import unicode
-import ./mistakes { has_no_mistakes }
+import ./mistakes { Mistake, has_no_mistakes }
 import ./offer { Offer }
 import ./plan { Plan, guest_count, honors, only_adds_to, only_tops_up, promised_bed }
-import ./search { Effort }
+import ./search
 import ./selection {
   Candidate, Choice, Lodging, Resources, beds_after, beds_used, cash_after, cash_used,
 }
 import ./terms { capacity, cash_needed, covers, is_bed_for, is_same_name, needed }
 import ./top_up
 import ./workshop { Applicant, Count, Stay, Workshop, is_in_order }
+
+pub type Effort = search.Effort
 
 pub const default_steps = 5_000_000
 
@@ -24,12 +28,12 @@ UnknownName is Shown {
   fn text(self) -> Text { "no applicant is named \"{@name}\"" }
 }
 
-// Makes the first offers. Fails with a `mistakes.Mistake` if an application has one.
+// Makes the first offers. Fails if an application has a mistake in it.
 pub fn allocate(
   workshop: Workshop,
   applicants: [Applicant],
   max_steps: Count = default_steps,
-) -> Outcome {
+) -> Outcome fails Mistake {
   claim succeeds == has_no_mistakes(applicants)
   claim if succeeds { result.plan.is_for(workshop, applicants) }
   claim if succeeds {
@@ -53,7 +57,8 @@ pub fn allocate(
 
 // Records that these people aren't coming, and reallocates what they held. Fails with `UnknownName`
 // if one of them never applied.
-pub fn decline(plan: Plan, names: [Text], max_steps: Count = default_steps) -> Outcome {
+pub fn decline(plan: Plan, names: [Text], max_steps: Count = default_steps) -> Outcome
+    fails UnknownName {
   claim succeeds == every name in names {
     any entry in plan.entries { is_same_name(entry.applicant.name, name) }
   }

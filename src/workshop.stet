@@ -1,4 +1,6 @@
 // What the organizers supply: their resources, and the people who have applied for them.
+pub module
+
 import json { Json }
 import time { Date }
 import ./terms { capacity, covers, is_bed_for, is_open_run }
