@@ -25,6 +25,23 @@ test "a reserved place goes to a student, ahead of a higher priority" {
     == [Status.waiting, offered(100)]
 }
 
+test "reserved places are filled when that takes the right beds for the right students" {
+  // Five far students and five near ones in beds, and five near ones in hotels, use every yen.
+  far = List.filled_by(15, n => person("far {n}", 150_000, hotel: 20_000, is_student: true))
+  near = List.filled_by(10, n => person("near {n}", 50_000, hotel: 15_000, is_student: true))
+  others = List.filled_by(10, n => person("other {n}", 20_000, hotel: 20_000, priority: 9))
+  workshop = workshop_with(1_400_000, [10, 10], student_places: 15)
+  expect student_offer_count(allocate(workshop, far + near + others).plan) == 15
+}
+
+test "beds that save next to nothing don't cost a reserved place that cash alone could fill" {
+  guest = person("", 0, hotel: 5, minimum: 3, priority: 9, is_student: true, departs: 5)
+  guests = ["Aiko", "Bo"].map(name => Applicant { ..guest, name })
+  locals = ["Chen", "Dev", "Eve"].map(name => person(name, 1, is_student: true))
+  workshop = workshop_with(3, [1, 1, 1, 1], student_places: 3)
+  expect student_offer_count(allocate(workshop, guests + locals, max_steps: 0).plan) == 3
+}
+
 test "the waiting list is in order of priority, and leaves out those who need nothing" {
   outcome = allocate(workshop_with(0), [
     person("Aiko", 10, priority: 2),
