@@ -4,7 +4,7 @@ import ./plan { Entry, Plan }
 import ./plan_file
 import ./samples { march, person, workshop_with }
 import ./support
-import ./workshop { Applicant, Count, Workshop }
+import ./workshop { Applicant, Count, Workshop, Yen }
 
 const last_day = 6
 const top_priority = 5
@@ -325,10 +325,79 @@ test "no reserved place is empty that cash alone could fill" (seed: u32, steps: 
   workshop = random_workshop(edit rng, 12)
   applicants = random_applicants(edit rng, 20)
   needs = applicants.filter(each => each.is_student).map(needed).filter(need => need > 0).sorted()
-  entries = support.allocate(workshop, applicants, steps).plan.entries
-  filled = entries.count(entry => entry.applicant.is_student and award_of(entry) is not none)
+  filled = students_invited(workshop, applicants, steps)
   expect filled >= min(workshop.student_places, needs.size)
     or needs[..filled + 1].sum() > workshop.budget
+}
+
+test "a budget that's just enough for the cheapest students fills their places" (seed: u32) {
+  var rng = random.new(seed)
+  dearest = each(4, 40)
+  students = List.filled_by(20, number => {
+    travel = 1 + rng.below(dearest)
+    person(
+      "{number}",
+      travel,
+      hotel: rng.below(2),
+      minimum: travel,
+      priority: rng.below(9),
+      is_student: true,
+      departs: 6,
+    )
+  })
+
+  places = rng.below(students.size + 1)
+  budget = students.map(needed).sorted()[..places].sum()
+  workshop = workshop_with(budget, List.filled(5, rng.below(3)), places)
+  expect students_invited(workshop, students, 0) >= places
+}
+
+fn students_invited(workshop: Workshop, applicants: [Applicant], steps: Count) -> Int {
+  entries = support.allocate(workshop, applicants, steps).plan.entries
+  entries.count(entry => entry.applicant.is_student and award_of(entry) is not none)
+}
+
+// The least cash that brings this many people who all stay for the same five nights, by dynamic
+// programming.
+fn least_cash_for(count: Size, applicants: [Applicant], beds: Size) -> Int {
+  // The least cash for each number of people, with at most each number of beds.
+  too_much = applicants.sum(needed) + 1
+  var cheapest = List.filled(beds + 1, [0] + List.filled(count, too_much))
+  for applicant in applicants {
+    alone = needed(applicant)
+    lodged = max(alone - 5 * applicant.hotel_per_night, 0)
+    for used in reverse 0..=beds {
+      for people in reverse 1..=count {
+        var least = min(cheapest[used][people], cheapest[used][people - 1] + alone)
+        if used > 0 { least = min(least, cheapest[used - 1][people - 1] + lodged) }
+        cheapest[used][people] = least
+      }
+    }
+  }
+
+  cheapest[beds][count]
+}
+
+test "on shared dates, every place is filled that cash and beds could fill" (seed: u32, steps: u8) {
+  var rng = random.new(seed)
+  applicants = List.filled_by(60, number => {
+    travel = 10_000 * (1 + rng.below(25))
+    person(
+      "{number}",
+      travel,
+      hotel: 4_000 * rng.below(4),
+      minimum: if rng.chance(0.3) { some(Yen(1 + rng.below(travel))) } else { none },
+      priority: rng.below(100),
+      is_student: number % 2 == 0,
+      departs: 6,
+    )
+  })
+
+  affordable = 1 + rng.below(30)
+  beds = rng.below(15)
+  budget = least_cash_for(affordable, applicants.filter(each => each.is_student), beds)
+  workshop = workshop_with(budget, List.filled(5, beds), affordable + rng.below(3))
+  expect students_invited(workshop, applicants, steps) >= affordable
 }
 
 // The highest total priority when everyone stays for the same five nights, by dynamic programming.
