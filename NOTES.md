@@ -3,7 +3,7 @@
 ## Open questions about the spec
 - **What is the "stated minimum gap"?** It's read as a figure that the applicant gives: the least support with which they can come. If they give none, it's all of their costs less their own funding.
 - **May a top-up replace someone's own funding?** No. Cash stops at what their own funding and their bed leave unpaid, so nobody is paid twice for one cost.
-- **What is a place reserved for students?** The spec has no total number of places, so it's read as "at least this many offers go to students". If that can't be done, as many as can be are filled, and the rest of the money goes to others.
+- **What is a place reserved for students?** The spec has no total number of places, so it's read as "at least this many offers go to students". If that can't be done, as many as can be are filled, and the rest of the money goes to others. When the students' dates differ, a search that doesn't finish may miss a way to fill one more.
 - **What makes a set of offers "strong"?** Its total priority. So two people with modest needs can displace one with a higher score and a dear flight, and a freed offer needn't go to the top of the waiting list.
 - **Can a bed be shared out night by night?** No. A guest gets the longest unbroken run of their nights on which the guesthouse has beds, or no bed. That can leave a bed empty, but nobody moves out to make room for someone else.
 - **Should leftovers be held back for the waiting list?** No, they top up offers at once, and can't be taken back. So two declines that are recorded together may fund someone whom they wouldn't one at a time.

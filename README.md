@@ -81,7 +81,7 @@ Sums and indexes that aren't proved safe are checked as they run. If one failed 
 ## What's only tested
 - No such check fails, even with huge figures or 10,000 applicants. The search ends, and keeps to its steps.
 - The search's choice is the best there is on small workshops, including how it breaks ties, and is within 0.5% of the best total priority on ten workshops of 100 applicants. A search that didn't finish may not have favored the earlier rows.
-- It fills at least the student places that cash alone could fill.
+- However few steps it's given, it fills at least the student places that cash alone could fill. If the students all have the same dates, it fills as many as cash and beds together could.
 - Who gets a freed bed and for which nights, and that each share of a top-up is within a yen of its proportion. These are compared with a plain model on drawn workshops, with up to three people declining at once and the plan going through its file each time.
 - Ties on the waiting list stay in the order of their rows.
 - Reading the organizers' files, printing, and that a save is whole despite a crash or two declines at once.

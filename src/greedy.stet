@@ -25,6 +25,15 @@ pub fn best_start(candidates: [Candidate], resources: Resources) -> Selection {
     }
   }
 
+  // If no price fills the reserved places, it may take the right beds for the right students.
+  students = positions(candidates).filter(at => candidates[at].is_student)
+  if best.totals.students < min(students.size, resources.student_places) {
+    var selection = Selection(candidates, resources)
+    take_cheapest_students(edit selection, students)
+    selection.fill(by_priority_per_yen(candidates, candidate => candidate.least_cash()))
+    if selection.merit() > best.merit() { best = selection }
+  }
+
   best
 }
 
@@ -59,9 +68,45 @@ fn take_in_order(edit selection: Selection, student_order: [Size], order: [Size]
   selection.fill(order)
 }
 
+// Fills the reserved places one at a time, each for the least extra cash. That may mean moving the
+// guest who saves the least to a hotel. If the students share their dates, no way fills more.
+fn take_cheapest_students(edit selection: Selection, students: [Size]) {
+  proved require every at in students { at < selection.candidates.size }
+  claim is_same_problem(selection, old selection)
+
+  for _ in 0..min(students.size, selection.resources.student_places) {
+    var with_move = copy selection
+    guests = students.filter(at => selection.choices[at] is :bed)
+    if guests.min_by(at => saving(selection.candidates[at])) is some(guest) {
+      with_move.bring(guest, may_have_bed: false)
+    }
+
+    bring_cheapest(edit selection, students)
+    bring_cheapest(edit with_move, students)
+    if thrift(with_move) > thrift(selection) { selection = with_move }
+  }
+}
+
+fn bring_cheapest(edit selection: Selection, students: [Size]) {
+  proved require every at in students { at < selection.candidates.size }
+  claim is_same_problem(selection, old selection)
+
+  cheapest = students.filter(at => selection.choices[at] is :wait).min_by(at => {
+    candidate = selection.candidates[at]
+    if selection.can_afford(at, :bed) { candidate.least_cash() } else { candidate.cash }
+  })
+
+  if cheapest is some(at) { selection.bring(at) }
+}
+
+// More students are better, and then more cash left over.
+fn thrift(selection: Selection) -> (Int, Int) {
+  (selection.totals.students, selection.totals.cash_left)
+}
+
 // A price at which beds are free, one at which cash alone counts, and a spread of those between.
 fn night_prices(candidates: [Candidate]) -> List<Yen> {
-  savings = candidates.map(nightly_saving).filter(saving => saving > 0).sorted()
+  savings = candidates.map(nightly_saving).filter(each => each > 0).sorted()
   var prices: List<Yen> = [0]
   if savings.is_empty() { return prices }
 
@@ -73,10 +118,13 @@ fn night_prices(candidates: [Candidate]) -> List<Yen> {
   prices
 }
 
+// The cash that a bed would save.
+fn saving(candidate: Candidate) -> Yen { candidate.cash - candidate.least_cash() }
+
 // The cash that a bed would save for each night that it takes up.
 fn nightly_saving(candidate: Candidate) -> Yen {
   lodging = candidate.lodging else return 0
-  (candidate.cash - lodging.cash) / lodging.night_count()
+  saving(candidate) / lodging.night_count()
 }
 
 fn cost(candidate: Candidate, price: Yen) -> Yen {

@@ -39,7 +39,8 @@ test "beds that save next to nothing don't cost a reserved place that cash alone
   guests = ["Aiko", "Bo"].map(name => Applicant { ..guest, name })
   locals = ["Chen", "Dev", "Eve"].map(name => person(name, 1, is_student: true))
   workshop = workshop_with(3, [1, 1, 1, 1], student_places: 3)
-  expect student_offer_count(allocate(workshop, guests + locals, max_steps: 0).plan) == 3
+  expect statuses(allocate(workshop, guests + locals, max_steps: 0))
+    == [offered(0, stay(1, 5)), Status.waiting, offered(1), offered(1), offered(1)]
 }
 
 test "the waiting list is in order of priority, and leaves out those who need nothing" {
