@@ -37,6 +37,12 @@ test "an edit that breaks a rule is refused" {
   }
 }
 
+test "a status that doesn't go with the applicant's minimum is refused" {
+  saved = encode(sample_plan())
+  (was, now) = each((`"waiting"`, `"self_funded"`), (`"self_funded"`, `"waiting"`))
+  expect decode(saved.replace(was, now)) fails _
+}
+
 test "a damaged file is refused, or is still within its budget" (position: u16, byte: u8) {
   var saved = encode(sample_plan()).into_bytes()
   saved[position % saved.size] = byte
