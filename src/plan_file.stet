@@ -28,6 +28,9 @@ pub fn decode(contents: [u8]) -> Plan fails json.Error | Mistake | BadOffer {
     if is_file_of(contents, plan) { succeeds and is_same_plan(result, plan) }
   }
 
+  // Nothing in a file is changed or passed over as it's read.
+  claim if succeeds { is_file_of(contents, result) }
+
   restore(json.decode_saved<SavedPlan>(contents))
 }
 
@@ -46,6 +49,10 @@ pub spec fn is_same_plan(a: Plan, b: Plan) -> Bool {
 pub proof fn reads_back(plan: Plan) { claim is_same_plan(decode(encode(plan)), plan) }
 
 fn restore(saved: SavedPlan) -> Plan {
+  claim if succeeds {
+    identical(result.workshop, saved.workshop) and holds(saved, result)
+  }
+
   claim every original: Plan {
     if holds(saved, original) { succeeds and is_same_plan(result, original) }
   }
