@@ -70,11 +70,11 @@ Of `allocate` and `decline`, however few steps they're given:
 - The search never overdraws the cash or a night's beds, and the plan never refuses an offer that it chose, or a top-up.
 
 Of the saved plan:
-- Every plan reads back from its file with the same workshop, applicants, offers and declines.
+- Every plan reads back from its file with the same workshop, applicants, offers and declines. A file that's accepted is read just as it stands.
 - `allocate --save` writes the plan that the library returned, and only to a new file. What `decline` saves keeps the rule about declines above, compared with the plan that it read. `show` writes no file.
 
 ## What's checked at run time
-A plan file may have been edited, so its applicants and each of its offers are checked as it's read. It's proved that those checks keep the rules of every plan. They can't tell that an offer was changed by hand to another that's allowed.
+A plan file may have been edited, so its applicants, their statuses and each of its offers are checked as it's read. It's proved that those checks keep the rules of every plan. They can't tell that an offer was changed by hand to another that's allowed.
 
 Sums and indexes that aren't proved safe are checked as they run. If one failed during an allocation, the command would stop without saving.
 

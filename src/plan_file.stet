@@ -16,6 +16,13 @@ BadOffer is Shown {
   fn text(self) -> Text { "the offer to \"{@name}\" {@refusal.message}" }
 }
 
+// They're marked as self-funded though they need support, or as waiting though they need none.
+pub data BadStatus { name: Text }
+
+BadStatus is Shown {
+  fn text(self) -> Text { "the status of \"{@name}\" doesn't go with their minimum" }
+}
+
 pub fn encode(plan: Plan) -> Text {
   claim is_file_of(result, plan)
 
@@ -23,7 +30,7 @@ pub fn encode(plan: Plan) -> Text {
 }
 
 // Every offer is made again, so a file that was edited by hand is refused if it breaks a rule.
-pub fn decode(contents: [u8]) -> Plan fails json.Error | Mistake | BadOffer {
+pub fn decode(contents: [u8]) -> Plan fails json.Error | Mistake | BadOffer | BadStatus {
   claim every plan: Plan {
     if is_file_of(contents, plan) { succeeds and is_same_plan(result, plan) }
   }
@@ -64,11 +71,7 @@ fn restore(saved: SavedPlan) -> Plan {
       plan.entries[later].status is :waiting | :self_funded
     }
 
-    invariant every original: Plan {
-      if holds(saved, original) {
-        every done in 0..at { plan.entries[done] == saved.entries[done] }
-      }
-    }
+    invariant every done in 0..at { plan.entries[done] == saved.entries[done] }
 
     match entry.status {
       :offered(offer) => {
@@ -83,7 +86,9 @@ fn restore(saved: SavedPlan) -> Plan {
         }
       }
       :declined => plan.withdraw(at)
-      :waiting | :self_funded => {}
+      :waiting | :self_funded => if entry.status != plan.entries[at].status {
+        fail BadStatus { name: entry.applicant.name }
+      }
     }
   }
 

@@ -39,8 +39,8 @@ test "an edit that breaks a rule is refused" {
 
 test "a status that doesn't go with the applicant's minimum is refused" {
   saved = encode(sample_plan())
-  (was, now) = each((`"waiting"`, `"self_funded"`), (`"self_funded"`, `"waiting"`))
-  expect decode(saved.replace(was, now)) fails _
+  expect decode(saved.replace(`"waiting"`, `"self_funded"`)) fails BadStatus { name: "Chen" }
+  expect decode(saved.replace(`"self_funded"`, `"waiting"`)) fails BadStatus { name: "Dev" }
 }
 
 test "a damaged file is refused, or is still within its budget" (position: u16, byte: u8) {
