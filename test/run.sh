@@ -16,3 +16,14 @@ grep -q '^佐藤 愛子 .*¥100,000  2027-03-01 to 2027-03-02' out
 "$PROGRAM" show plan.json > out
 grep -q '^Bo .*¥80,000  2027-03-01 to 2027-03-02' out
 grep -q '^Declined: 佐藤 愛子$' out
+
+# If nobody is reading the report, the decline is still saved, and the command says what was lost.
+mkfifo pipe
+exec 3<> pipe 4> pipe 3<&-
+status=0
+"$PROGRAM" decline plan.json Bo >&4 2> err || status=$?
+echo "exit code $status"
+test $status = 3
+grep -q 'the report was lost' err
+"$PROGRAM" show plan.json > out
+grep -q '^Declined: 佐藤 愛子; Bo$' out
