@@ -114,6 +114,6 @@ fn main() -> u8 {
     }
   }
 
-  io.with_stdout(add => add(output)) catch e { return complain(3, "the report was lost: {e}") }
+  io.write_stdout(output) catch e { return complain(3, "the report was lost: {e}") }
   0
 }
