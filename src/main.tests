@@ -60,6 +60,16 @@ test "bad input is explained, and nothing is saved" with scenarios {
   })
 }
 
+test "a file that isn't UTF-8 is refused for its contents" with scenarios {
+  with_tool(() => {
+    shift_jis: List<u8> = [0x8d, 0xb2, 0x93, 0xa1]
+    write_file("sjis", shift_jis)
+    expect run_command(each("allocate w.json sjis", "allocate sjis a.csv"))
+      == failure(1, `"sjis": it isn't UTF-8 text`)
+    expect run_command(each("show sjis", "decline sjis Aiko")).exit_code == 1
+  })
+}
+
 test "whatever fails, allocate saves a whole plan or none" with scenarios {
   with_tool(() => check_all_or_nothing("allocate w.json a.csv --save plan", reads: ["show plan"]))
 }
