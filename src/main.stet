@@ -110,7 +110,7 @@ fn main() -> u8 {
   output = run(command) catch e {
     return match e {
       Refused(refused) => complain(1, refused.reason)
-      io.Error(error) => complain(2, "{error}")
+      io.Error(error) => complain(if error.reason is :not_utf8 { 1 } else { 2 }, "{error}")
     }
   }
 
