@@ -87,6 +87,15 @@ test "decline saves the new offers, and lists them first" with scenarios {
   })
 }
 
+test "each command keeps to its steps, and says whether the search finished" with scenarios {
+  with_plan(() => {
+    command = each("allocate w.json a.csv", "decline plan Aiko")
+    expect run_command("{command} --steps 1").stdout
+      .ends_with("The search stopped after 1 step, so a better choice may exist.\n")
+    expect run_command(command).stdout.contains("The search finished in")
+  })
+}
+
 test "a decline that fails changes nothing" with scenarios {
   with_plan(() => {
     before = read_file("plan")

@@ -41,6 +41,27 @@ test "the changes leave out offers that are the same" {
   expect describe_changes(first, first) == "New or larger offers: none\n"
 }
 
+test "the changes include an offer that only gained a bed, and one that only gained cash" {
+  first = support.allocate(workshop_with(120, [1, 1]), [
+    person("Aiko", 10, hotel: 90),
+    person("Bo", 100, hotel: 10, minimum: 100),
+    person("Chen", 50, minimum: 10),
+  ]).plan
+  expect describe_changes(first, support.decline(first, ["Aiko"]).plan) == """
+    New or larger offers
+    Name  Student  Priority  Minimum  Cash  Bed                       Own pocket
+    Bo    no              1     ¥100  ¥100  2027-03-01 to 2027-03-03          ¥0
+    Chen  no              1      ¥10   ¥20  -                                ¥30
+
+    """
+}
+
+test "a report tells what's used from what there is" {
+  report = describe(support.allocate(workshop_with(50, [3]), [person("Aiko", 10, hotel: 5)]).plan)
+  expect report.contains("2027-03-01       1     3\n")
+  expect report.contains("Cash: ¥15 offered of ¥50, with ¥35 left\n")
+}
+
 test "a name can't send control characters to the terminal" {
   escape = "{Char(u8(27))}"
   plan = support.allocate(workshop_with(10), [person("A{escape}[2J", each(0, 10, 20))]).plan
