@@ -109,14 +109,17 @@ fn count_before(date: Date, nights: [Date]) -> Size {
   nights.partition_point(night => night.day_number() < date.day_number())
 }
 
-// The candidate needs the same cash as the applicant, and their bed is for the same nights.
+// The candidate has the same standing as the applicant and needs the same cash, and their bed is
+// for the same nights.
 spec fn stands_for(
   candidate: Candidate,
   applicant: Applicant,
   workshop: Workshop,
   nights: [Date],
 ) -> Bool {
-  candidate.cash == needed(applicant)
+  candidate.priority == applicant.priority
+    and candidate.is_student == applicant.is_student
+    and candidate.cash == needed(applicant)
     and (candidate.lodging is none or any bed: Stay { is_bed_for(bed, applicant, workshop) })
     and every bed: Stay {
       if is_bed_for(bed, applicant, workshop) {
