@@ -1,11 +1,11 @@
 # Notes
 
 ## Open questions about the spec
+- **May a guest have a bed for just the nights that are still free?** Today they may not. A guest gets the longest unbroken run of their nights on which the guesthouse has any beds, or no bed. So the night with the fewest beds limits all the others, and adding a bed can cost offers. Take ten people who stay four nights, with ¥50,000 fares, ¥9,000 hotels and a budget of ¥590,000. With 0, 10, 10 and 10 beds, all ten come. With 1, 10, 10 and 10, three wait, while nine beds are empty for three nights. The alternative is to split stays between the guesthouse and a hotel whenever that brings more people, so that more guests would have to move. Until that's decided, try leaving a night with few beds out of `beds`.
 - **What is the "stated minimum gap"?** It's read as a figure that the applicant gives: the least support with which they can come. If they give none, it's all of their costs less their own funding.
 - **May a top-up replace someone's own funding?** No. Cash stops at what their own funding and their bed leave unpaid, so nobody is paid twice for one cost.
 - **What is a place reserved for students?** The spec has no total number of places, so it's read as "at least this many offers go to students". If that can't be done, as many as can be are filled, and the rest of the money goes to others. When the students' dates differ, a search that doesn't finish may miss a way to fill one more.
 - **What makes a set of offers "strong"?** Its total priority. So two people with modest needs can displace one with a higher score and a dear flight, and a freed offer needn't go to the top of the waiting list.
-- **Can a bed be shared out night by night?** No. A guest gets the longest unbroken run of their nights on which the guesthouse has beds, or no bed. That can leave a bed empty, but nobody moves out to make room for someone else.
 - **Should leftovers be held back for the waiting list?** No, they top up offers at once, and can't be taken back. So two declines that are recorded together may fund someone whom they wouldn't one at a time.
 
 ## Rules that must always hold
@@ -15,7 +15,7 @@
 4. No night has more guests than beds.
 5. When someone declines, nobody else loses a yen or a night that they were offered.
 6. Someone who has declined is never made another offer.
-7. Nobody is left waiting whom the leftovers could have brought, before they went to top-ups.
+7. Nobody is left waiting whom the leftovers could have brought, before they went to top-ups. A bed only counts if it's free for their whole run of open nights.
 8. A bed is only for nights of its guest's stay.
 9. A saved plan reads back with the same offers and declines.
 

@@ -34,6 +34,8 @@ The applicants are CSV in UTF-8, with all of these columns. Others are ignored. 
 2. Leftover cash pays the same fraction of what each of them would still pay from their own pocket.
 3. After a decline, the offers that were made stay, and both steps run again on what's free.
 
+A bed is for the longest run of its guest's nights on which the guesthouse has any beds, and never for just a part of that run. So one night with few beds can leave beds empty on the others, as NOTES.md shows.
+
 The report says whether the search finished, as it usually does for up to 20 applicants. If it didn't, you get the best that it found. The same input always gives the same offers.
 
 ## The library
@@ -65,7 +67,7 @@ Of `allocate` and `decline`, however few steps they're given:
 - `allocate` only refuses applications that have a blank or repeated name, too high a minimum, or figures too large to add up, and always refuses those. `decline` refuses just when a name matches nobody.
 - Everyone who's named in a decline has declined, and nobody else loses a yen or a night. Whoever has declined gets no further offer.
 - Each new offer starts at the person's minimum. It has a bed for their longest run of open nights, unless that bed is taken or would save them nothing.
-- Nobody is left waiting whom the cash and beds that were then left, before any top-up, could have brought. So if the budget covers the minimum of anyone who needs support, `allocate` makes an offer.
+- Nobody is left waiting whom the cash and beds that were then left, before any top-up, could have brought. A bed only counts if it's free for that whole run, so someone may wait whom a part of it would have brought. But if the budget covers the minimum of anyone who needs support, `allocate` makes an offer.
 - Cash is only left over if nobody with an offer has anything more to pay.
 - The search never overdraws the cash or a night's beds, and the plan never refuses an offer that it chose, or a top-up.
 
@@ -81,7 +83,7 @@ Sums and indexes that aren't proved safe are checked as they run. If one failed 
 ## What's only tested
 - No such check fails, even with huge figures or 10,000 applicants. The search ends, and keeps to its steps.
 - The search's choice is the best there is on small workshops, including how it breaks ties, and is within 0.5% of the best total priority on ten workshops of 100 applicants. A search that didn't finish may not have favored the earlier rows.
-- However few steps it's given, it fills at least the student places that cash alone could fill. If the students all have the same dates, it fills as many as cash and beds together could.
+- However few steps it's given, it fills at least the student places that cash alone could fill. If the students all have the same dates, it fills as many as cash and beds for whole runs could.
 - Who gets a freed bed and for which nights, and that each share of a top-up is within a yen of its proportion. These are compared with a plain model on drawn workshops, with up to three people declining at once and the plan going through its file each time.
 - Ties on the waiting list stay in the order of their rows.
 - Reading the organizers' files, printing, and that a save is whole despite a crash or two declines at once.

@@ -18,6 +18,14 @@ test "a bed brings someone whom cash alone couldn't" {
   expect statuses(outcome) == [offered(110, stay(2, 4))]
 }
 
+// This is the first open question in NOTES.md, and its answer may change the test.
+test "a guest needs a bed on all of their open nights, so one more bed can mean fewer offers" {
+  applicants = List.filled_by(10, n => person("{n}", 50_000, hotel: 9_000, departs: 5))
+  (first_night, waiting) = each((0, 0), (1, 3))
+  plan = allocate(workshop_with(590_000, [first_night, 10, 10, 10]), applicants).plan
+  expect waiting_list(plan).size == waiting
+}
+
 test "a reserved place goes to a student, ahead of a higher priority" {
   applicants = [person("Aiko", 100, priority: 9), person("Bo", 100, is_student: true)]
   expect statuses(allocate(workshop_with(100), applicants)) == [offered(100), Status.waiting]
