@@ -7,6 +7,8 @@
 - **What is a place reserved for students?** The spec has no total number of places, so it's read as "at least this many offers go to students". If that can't be done, as many as can be are filled, and the rest of the money goes to others. When the students' dates differ, a search that doesn't finish may miss a way to fill one more.
 - **What makes a set of offers "strong"?** Its total priority. So two people with modest needs can displace one with a higher score and a dear flight, and a freed offer needn't go to the top of the waiting list.
 - **Should leftovers be held back for the waiting list?** No, they top up offers at once, and can't be taken back. So two declines that are recorded together may fund someone whom they wouldn't one at a time.
+- **Are "佐藤 愛子" and "佐藤　愛子" one person?** Today they're two, since spaces inside a name and full-width letters count, so someone who applies twice that way can get two offers. The alternative is to refuse the second as a repeated name.
+- **Should a plan keep a record of what was sent?** It only has today's offers. So an offer that's cut by hand to another allowed amount is accepted, and if a decline's report is lost, its list of new or larger offers can't be printed again. The alternative is to keep each round's offers in the file.
 
 ## Rules that must always hold
 1. Every offer is enough for the person to come: its cash and its bed together reach their minimum.
@@ -17,12 +19,13 @@
 6. Someone who has declined is never made another offer.
 7. Nobody is left waiting whom the leftovers could have brought, before they went to top-ups. A bed only counts if it's free for their whole run of open nights.
 8. A bed is only for nights of its guest's stay.
-9. A saved plan reads back with the same offers and declines.
+9. A saved plan reads back with the same offers and declines. A file that breaks a rule is refused, and never mended as it's read.
 
 ## Other rules
 - Someone whose minimum is 0, or whose own funding covers their costs, gets no offer or top-up, isn't on the waiting list, and doesn't fill a student place.
 - A minimum above the applicant's costs less their own funding is taken for a mistake. Like a blank or repeated name, it stops the whole allocation.
 - Names are compared without regard to case or to spaces around them.
+- Between choices that tie, "earlier rows" means the lowest sum of row numbers, so rows 2 and 3 beat rows 1 and 5.
 - A bed may be worth more than the applicant's gap, and then comes with no cash. Nobody whose hotel price is 0 gets one.
 - A freed bed that no new offer takes goes to someone who holds cash alone, highest priority first and then the earlier row, unless their cash already pays for those nights.
 - Someone on the waiting list may decline too. Declining twice changes nothing, and a decline can't be undone.

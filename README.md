@@ -10,7 +10,7 @@ A library, with a small command, that shares a workshop's travel money and guest
     tmp/main decline tmp/plan.json "Amara Okafor"
     tmp/main show tmp/plan.json
 
-`allocate` prints the offers and the waiting list. Try it as often as you like, and add `--save` once you mean to send them. It never replaces a file. `decline` takes one or more names, reallocates what they held, updates the plan, and lists the new or larger offers first. Both take `--steps N`, which is 5,000,000 unless you say, and takes under a second.
+`allocate` prints the offers and the waiting list. Try it as often as you like, and add `--save` once you mean to send them. It never replaces a file. `decline` takes one or more names, reallocates what they held, updates the plan, and lists the new or larger offers first. Both take `--steps N`, which is 5,000,000 unless you say, and takes under a second for a few hundred applicants.
 
 The workshop is JSON, and only its budget is required:
 
@@ -69,7 +69,7 @@ Of `allocate` and `decline`, however few steps they're given:
 - Each new offer starts at the person's minimum. It has a bed for their longest run of open nights, unless that bed is taken or would save them nothing.
 - Nobody is left waiting whom the cash and beds that were then left, before any top-up, could have brought. A bed only counts if it's free for that whole run, so someone may wait whom a part of it would have brought. But if the budget covers the minimum of anyone who needs support, `allocate` makes an offer.
 - Cash is only left over if nobody with an offer has anything more to pay.
-- The search never overdraws the cash or a night's beds, and the plan never refuses an offer that it chose, or a top-up.
+- The search never overdraws the cash or a night's beds, and the plan never refuses an offer that it chose, or a top-up in cash.
 
 Of the saved plan:
 - Every plan reads back from its file with the same workshop, applicants, offers and declines. A file that's accepted is read just as it stands.
@@ -82,8 +82,9 @@ Sums and indexes that aren't proved safe are checked as they run. If one failed 
 
 ## What's only tested
 - No such check fails, even with huge figures or 10,000 applicants. The search ends, and keeps to its steps.
-- The search's choice is the best there is on small workshops, including how it breaks ties, and is within 0.5% of the best total priority on ten workshops of 100 applicants. A search that didn't finish may not have favored the earlier rows.
+- The search's choice is the best there is on small workshops, including how it breaks ties, and is within 0.5% of the best total priority on ten workshops of 100 applicants who share their dates, with no reserved places. A search that didn't finish may not have favored the earlier rows.
 - However few steps it's given, it fills at least the student places that cash alone could fill. If the students all have the same dates, it fills as many as cash and beds for whole runs could.
 - Who gets a freed bed and for which nights, and that each share of a top-up is within a yen of its proportion. These are compared with a plain model on drawn workshops, with up to three people declining at once and the plan going through its file each time.
 - Ties on the waiting list stay in the order of their rows.
+- That another project can add the library and call it.
 - Reading the organizers' files, printing, and that a save is whole despite a crash or two declines at once.
