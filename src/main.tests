@@ -114,3 +114,31 @@ test "two declines at once act as if one came after the other" with scenarios {
 test "whatever fails, a decline is saved whole or not at all" with scenarios {
   with_plan(() => check_all_or_nothing("decline plan Aiko", reads: ["show plan"]))
 }
+
+fn write_applicants(names: [Text]) {
+  rows = names.map(name => "{name},no,1,2027-03-01,2027-03-02,50,10,0,")
+  write_file("a.csv", "{applicants.lines()[0]}\n{rows.join("\n")}")
+}
+
+test "decline takes names as they're read, and the plan keeps them as given" with scenarios {
+  with_tool(() => {
+    given: List<Text> = ["Dana Levi\u{200e}", "Ann\u{a0}Lee", "Bo  Wu"]
+    write_applicants(given)
+    expect run_command("allocate w.json a.csv --save plan").exit_code == 0
+    expect run_command(`decline plan "Dana Levi" "ann lee" "Bo Wu"`).stderr == ""
+    plan = plan_file.decode(read_file("plan") else "")
+    expect plan.entries.all(entry => entry.status is :declined)
+    expect plan.entries.map(entry => entry.applicant.name) == given
+  })
+}
+
+test "a name that only differs in width is refused as a repeat" with scenarios {
+  with_tool(() => {
+    (first, second) =
+      each(("佐藤 愛子", "佐藤\u{3000}愛子"), ("Ken Ito", "Ｋｅｎ Ｉｔｏ"), ("ゴトウ", "ｺﾞﾄｳ"))
+    write_applicants([first, second])
+    expect run_command("allocate w.json a.csv --save plan")
+      == failure(1, "applicant 2, \"{second}\", has the same name as an earlier applicant")
+    expect read_file("plan") is none
+  })
+}

@@ -11,6 +11,15 @@ test "every applicant needs a name of their own" {
   }
 }
 
+test "a name that can't be seen is blank" {
+  expect check_applicants([person("\u{200b}", 1)]) fails Mistake { problem: :blank_name, .. }
+}
+
+test "a space or an accent makes another person" {
+  names = ["Li Na", "Lina", "Rene", "René", "佐藤 愛子", "佐藤愛子"]
+  check_applicants(names.map(name => person(name, 1)))
+}
+
 test "a minimum may be the whole gap, and no more" {
   check_applicants([person("Aiko", 100, hotel: 10, funding: 30, minimum: 90)])
   expect check_applicants([
