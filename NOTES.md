@@ -7,7 +7,6 @@
 - **What is a place reserved for students?** The spec has no total number of places, so it's read as "at least this many offers go to students". If that can't be done, as many as can be are filled, and the rest of the money goes to others. When the students' dates differ, a search that doesn't finish may miss a way to fill one more.
 - **What makes a set of offers "strong"?** Its total priority. So two people with modest needs can displace one with a higher score and a dear flight, and a freed offer needn't go to the top of the waiting list.
 - **Should leftovers be held back for the waiting list?** No, they top up offers at once, and can't be taken back. So two declines that are recorded together may fund someone whom they wouldn't one at a time.
-- **Are "佐藤 愛子" and "佐藤　愛子" one person?** Today they're two, since spaces inside a name and full-width letters count, so someone who applies twice that way can get two offers. The alternative is to refuse the second as a repeated name.
 - **Should a plan keep a record of what was sent?** It only has today's offers. So an offer that's cut by hand to another allowed amount is accepted, and if a decline's report is lost, its list of new or larger offers can't be printed again. The alternative is to keep each round's offers in the file.
 
 ## Rules that must always hold
@@ -24,7 +23,9 @@
 ## Other rules
 - Someone whose minimum is 0, or whose own funding covers their costs, gets no offer or top-up, isn't on the waiting list, and doesn't fill a student place.
 - A minimum above the applicant's costs less their own funding is taken for a mistake. Like a blank or repeated name, it stops the whole allocation.
-- Names are compared without regard to case or to spaces around them.
+- Wherever names are compared, case, surrounding spaces and invisible characters are ignored, full-width and half-width forms are equal, and any run of spaces of any kind counts as one space. A name with nothing else in it is blank. The invisible characters are Unicode's default-ignorable ones, and control characters that aren't spaces.
+- Names are saved as given. The report prints a tab or a line break in one as a space, and leaves out other control characters and direction marks, so `decline` takes every name as it's printed.
+- A saved plan with a repeated or blank name is refused, with a message that says which applicant to rename.
 - Between choices that tie, "earlier rows" means the lowest sum of row numbers, so rows 2 and 3 beat rows 1 and 5.
 - A bed may be worth more than the applicant's gap, and then comes with no cash. Nobody whose hotel price is 0 gets one.
 - A freed bed that no new offer takes goes to someone who holds cash alone, highest priority first and then the earlier row, unless their cash already pays for those nights.

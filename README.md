@@ -29,6 +29,8 @@ The applicants are CSV in UTF-8, with all of these columns. Others are ignored. 
 | own_funding | What their grant or university pays |
 | minimum | The least support, in cash and lodging, with which they can come. If it's empty, it's their costs less their own funding |
 
+Names are compared as they're read, without regard to case, width, invisible characters, or the kind and number of spaces. So "佐藤 愛子" and "佐藤　愛子" are one person. But accents count, and so does whether there's a space at all: "佐藤愛子" is another person, and someone who applies both ways can get two offers.
+
 ## How it chooses
 1. It searches for whom to bring, and who gets a bed, counting each person at their minimum. It wants the reserved student places filled, then the highest total priority, then the most people, and then the least cash spent. Ties favor earlier rows, first for an offer and then for a bed.
 2. Leftover cash pays the same fraction of what each of them would still pay from their own pocket.
@@ -53,7 +55,7 @@ To use it in another Stet project, run `stet add DIR/src travel/support` there, 
     for applicant in support.waiting_list(second) { Console.print("{applicant.name} is waiting") }
 
 ## What's proved
-The claims are stated in the terms of src/terms.stet, which work from the application's own figures and not from the code's helpers. They're about calls that return. Names count as the same if the `unicode` library's `name_key` says so.
+The claims are stated in the terms of src/terms.stet, which work from the application's own figures and not from the code's helpers. They're about calls that return. Names count as the same if `spelling.key` says so.
 
 Of every plan, including one that's read from a file:
 - Each offer's cash and bed together reach the applicant's minimum.
@@ -86,5 +88,6 @@ Sums and indexes that aren't proved safe are checked as they run. If one failed 
 - However few steps it's given, it fills at least the student places that cash alone could fill. If the students all have the same dates, it fills as many as cash and beds for whole runs could.
 - Who gets a freed bed and for which nights, and that each share of a top-up is within a yen of its proportion. These are compared with a plain model on drawn workshops, with up to three people declining at once and the plan going through its file each time.
 - Ties on the waiting list stay in the order of their rows.
+- Which names count as the same or as blank, and that `decline` takes a name as it's printed.
 - That another project can add the library and call it.
 - Reading the organizers' files, printing, and that a save is whole despite a crash or two declines at once.

@@ -3,6 +3,7 @@ import cli
 import io
 import system
 import ./input
+import ./mistakes { Mistake }
 import ./plan { Plan }
 import ./plan_file { is_file_of }
 import ./report
@@ -90,7 +91,14 @@ fn decline(file: cli.File, names: Names, options: Decline) -> Text {
 }
 
 fn read_plan(contents: [u8]) -> Plan {
-  plan_file.decode(contents) catch e { fail Refused { reason: "in the plan: {e}" } }
+  plan_file.decode(contents) catch e {
+    advice = match e {
+      Mistake { problem: :blank_name | :repeated_name, .. } => ", so rename that applicant"
+      else => ""
+    }
+
+    fail Refused { reason: "in the plan: {e}{advice}" }
+  }
 }
 
 fn run(command: Command) -> Text {

@@ -142,3 +142,13 @@ test "a name that only differs in width is refused as a repeat" with scenarios {
     expect read_file("plan") is none
   })
 }
+
+test "a saved plan with a repeated or blank name says whom to rename" with scenarios {
+  with_plan(() => {
+    (name, problem) =
+      each(("Ａｉｋｏ", "has the same name as an earlier applicant"), ("\u{200b}", "has no name"))
+    write_file("plan", (read_file("plan") else "").replace("Bo", name))
+    expect run_command(each("show plan", "decline plan Chen"))
+      == failure(1, "in the plan: applicant 2, \"{name}\", {problem}, so rename that applicant")
+  })
+}

@@ -2,7 +2,7 @@
 // allocation, and doesn't just leave one person out of it.
 pub module
 
-import unicode
+import ./spelling
 import ./terms { is_same_name, needed, real_costs, unfunded }
 import ./workshop { Applicant }
 
@@ -21,7 +21,7 @@ Mistake is Shown {
 }
 
 pub spec fn has_no_mistakes(applicants: [Applicant]) -> Bool {
-  applicants.all(applicant => unicode.name_key(applicant.name).size > 0)
+  applicants.all(applicant => spelling.key(applicant.name).size > 0)
     and applicants.all(applicant => needed(applicant) <= unfunded(applicant))
     and total_figures(applicants) <= Int.max_value()
     and every at in 0..applicants.size {
@@ -43,7 +43,7 @@ pub fn check_applicants(applicants: [Applicant]) fails Mistake {
   for index, applicant in applicants {
     invariant has_no_mistakes(applicants[..index]) and total == total_figures(applicants[..index])
     invariant every key: Text {
-      names.has(key) == any at in 0..index { unicode.name_key(applicants[at].name) == key }
+      names.has(key) == any at in 0..index { spelling.key(applicants[at].name) == key }
     }
 
     if problem_with(applicant, edit names, edit total) is some(problem) {
@@ -53,7 +53,7 @@ pub fn check_applicants(applicants: [Applicant]) fails Mistake {
 }
 
 fn problem_with(applicant: Applicant, edit names: Set<Text>, edit total: Int) -> Problem? {
-  name = unicode.name_key(applicant.name)
+  name = spelling.key(applicant.name)
   if name.is_empty() { return :blank_name }
   if not names.add(name) { return :repeated_name }
   total = add_figures(total, applicant) else return :too_large

@@ -1,9 +1,9 @@
 // A plan as text for the organizers.
-import printf
 import unicode { Align }
 import ./offer
 import ./plan { Entry, Plan, Status }
 import ./search { Effort }
+import ./spelling
 import ./support
 import ./top_up
 import ./workshop { Applicant, Stay, Yen }
@@ -59,7 +59,7 @@ fn waiting_list(plan: Plan) -> Text {
 fn names_with(plan: Plan, status: Status, title: Str) -> Text {
   names = plan.entries.filter(entry => entry.status == status).map(entry => entry.applicant.name)
   if names.is_empty() { return "" }
-  "{title}: {printf.replace_control_chars(names.join("; "))}\n"
+  "{title}: {names.map(name => spelling.printable(name)).join("; ")}\n"
 }
 
 fn beds(plan: Plan) -> Text {
@@ -87,7 +87,7 @@ const who_columns: List<(Text, Align)> = [
 
 fn who(applicant: Applicant) -> List<Text> {
   student: Text = if applicant.is_student { "yes" } else { "no" }
-  [applicant.name, student, "{applicant.priority}", yen(applicant.minimum())]
+  [spelling.printable(applicant.name), student, "{applicant.priority}", yen(applicant.minimum())]
 }
 
 fn titled_table(title: Str, columns: [(Text, Align)], rows: List<List<Text>>) -> Text {

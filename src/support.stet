@@ -4,7 +4,6 @@ pub module
 part invitation
 
 import time { Date }
-import unicode
 import ./mistakes { Mistake, has_no_mistakes }
 import ./offer { Offer }
 import ./plan { Plan, guest_count, honors, only_adds_to, only_tops_up, promised_bed }
@@ -12,6 +11,7 @@ import ./search
 import ./selection {
   Candidate, Choice, Lodging, Resources, beds_after, beds_used, cash_after, cash_used,
 }
+import ./spelling
 import ./terms { capacity, cash_needed, covers, is_bed_for, is_same_name, needed }
 import ./top_up
 import ./workshop { Applicant, Count, Stay, Workshop, is_in_order }
@@ -168,8 +168,8 @@ fn position_of(plan: Plan, name: Str) -> Size {
 
   claim if succeeds { result < plan.entries.size }
 
-  key = unicode.name_key(name)
-  plan.entries.find_where(entry => unicode.name_key(entry.applicant.name) == key)
+  key = spelling.key(name)
+  plan.entries.find_where(entry => spelling.key(entry.applicant.name) == key)
     else fail UnknownName { name }
 }
 

@@ -1,11 +1,11 @@
 // The terms that the claims use. They work from the application's own figures in exact arithmetic,
 // and repeat some of the code's helpers on purpose, so that a slip in one can't change a claim too.
 import time { Date }
-import unicode
 import ./offer { Offer }
+import ./spelling
 import ./workshop { Applicant, Stay, Workshop }
 
-pub spec fn is_same_name(a: Str, b: Str) -> Bool { unicode.name_key(a) == unicode.name_key(b) }
+pub spec fn is_same_name(a: Str, b: Str) -> Bool { spelling.key(a) == spelling.key(b) }
 
 pub spec fn nights_in(stay: Stay) -> Int { stay.departs.day_number() - stay.arrives.day_number() }
 
