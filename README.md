@@ -32,7 +32,7 @@ The applicants are CSV in UTF-8, with all of these columns. Others are ignored. 
 Names are compared as they're read, without regard to case, width, invisible characters, or the kind and number of spaces. So "佐藤 愛子" and "佐藤　愛子" are one person. But accents count, and so does whether there's a space at all: "佐藤愛子" is another person, and someone who applies both ways can get two offers.
 
 ## How it chooses
-1. It searches for whom to bring, and who gets a bed, counting each person at their minimum. It wants the reserved student places filled, then the highest total priority, then the most people, and then the least cash spent. Ties favor earlier rows, first for an offer and then for a bed.
+1. It searches for whom to bring, and who gets a bed, counting each person at their minimum. It wants the reserved student places filled, then the highest total priority, then the most people, and then the least cash spent. Ties favor earlier rows, which means the lowest sum of row numbers.
 2. Leftover cash pays the same fraction of what each of them would still pay from their own pocket.
 3. After a decline, the offers that were made stay, and both steps run again on what's free.
 
