@@ -51,6 +51,13 @@ test "beds that save next to nothing don't cost a reserved place that cash alone
     == [offered(0, stay(1, 5)), Status.waiting, offered(1), offered(1), offered(1)]
 }
 
+test "a tie goes to the lowest sum of row numbers, counting rows that aren't waiting" {
+  // Rows 2 and 3 tie with rows 1 and 5 on all else. Row 4 needs nothing.
+  applicants = [40, 45, 55, 0, 60].map(cost => person("{cost}", cost, priority: cost))
+  expect statuses(allocate(workshop_with(100), applicants))
+    == [Status.waiting, offered(45), offered(55), Status.self_funded, Status.waiting]
+}
+
 test "the waiting list is in order of priority, and leaves out those who need nothing" {
   outcome = allocate(workshop_with(0), [
     person("Aiko", 10, priority: 2),
