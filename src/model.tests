@@ -14,8 +14,8 @@ data Award { cash: Int, from: Int = 0, to: Int = 0 }
 
 data Invitation { row: Size, award: Award }
 
-// Reserved places filled, total priority, people, and the least cash that they need, negated.
-type Score = (Int, Int, Int, Int)
+// Reserved places filled, total priority and people, and then their cash and their rows, negated.
+type Score = (Int, Int, Int, Int, Int)
 
 fn random_workshop(edit rng: Rng, size: Int) -> Workshop {
   beds = List.filled_by(last_day - 1, _ => Count(rng.below(size / 4 + 3)))
@@ -107,6 +107,7 @@ fn score(before: Plan, invited: [Invitation]) -> Score {
     invited.sum(each => before.entries[each.row].applicant.priority),
     invited.size,
     -invited.sum(each => each.award.cash),
+    -invited.sum(each => each.row),
   )
 }
 
@@ -160,7 +161,6 @@ fn expect_best(before: Plan, outcome: support.Outcome) {
   for way in possible_invitations(before) {
     way_score = score(before, way)
     expect way_score <= chosen_score
-    expect way_score < chosen_score or not has_earlier_rows(way, chosen)
     expect way_score < chosen_score
       or way.map(each => each.row) != chosen.map(each => each.row)
       or guests(way).size != guests(chosen).size
@@ -310,6 +310,18 @@ test "among applicants who are nearly alike, ties favor earlier rows" {
       expect_rules(before, outcome.plan)
       expect_best(before, outcome)
     })
+  }
+}
+
+test "when many sets cost the same, the lowest sum of rows wins" {
+  for seed in u32(0)..150 {
+    var rng = random.new(seed)
+    applicants = List.filled_by(14, number => {
+      cost = if rng.chance(0.5) { 0 } else { 1 + rng.below(9) }
+      person("{number}", cost, priority: cost)
+    })
+
+    play_with(edit rng, workshop_with(10 + rng.below(10)), applicants, 100_000, expect_best)
   }
 }
 
