@@ -8,7 +8,8 @@ fn invite(edit plan: Plan, max_steps: Count) -> Effort {
 
   nights = plan.workshop.open_nights()
   waiting = waiting_positions(plan)
-  candidates = waiting.map(at => as_candidate(plan.entries[at].applicant, plan.workshop, nights))
+  candidates =
+    waiting.map(at => as_candidate(at, plan.entries[at].applicant, plan.workshop, nights))
   resources = Resources {
     cash: plan.cash_left,
     beds: nights.map(night => plan.free_beds_on(night)),
@@ -83,7 +84,13 @@ fn waiting_positions(plan: Plan) -> List<Size> {
   plan.positions().filter(at => plan.entries[at].status is :waiting)
 }
 
-fn as_candidate(applicant: Applicant, workshop: Workshop, open_nights: [Date]) -> Candidate {
+fn as_candidate(
+  row: Size,
+  applicant: Applicant,
+  workshop: Workshop,
+  open_nights: [Date],
+) -> Candidate {
+  claim result.row == row
   claim if is_in_order(open_nights) { stands_for(result, applicant, workshop, open_nights) }
 
   lodging = workshop.bed_for(applicant).map(stay => Lodging {
@@ -93,6 +100,7 @@ fn as_candidate(applicant: Applicant, workshop: Workshop, open_nights: [Date]) -
   })
 
   Candidate {
+    row,
     priority: applicant.priority,
     is_student: applicant.is_student,
     cash: applicant.minimum(),

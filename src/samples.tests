@@ -46,7 +46,11 @@ pub fn candidate(
   lodging: Lodging? = none,
   is_student: Bool = false,
 ) -> Candidate {
-  Candidate { priority, is_student, cash, lodging }
+  Candidate { row: 0, priority, is_student, cash, lodging }
+}
+
+pub fn in_rows(candidates: [Candidate]) -> List<Candidate> {
+  List.filled_by(candidates.size, row => Candidate { ..candidates[row], row })
 }
 
 pub fn nights(first_night: Size, end_night: Size, cash: Yen) -> Lodging {

@@ -1,4 +1,4 @@
-import ./samples { candidate, nights }
+import ./samples { candidate, in_rows, nights }
 
 // The greedy start takes the first of these, and then can't afford either of the others.
 fn greedy_trap() -> List<Candidate> { [candidate(7, 60), candidate(5, 50), candidate(5, 50)] }
@@ -30,7 +30,7 @@ test "two short stays share the bed that one long stay would fill" {
 }
 
 test "a tie goes to the earlier candidates" {
-  (choices, _) = search(List.filled(10, candidate(5, 50)), only_cash(120), 10_000)
+  (choices, _) = search(in_rows(List.filled(10, candidate(5, 50))), only_cash(120), 10_000)
   expect choices == List.filled(2, Choice.cash) + List.filled(8, Choice.wait)
 }
 
@@ -40,7 +40,7 @@ test "a tie for a bed goes to the earlier candidate" {
   // The greedy start takes one of these, so it's the search that has to choose between the twins.
   others = List.filled(each(1..16), candidate(9, 61))
   resources = Resources { cash: 100, beds: [1], student_places: 0 }
-  (choices, _) = search(others + [twin, twin], resources, 100_000)
+  (choices, _) = search(in_rows(others + [twin, twin]), resources, 100_000)
   expect choices == List.filled(others.size, Choice.wait) + [Choice.bed, Choice.cash]
 }
 

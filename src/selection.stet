@@ -8,7 +8,7 @@ import ./workshop { Count, Priority, Yen }
 pub data Lodging { first_night: Size, end_night: Size, cash: Yen } where first_night < end_night
 
 // `cash` is what they need without a bed, which is more than they need with one.
-pub data Candidate { priority: Priority, is_student: Bool, cash: Yen, lodging: Lodging? }
+pub data Candidate { row: Size, priority: Priority, is_student: Bool, cash: Yen, lodging: Lodging? }
 
 pub data Resources { cash: Yen, beds: List<Count>, student_places: Count }
 
@@ -20,7 +20,7 @@ pub data Merit {
   priority: Int,
   people: Int,
   cash_left: Int,
-  // The sum of the chosen candidates' positions, negated, so that a tie goes to the earlier one.
+  // The sum of the chosen candidates' rows, negated, so that a tie goes to the earlier one.
   earliness: Int,
   // The same for those who have a bed.
   guest_earliness: Int,
@@ -208,10 +208,10 @@ pub fn Selection.choose(edit self, at: Size, choice: Choice) {
         - beds_used(@candidates[at], choice, night)
   }
 
-  @totals.tally(@candidates[at], at, @choices[at], -1)
+  @totals.tally(@candidates[at], @choices[at], -1)
   proof one_choice_changes(@candidates, @choices, @resources, at, choice)
   @choices[at] = choice
-  @totals.tally(@candidates[at], at, choice, 1)
+  @totals.tally(@candidates[at], choice, 1)
 }
 
 // Replaces a candidate's choice with the cheapest way to bring them, if any can be afforded.
@@ -256,7 +256,7 @@ pub fn Selection.fill(edit self, order: [Size]) {
 }
 
 // Adds a candidate's choice to the totals if `sign` is 1, and takes it out of them if it's -1.
-fn Totals.tally(edit self, candidate: Candidate, at: Size, choice: Choice, sign: Int) {
+fn Totals.tally(edit self, candidate: Candidate, choice: Choice, sign: Int) {
   proved require sign == 1 or sign == -1
   proved require if candidate.lodging is some(lodging) { lodging.end_night <= @beds_left.size }
   claim choice is not :bed or candidate.lodging is not none
@@ -275,13 +275,13 @@ fn Totals.tally(edit self, candidate: Candidate, at: Size, choice: Choice, sign:
     }
   }
 
-  @score(candidate, at, choice, sign)
+  @score(candidate, choice, sign)
 }
 
-fn Totals.score(edit self, candidate: Candidate, at: Size, choice: Choice, sign: Int) {
+fn Totals.score(edit self, candidate: Candidate, choice: Choice, sign: Int) {
   if candidate.is_student { @students += sign }
   @priority += sign * candidate.priority
   @people += sign
-  @earliness -= sign * at
-  if choice is :bed { @guest_earliness -= sign * at }
+  @earliness -= sign * candidate.row
+  if choice is :bed { @guest_earliness -= sign * candidate.row }
 }
