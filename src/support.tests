@@ -18,12 +18,10 @@ test "a bed brings someone whom cash alone couldn't" {
   expect statuses(outcome) == [offered(110, stay(2, 4))]
 }
 
-// This is the first open question in NOTES.md, and its answer may change the test.
-test "a guest needs a bed on all of their open nights, so one more bed can mean fewer offers" {
+test "a night with one bed doesn't keep people out of the beds on the other nights" {
   applicants = List.filled_by(10, n => person("{n}", 50_000, hotel: 9_000, departs: 5))
-  (first_night, waiting) = each((0, 0), (1, 3))
-  plan = allocate(workshop_with(590_000, [first_night, 10, 10, 10]), applicants).plan
-  expect waiting_list(plan).size == waiting
+  plan = allocate(workshop_with(590_000, [each(0, 1), 10, 10, 10]), applicants).plan
+  expect waiting_list(plan).is_empty()
 }
 
 test "a reserved place goes to a student, ahead of a higher priority" {
