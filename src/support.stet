@@ -12,7 +12,7 @@ import ./selection {
   Candidate, Choice, Lodging, Resources, beds_after, beds_used, cash_after, cash_used,
 }
 import ./spelling
-import ./terms { capacity, cash_needed, covers, is_bed_for, is_same_name, needed }
+import ./terms { capacity, cash_needed, covers, is_bed_for, is_during_stay, is_same_name, needed }
 import ./top_up
 import ./workshop { Applicant, Count, Stay, Workshop, is_in_order }
 
@@ -129,7 +129,7 @@ pub spec fn has_bed_free(plan: Plan, applicant: Applicant) -> Bool {
 
 pub spec fn leftovers_could_bring(plan: Plan, applicant: Applicant) -> Bool {
   needed(applicant) <= plan.cash_left or any bed: Stay {
-    is_bed_for(bed, applicant, plan.workshop)
+    is_during_stay(bed, applicant)
       and plan.has_room(bed)
       and cash_needed(applicant, bed) <= plan.cash_left
   }
