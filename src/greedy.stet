@@ -3,7 +3,7 @@
 // A bed is free to the budget but scarce, so it's weighed against cash by putting a price on a
 // night. At a given price, each candidate has one cost, and they're taken in order of priority per
 // yen. The right price isn't known, so several are tried.
-import ./selection { Candidate, Resources, Selection, is_same_problem, is_well_posed }
+import ./selection { Candidate, Resources, Run, Selection, is_same_problem, is_well_posed }
 import ./workshop { Yen }
 
 const sampled_prices = 8
@@ -55,14 +55,12 @@ fn take_in_order(edit selection: Selection, student_order: [Size], order: [Size]
   for at in student_order {
     if selection.totals.students >= selection.resources.student_places { break }
     candidate = selection.candidates[at]
-    if candidate.is_student {
-      selection.bring(at, may_have_bed: nightly_saving(candidate) >= price)
-    }
+    if candidate.is_student { selection.bring(at, bed_at(price, candidate)) }
   }
 
   for at in order {
     if selection.choices[at] is not :wait { continue }
-    selection.bring(at, may_have_bed: nightly_saving(selection.candidates[at]) >= price)
+    selection.bring(at, bed_at(price, selection.candidates[at]))
   }
 
   selection.fill(order)
@@ -76,9 +74,9 @@ fn take_cheapest_students(edit selection: Selection, students: [Size]) {
 
   for _ in 0..min(students.size, selection.resources.student_places) {
     var with_move = copy selection
-    guests = students.filter(at => selection.choices[at] is :bed)
+    guests = students.filter(at => selection.choices[at] is :bed(_))
     if guests.min_by(at => saving(selection.candidates[at])) is some(guest) {
-      with_move.bring(guest, may_have_bed: false)
+      with_move.bring(guest, none)
     }
 
     bring_cheapest(edit selection, students)
@@ -93,10 +91,11 @@ fn bring_cheapest(edit selection: Selection, students: [Size]) {
 
   cheapest = students.filter(at => selection.choices[at] is :wait).min_by(at => {
     candidate = selection.candidates[at]
-    if selection.can_afford(at, :bed) { candidate.least_cash() } else { candidate.cash }
+    has_bed = candidate.whole_bed() is some(run) and selection.can_afford(at, :bed(run))
+    if has_bed { candidate.least_cash() } else { candidate.cash }
   })
 
-  if cheapest is some(at) { selection.bring(at) }
+  if cheapest is some(at) { selection.bring(at, selection.candidates[at].whole_bed()) }
 }
 
 // More students are better, and then more cash left over.
@@ -123,13 +122,18 @@ fn saving(candidate: Candidate) -> Yen { candidate.cash - candidate.least_cash()
 
 // The cash that a bed would save for each night that it takes up.
 fn nightly_saving(candidate: Candidate) -> Yen {
-  lodging = candidate.lodging else return 0
-  saving(candidate) / lodging.night_count()
+  bed = candidate.whole_bed() else return 0
+  saving(candidate) / bed.night_count()
+}
+
+// Their whole bed, if it's worth this price.
+fn bed_at(price: Yen, candidate: Candidate) -> Run? {
+  if nightly_saving(candidate) >= price { candidate.whole_bed() } else { none }
 }
 
 fn cost(candidate: Candidate, price: Yen) -> Yen {
-  if candidate.lodging is some(lodging) and nightly_saving(candidate) >= price {
-    lodging.cash + price * lodging.night_count()
+  if bed_at(price, candidate) is some(bed) {
+    candidate.least_cash() + price * bed.night_count()
   } else {
     candidate.cash
   }

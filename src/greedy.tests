@@ -1,4 +1,4 @@
-import ./samples { candidate, nights }
+import ./samples { bed, candidate, nights }
 import ./selection { Choice }
 
 test "two modest requests beat one large one" {
@@ -8,9 +8,12 @@ test "two modest requests beat one large one" {
 }
 
 test "the bed goes where it saves the most, and not to the highest priority" {
-  candidates = [candidate(9, 20, nights(0, 1, 15)), candidate(1, 100, nights(0, 1, 30))]
+  candidates = [
+    candidate(9, 20, nights(0, 1, hotel: 5)),
+    candidate(1, 100, nights(0, 1, hotel: 70)),
+  ]
   start = best_start(candidates, Resources { cash: 50, beds: [1], student_places: 0 })
-  expect start.choices == [Choice.cash, Choice.bed]
+  expect start.choices == [Choice.cash, bed(0, 1)]
 }
 
 test "cheaper students are taken if that fills more reserved places" {

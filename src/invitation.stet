@@ -6,7 +6,7 @@ fn invite(edit plan: Plan, max_steps: Count) -> Effort {
   claim only_adds_to(plan, old plan) and only_invites(plan, old plan)
   claim nobody_waits_needlessly(plan) and no_bed_is_passed_over(plan, old plan)
 
-  nights = plan.workshop.open_nights()
+  nights = plan.workshop.calendar()
   waiting = waiting_positions(plan)
   candidates =
     waiting.map(at => as_candidate(at, plan.entries[at].applicant, plan.workshop, nights))
@@ -28,7 +28,7 @@ fn invite(edit plan: Plan, max_steps: Count) -> Effort {
     invariant every other, row in waiting {
       (plan.entries[row].status is :waiting) == (other >= index or choices[other] is :wait)
         and (other >= index
-          or choices[other] is not :bed
+          or choices[other] is not :bed(_)
           or promised_bed(plan.entries[row]) is not none)
     }
 
@@ -37,14 +37,13 @@ fn invite(edit plan: Plan, max_steps: Count) -> Effort {
     bed = match choices[index] {
       :wait => continue
       :cash => none
-      :bed => plan.workshop.bed_for(applicant)
+      :bed(run) => some(as_stay(run, nights))
     }
 
     prove stands_for(candidates[index], applicant, plan.workshop, nights)
     prove cash_needed(applicant, bed) == cash_used(candidates[index], choices[index])
     prove every night, date in nights {
-      beds_used(candidates[index], choices[index], night)
-        == Int(bed is some(stay) and covers(stay, date))
+      beds_used(choices[index], night) == Int(bed is some(stay) and covers(stay, date))
     }
 
     prove if bed is some(stay) { plan.has_room(stay) } by {
@@ -84,19 +83,14 @@ fn waiting_positions(plan: Plan) -> List<Size> {
   plan.positions().filter(at => plan.entries[at].status is :waiting)
 }
 
-fn as_candidate(
-  row: Size,
-  applicant: Applicant,
-  workshop: Workshop,
-  open_nights: [Date],
-) -> Candidate {
+fn as_candidate(row: Size, applicant: Applicant, workshop: Workshop, nights: [Date]) -> Candidate {
   claim result.row == row
-  claim if is_in_order(open_nights) { stands_for(result, applicant, workshop, open_nights) }
+  claim if is_in_order(nights) { stands_for(result, applicant, workshop, nights) }
 
-  lodging = workshop.bed_for(applicant).map(stay => Lodging {
-    first_night: count_before(stay.arrives, open_nights),
-    end_night: count_before(stay.departs, open_nights),
-    cash: offer.least_cash(applicant, stay),
+  lodging = workshop.bed_for(applicant).map(bed => Lodging {
+    stay: as_run(applicant.stay, nights),
+    longest_open_run: as_run(bed, nights),
+    hotel_per_night: applicant.hotel_per_night,
   })
 
   Candidate {
@@ -108,6 +102,18 @@ fn as_candidate(
   }
 }
 
+fn as_run(stay: Stay, nights: [Date]) -> Run {
+  Run {
+    first_night: count_before(stay.arrives, nights),
+    end_night: count_before(stay.departs, nights),
+  }
+}
+
+fn as_stay(run: Run, nights: [Date]) -> Stay {
+  departs = nights[run.end_night - 1].plus_days(1) else panic("a stay ends after its last night")
+  Stay { arrives: nights[run.first_night], departs }
+}
+
 fn count_before(date: Date, nights: [Date]) -> Size {
   claim result <= nights.size
   claim if is_in_order(nights) {
@@ -117,8 +123,8 @@ fn count_before(date: Date, nights: [Date]) -> Size {
   nights.partition_point(night => night.day_number() < date.day_number())
 }
 
-// The candidate has the same standing as the applicant and needs the same cash, and their bed is
-// for the same nights.
+// The candidate has the same standing as the applicant and needs the same cash, and may have a
+// bed on the same nights.
 spec fn stands_for(
   candidate: Candidate,
   applicant: Applicant,
@@ -128,17 +134,23 @@ spec fn stands_for(
   candidate.priority == applicant.priority
     and candidate.is_student == applicant.is_student
     and candidate.cash == needed(applicant)
-    and (candidate.lodging is none or any bed: Stay { is_bed_for(bed, applicant, workshop) })
-    and every bed: Stay {
-      if is_bed_for(bed, applicant, workshop) {
-        candidate.lodging is some(lodging)
-          and lodging.cash == cash_needed(applicant, bed)
-          and lodging.end_night <= nights.size
-          and every index, night in nights {
-            covers(bed, night) == (lodging.first_night <= index < lodging.end_night)
-          }
-      }
+    and if candidate.lodging is some(lodging) {
+      lodging.hotel_per_night == applicant.hotel_per_night
+        and applicant.hotel_per_night > 0
+        and has_same_nights(lodging.stay, applicant.stay, nights)
+        and any bed: Stay {
+          is_bed_for(bed, applicant, workshop)
+            and has_same_nights(lodging.longest_open_run, bed, nights)
+        }
+    } else {
+      every bed: Stay { not is_useful_bed(bed, applicant, workshop) }
     }
+}
+
+spec fn has_same_nights(run: Run, stay: Stay, nights: [Date]) -> Bool {
+  run.end_night <= nights.size and every index, night in nights {
+    covers(stay, night) == (run.first_night <= index < run.end_night)
+  }
 }
 
 // The plan has the cash and the beds that the search counts on being left after these choices.
@@ -162,7 +174,7 @@ proof fn room_is_on_open_nights(plan: Plan, applicant: Applicant, nights: [Date]
   }
 
   claim every bed: Stay {
-    if is_bed_for(bed, applicant, plan.workshop) and every night in nights {
+    if is_useful_bed(bed, applicant, plan.workshop) and every night in nights {
       if covers(bed, night) {
         guest_count(plan.entries, night) < capacity(plan.workshop, night)
       }

@@ -71,23 +71,26 @@ fn worth(award: Award, applicant: Applicant) -> Int {
   award.cash + applicant.hotel_per_night * (award.to - award.from)
 }
 
-// The least that brings this applicant: cash alone, or the longest open run of nights with cash.
+fn least_award(applicant: Applicant, from: Int, to: Int) -> Award {
+  Award { cash: max(needed(applicant) - applicant.hotel_per_night * (to - from), 0), from, to }
+}
+
+// The least that brings this applicant, with cash alone and then with each open run of nights.
 fn least_awards(applicant: Applicant, workshop: Workshop) -> List<Award> {
   beds = beds_by_day(workshop)
-  var lodged = Award { cash: needed(applicant) }
-  if applicant.hotel_per_night == 0 { return [lodged, lodged] }
+  var awards: List<Award> = [least_award(applicant, 0, 0)]
+  if applicant.hotel_per_night == 0 { return awards }
   for from in Int(applicant.stay.arrives.day)..applicant.stay.departs.day {
     for to in from + 1..=applicant.stay.departs.day {
-      if beds[from..to].has(0) or to - from <= lodged.to - lodged.from { continue }
-      lodged = Award {
-        cash: max(needed(applicant) - applicant.hotel_per_night * (to - from), 0),
-        from,
-        to,
-      }
+      if not beds[from..to].has(0) { awards.push(least_award(applicant, from, to)) }
     }
   }
 
-  [Award { cash: needed(applicant) }, lodged]
+  awards
+}
+
+fn longest_award(applicant: Applicant, workshop: Workshop) -> Award {
+  least_awards(applicant, workshop).sorted_by(award => award.from - award.to)[0]
 }
 
 fn fits(awards: [Award], workshop: Workshop) -> Bool {
@@ -117,7 +120,7 @@ fn possible_invitations(before: Plan) -> List<List<Invitation>> {
   var ways: List<List<Invitation>> = [[]]
   for row, entry in before.entries {
     if entry.status is not :waiting { continue }
-    awards = least_awards(entry.applicant, before.workshop)
+    awards = [least_award(entry.applicant, 0, 0), longest_award(entry.applicant, before.workshop)]
     ways += ways
       .flat_map(way => awards.map(award => way + [Invitation { row, award }]))
       .filter(way => fits(held + way.map(each => each.award), before.workshop))
@@ -173,11 +176,7 @@ fn without_top_ups(before: Plan, after: Plan) -> List<Award?> {
   List.filled_by(after.entries.size, at => {
     if award_of(before.entries[at]) is some(held) { return some(held) }
     award = try award_of(after.entries[at])
-    [alone, lodged] = least_awards(after.entries[at].applicant, before.workshop) else {
-      panic("there are two ways to bring someone")
-    }
-
-    if award.from == award.to { alone } else { lodged }
+    least_award(after.entries[at].applicant, award.from, award.to)
   })
 }
 
@@ -187,7 +186,7 @@ fn with_spare_beds(before: Plan, take awards: List<Award?>) -> List<Award?> {
     for at, entry in before.entries {
       held = awards[at] else continue
       if entry.applicant.priority != priority or held.from != held.to { continue }
-      lodged = Award { ..least_awards(entry.applicant, before.workshop)[1], cash: held.cash }
+      lodged = Award { ..longest_award(entry.applicant, before.workshop), cash: held.cash }
       if worth(lodged, entry.applicant) > unfunded(entry.applicant) { continue }
       awards[at] = lodged
       if not fits(awards.filter_map(award => award), before.workshop) { awards[at] = held }

@@ -1,6 +1,6 @@
 // Short ways for tests to write their inputs. Every date is a day of March 2027.
 import time { Date }
-import ./selection { Candidate, Lodging }
+import ./selection { Candidate, Choice, Lodging, Run }
 import ./workshop { Applicant, Count, Priority, Stay, Workshop, Yen }
 
 pub fn march(day: Int) -> Date { Date.of(2027, 3, day) else panic("March has no such day") }
@@ -53,6 +53,11 @@ pub fn in_rows(candidates: [Candidate]) -> List<Candidate> {
   List.filled_by(candidates.size, row => Candidate { ..candidates[row], row })
 }
 
-pub fn nights(first_night: Size, end_night: Size, cash: Yen) -> Lodging {
-  Lodging { first_night, end_night, cash }
+pub fn run(first_night: Size, end_night: Size) -> Run { Run { first_night, end_night } }
+
+pub fn bed(first_night: Size, end_night: Size) -> Choice { :bed(run(first_night, end_night)) }
+
+pub fn nights(first_night: Size, end_night: Size, hotel: Yen) -> Lodging {
+  whole = run(first_night, end_night)
+  Lodging { stay: whole, longest_open_run: whole, hotel_per_night: hotel }
 }

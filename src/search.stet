@@ -157,11 +157,13 @@ fn Round.explore(edit self, edit selection: Selection, undecided: [Size]) {
 
   next = undecided.first() else return
   if not could_match(selection, undecided, @best_merit) { return }
-  for choice in [Choice.bed, Choice.cash, Choice.wait] {
+  with_bed = selection.candidates[next].whole_bed().map(run => Choice.bed(run))
+  for option in [with_bed, some(Choice.cash), some(Choice.wait)] {
     invariant is_same_problem(selection, old selection)
       and selection.choices == old selection.choices
     invariant @group == old @group and @is_about(selection)
 
+    choice = option else continue
     if not selection.can_afford(next, choice) { continue }
     selection.choose(next, choice)
     @explore(edit selection, undecided[1..])

@@ -1,18 +1,22 @@
-// The problem that the search works on, reduced to numbers: whom to bring, and who gets a bed.
+// The problem that the search works on, reduced to numbers: whom to bring, and who gets which
+// nights.
 part selection_lemmas
 
 import ./workshop { Count, Priority, Yen }
 
-// A bed for the nights at `first_night..end_night` of `Resources.beds`, and the cash that its guest
-// would still need.
-pub data Lodging { first_night: Size, end_night: Size, cash: Yen } where first_night < end_night
+// The nights at `first_night..end_night` of `Resources.beds`.
+pub data Run { first_night: Size, end_night: Size } where first_night < end_night
+
+// A bed may be for any run within `stay`, and each of its nights saves `hotel_per_night`.
+pub data Lodging { stay: Run, longest_open_run: Run, hotel_per_night: Yen }
 
 // `cash` is what they need without a bed, which is more than they need with one.
 pub data Candidate { row: Size, priority: Priority, is_student: Bool, cash: Yen, lodging: Lodging? }
 
+// Two nights in a row of `beds` are two nights in a row of the calendar, unless the first has none.
 pub data Resources { cash: Yen, beds: List<Count>, student_places: Count }
 
-pub type Choice = wait | cash | bed
+pub type Choice = wait | cash | bed(Run)
 
 // How good a selection is. More is better, and each field only breaks ties in those above it.
 pub data Merit {
@@ -52,12 +56,10 @@ pub type Totals {
   guest_earliness: Int = 0,
 }
 
-// Every bed is for nights that the resources list, and never adds to the cash that its guest needs.
+// Every bed is for nights that the resources list.
 pub spec fn is_well_posed(candidates: [Candidate], resources: Resources) -> Bool {
   every candidate in candidates {
-    if candidate.lodging is some(lodging) {
-      lodging.end_night <= resources.beds.size and lodging.cash <= candidate.cash
-    }
+    if candidate.lodging is some(lodging) { lodging.stay.end_night <= resources.beds.size }
   }
 }
 
@@ -69,13 +71,25 @@ pub spec fn cash_used(candidate: Candidate, choice: Choice) -> Int {
   match choice {
     :wait => 0
     :cash => candidate.cash
-    :bed => candidate.lodging?.cash else 0
+    :bed(run) => cash_beside(candidate, run)
   }
 }
 
-pub spec fn beds_used(candidate: Candidate, choice: Choice, night: Int) -> Int {
-  lodging = candidate.lodging else return 0
-  if choice is :bed and lodging.first_night <= night < lodging.end_night { 1 } else { 0 }
+pub spec fn cash_beside(candidate: Candidate, run: Run) -> Int {
+  saved = (candidate.lodging?.hotel_per_night else 0) * (run.end_night - run.first_night)
+  max(candidate.cash - saved, 0)
+}
+
+pub spec fn is_part_of(run: Run, whole: Run) -> Bool {
+  whole.first_night <= run.first_night and run.end_night <= whole.end_night
+}
+
+pub spec fn may_use(candidate: Candidate, run: Run) -> Bool {
+  candidate.lodging is some(lodging) and is_part_of(run, lodging.stay)
+}
+
+pub spec fn beds_used(choice: Choice, night: Int) -> Int {
+  if choice is :bed(run) and run.first_night <= night < run.end_night { 1 } else { 0 }
 }
 
 // What's left after these choices, which are for the first candidates or for all of them.
@@ -95,8 +109,7 @@ pub spec fn beds_after(
 ) -> Int {
   if choices.size == 0 or choices.size > candidates.size { return resources.beds.get(night) else 0 }
   last = choices.size - 1
-  beds_after(candidates, choices[..last], resources, night)
-    - beds_used(candidates[last], choices[last], night)
+  beds_after(candidates, choices[..last], resources, night) - beds_used(choices[last], night)
 }
 
 // There's enough cash and there are enough beds for all of these choices together.
@@ -104,7 +117,7 @@ pub spec fn is_feasible(candidates: [Candidate], choices: [Choice], resources: R
   is_well_posed(candidates, resources)
     and choices.size == candidates.size
     and (every at, choice in choices {
-      if choice is :bed { candidates[at].lodging is not none }
+      if choice is :bed(run) { may_use(candidates[at], run) }
     })
     and cash_after(candidates, choices, resources) >= 0
     and every night in 0..resources.beds.size {
@@ -113,43 +126,72 @@ pub spec fn is_feasible(candidates: [Candidate], choices: [Choice], resources: R
 }
 
 // What's left after these choices couldn't bring anyone who's waiting, with a bed or without, and
-// has no bed for anyone who was chosen without one.
+// has no night for anyone who was chosen without a bed.
 pub spec fn is_full(candidates: [Candidate], choices: [Choice], resources: Resources) -> Bool {
   cash_left = cash_after(candidates, choices, resources)
   choices.size == candidates.size and every at, candidate in candidates {
-    (choices[at] is not :wait or candidate.cash > cash_left)
-      and (choices[at] is :bed
-        or candidate.lodging is not some(lodging)
-        or (choices[at] is :wait and lodging.cash > cash_left)
-        or any night in lodging.first_night..lodging.end_night {
-          beds_after(candidates, choices, resources, night) == 0
-        })
+    (choices[at] is not :wait or candidate.cash > cash_left) and every run: Run {
+      if may_use(candidate, run) and is_free_after(candidates, choices, resources, run) {
+        choices[at] is :bed(_) or (choices[at] is :wait and cash_beside(candidate, run) > cash_left)
+      }
+    }
   }
+}
+
+pub spec fn is_free_after(
+  candidates: [Candidate],
+  choices: [Choice],
+  resources: Resources,
+  run: Run,
+) -> Bool {
+  every night in run.first_night..run.end_night {
+    beds_after(candidates, choices, resources, night) > 0
+  }
+}
+
+spec fn is_free(run: Run, beds_left: [Count]) -> Bool {
+  every night, beds in beds_left { beds > 0 or not (run.first_night <= night < run.end_night) }
 }
 
 // What's left is enough for this choice too.
 pub spec fn Selection.has_enough_for(self, at: Int, choice: Choice) -> Bool {
   candidate = @candidates.get(at) else return false
-  (choice is not :bed or candidate.lodging is not none)
+  (choice is not :bed(run) or may_use(candidate, run))
     and cash_used(candidate, choice) <= @totals.cash_left
-    and every night, beds in @totals.beds_left { beds_used(candidate, choice, night) <= beds }
+    and every night, beds in @totals.beds_left { beds_used(choice, night) <= beds }
 }
 
 spec fn Selection.could_bring(self, at: Int) -> Bool {
-  @choices.get(at) == Choice.wait and (@has_enough_for(at, :cash) or @has_enough_for(at, :bed))
+  candidate = @candidates.get(at) else return false
+  @choices.get(at) == Choice.wait
+    and (candidate.cash <= @totals.cash_left or any run: Run {
+      may_use(candidate, run)
+        and is_free(run, @totals.beds_left)
+        and cash_beside(candidate, run) <= @totals.cash_left
+    })
 }
 
 spec fn Selection.could_lodge(self, at: Int) -> Bool {
+  candidate = @candidates.get(at) else return false
   @choices.get(at) == Choice.cash
-    and @candidates.get(at)?.lodging is some(lodging)
-    and every night, beds in @totals.beds_left {
-      beds > 0 or not (lodging.first_night <= night < lodging.end_night)
-    }
+    and any run: Run { may_use(candidate, run) and is_free(run, @totals.beds_left) }
 }
 
-pub fn Lodging.night_count(self) -> Size { @end_night - @first_night }
+pub fn Run.night_count(self) -> Size { @end_night - @first_night }
 
-pub fn Candidate.least_cash(self) -> Yen { @lodging?.cash else @cash }
+fn Run.is_within(self, other: Run) -> Bool {
+  other.first_night <= @first_night and @end_night <= other.end_night
+}
+
+// What they'd still need with a bed for this many nights.
+pub fn Candidate.cash_with(self, night_count: Size) -> Yen {
+  saved = i128(@lodging?.hotel_per_night else 0) * night_count
+  if saved < @cash { @cash - Int(saved) } else { 0 }
+}
+
+pub fn Candidate.whole_bed(self) -> Run? { @lodging?.longest_open_run }
+
+pub fn Candidate.least_cash(self) -> Yen { @cash_with(@whole_bed()?.night_count() else 0) }
 
 // Everyone begins by waiting.
 pub fn Selection.new(candidates: [Candidate], resources: Resources) -> Selection {
@@ -183,9 +225,10 @@ pub fn Selection.can_afford(self, at: Size, choice: Choice) -> Bool {
   match choice {
     :wait => true
     :cash => @candidates[at].cash <= @totals.cash_left
-    :bed => @candidates[at].lodging is some(lodging)
-      and lodging.cash <= @totals.cash_left
-      and not @totals.beds_left[lodging.first_night..lodging.end_night].has(0)
+    :bed(run) => @candidates[at].lodging is some(lodging)
+      and run.is_within(lodging.stay)
+      and @candidates[at].cash_with(run.night_count()) <= @totals.cash_left
+      and not @totals.beds_left[run.first_night..run.end_night].has(0)
   }
 }
 
@@ -204,8 +247,8 @@ pub fn Selection.choose(edit self, at: Size, choice: Choice) {
   claim every night, beds in @totals.beds_left {
     beds
       == (old @totals.beds_left)[night]
-        + beds_used(@candidates[at], (old @choices)[at], night)
-        - beds_used(@candidates[at], choice, night)
+        + beds_used((old @choices)[at], night)
+        - beds_used(choice, night)
   }
 
   @totals.tally(@candidates[at], @choices[at], -1)
@@ -214,26 +257,58 @@ pub fn Selection.choose(edit self, at: Size, choice: Choice) {
   @totals.tally(@candidates[at], choice, 1)
 }
 
-// Replaces a candidate's choice with the cheapest way to bring them, if any can be afforded.
-pub fn Selection.bring(edit self, at: Size, may_have_bed: Bool = true) {
+// Replaces a candidate's choice with this bed, or else with cash alone, if either can be afforded.
+pub fn Selection.bring(edit self, at: Size, bed: Run?) {
   proved require at < @choices.size
   claim @choices == (old @choices).with_item_at(at, @choices[at])
-  claim if may_have_bed { not @could_bring(at) and not @could_lodge(at) }
-  claim if (old @choices)[at] is not :bed {
-    every night, beds in @totals.beds_left { beds <= (old @totals.beds_left)[night] }
-  }
-
-  claim if (old @choices)[at] is :wait { @totals.cash_left <= old @totals.cash_left }
 
   @choose(at, :wait)
-  if may_have_bed and @can_afford(at, :bed) {
-    @choose(at, :bed)
+  if bed is some(run) and @can_afford(at, :bed(run)) {
+    @choose(at, :bed(run))
   } else if @can_afford(at, :cash) {
     @choose(at, :cash)
   }
 }
 
-// Saves cash by moving those who are coming into spare beds, and then brings everyone else who can
+// Brings a candidate, if that can be afforded, with the longest bed that keeps any nights they
+// have.
+fn Selection.bring_on_free_nights(edit self, at: Size) {
+  proved require at < @choices.size
+  claim @choices == (old @choices).with_item_at(at, @choices[at])
+  claim not @could_bring(at) and not @could_lodge(at)
+  claim every night, beds in @totals.beds_left { beds <= (old @totals.beds_left)[night] }
+  claim if (old @choices)[at] is :wait { @totals.cash_left <= old @totals.cash_left }
+
+  stay = @candidates[at].lodging?.stay else return @bring(at, none)
+  if @choices[at] is :bed(held) {
+    @bring(at, widened(held, stay, @totals.beds_left))
+  } else {
+    @bring(at, longest_free_run(stay, @totals.beds_left))
+  }
+}
+
+fn longest_free_run(stay: Run, beds_left: [Count]) -> Run? {
+  var longest: Run? = none, first_night = stay.first_night
+  for night in stay.first_night..stay.end_night {
+    if beds_left[night] == 0 {
+      first_night = night + 1
+    } else if night - first_night >= (longest?.night_count() else 0) {
+      longest = Run { first_night, end_night: night + 1 }
+    }
+  }
+
+  longest
+}
+
+// The run, with all the free nights of the stay that adjoin it.
+fn widened(run: Run, stay: Run, beds_left: [Count]) -> Run {
+  var first_night = run.first_night, end_night = run.end_night
+  while first_night > stay.first_night and beds_left[first_night - 1] > 0 { first_night -= 1 }
+  while end_night < stay.end_night and beds_left[end_night] > 0 { end_night += 1 }
+  Run { first_night, end_night }
+}
+
+// Saves cash by giving spare nights to those who are coming, and then brings everyone else who can
 // be afforded, in this order.
 pub fn Selection.fill(edit self, order: [Size]) {
   proved require every at in order { at < @choices.size }
@@ -244,34 +319,32 @@ pub fn Selection.fill(edit self, order: [Size]) {
   for done, at in order {
     invariant every each in order[..done] { not @could_lodge(each) }
 
-    if @choices[at] is :cash { @bring(at) }
+    if @choices[at] is not :wait { @bring_on_free_nights(at) }
   }
 
   for done, at in order {
     invariant every each in order { not @could_lodge(each) }
     invariant every each in order[..done] { not @could_bring(each) }
 
-    if @choices[at] is :wait { @bring(at) }
+    if @choices[at] is :wait { @bring_on_free_nights(at) }
   }
 }
 
 // Adds a candidate's choice to the totals if `sign` is 1, and takes it out of them if it's -1.
 fn Totals.tally(edit self, candidate: Candidate, choice: Choice, sign: Int) {
   proved require sign == 1 or sign == -1
-  proved require if candidate.lodging is some(lodging) { lodging.end_night <= @beds_left.size }
-  claim choice is not :bed or candidate.lodging is not none
+  proved require if choice is :bed(run) { run.end_night <= @beds_left.size }
   claim @cash_left == old @cash_left - sign * cash_used(candidate, choice)
   claim @beds_left.size == old @beds_left.size and every night, beds in @beds_left {
-    beds == (old @beds_left)[night] - sign * beds_used(candidate, choice, night)
+    beds == (old @beds_left)[night] - sign * beds_used(choice, night)
   }
 
   match choice {
     :wait => return
     :cash => @cash_left -= sign * candidate.cash
-    :bed => {
-      lodging = candidate.lodging else panic("a bed was chosen for someone who can't use one")
-      @cash_left -= sign * lodging.cash
-      for night in lodging.first_night..lodging.end_night { @beds_left[night] -= sign }
+    :bed(run) => {
+      @cash_left -= sign * candidate.cash_with(run.night_count())
+      for night in run.first_night..run.end_night { @beds_left[night] -= sign }
     }
   }
 
@@ -283,5 +356,5 @@ fn Totals.score(edit self, candidate: Candidate, choice: Choice, sign: Int) {
   @priority += sign * candidate.priority
   @people += sign
   @earliness -= sign * candidate.row
-  if choice is :bed { @guest_earliness -= sign * candidate.row }
+  if choice is :bed(_) { @guest_earliness -= sign * candidate.row }
 }

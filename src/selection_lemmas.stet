@@ -14,9 +14,8 @@ proof fn one_choice_changes(
   claim cash_after(candidates, changed, resources) + cash_used(candidates[at], choice)
     == cash_after(candidates, choices, resources) + cash_used(candidates[at], choices[at])
   claim every night in 0..resources.beds.size {
-    beds_after(candidates, changed, resources, night) + beds_used(candidates[at], choice, night)
-      == beds_after(candidates, choices, resources, night)
-        + beds_used(candidates[at], choices[at], night)
+    beds_after(candidates, changed, resources, night) + beds_used(choice, night)
+      == beds_after(candidates, choices, resources, night) + beds_used(choices[at], night)
   }
 
   last = choices.size - 1
@@ -40,8 +39,7 @@ pub proof fn next_choice_fits(
   claim every night in 0..resources.beds.size {
     0
       <= beds_after(candidates, choices[..at + 1], resources, night)
-      == beds_after(candidates, choices[..at], resources, night)
-        - beds_used(candidates[at], choices[at], night)
+      == beds_after(candidates, choices[..at], resources, night) - beds_used(choices[at], night)
   }
 
   // The later choices only use up more.

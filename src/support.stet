@@ -9,12 +9,14 @@ import ./offer { Offer }
 import ./plan { Plan, guest_count, honors, only_adds_to, only_tops_up, promised_bed }
 import ./search
 import ./selection {
-  Candidate, Choice, Lodging, Resources, beds_after, beds_used, cash_after, cash_used,
+  Candidate, Choice, Lodging, Resources, Run, beds_after, beds_used, cash_after, cash_used,
 }
 import ./spelling
-import ./terms { capacity, cash_needed, covers, is_bed_for, is_during_stay, is_same_name, needed }
+import ./terms {
+  capacity, cash_needed, covers, is_bed_for, is_during_stay, is_same_name, is_useful_bed, needed,
+}
 import ./top_up
-import ./workshop { Applicant, Count, Stay, Workshop, is_in_order }
+import ./workshop { Applicant, Count, Stay, Workshop, is_calendar, is_in_order }
 
 pub type Effort = search.Effort
 
@@ -101,7 +103,7 @@ pub spec fn only_invites(later: Plan, earlier: Plan) -> Bool {
 
 pub spec fn is_least_offer(offer: Offer, applicant: Applicant, workshop: Workshop) -> Bool {
   offer.cash == cash_needed(applicant, offer.bed)
-    and if offer.bed is some(bed) { is_bed_for(bed, applicant, workshop) } else { true }
+    and if offer.bed is some(bed) { is_useful_bed(bed, applicant, workshop) } else { true }
 }
 
 pub spec fn nobody_waits_needlessly(plan: Plan) -> Bool {
@@ -110,7 +112,7 @@ pub spec fn nobody_waits_needlessly(plan: Plan) -> Bool {
   }
 }
 
-// Everyone who was invited without a bed found theirs taken, so no cash went where a bed would do.
+// Everyone who was invited without a bed found no night free, so no cash went where a bed would do.
 pub spec fn no_bed_is_passed_over(later: Plan, earlier: Plan) -> Bool {
   later.entries.size == earlier.entries.size and every at, was in earlier.entries {
     if was.status is :waiting
@@ -123,7 +125,7 @@ pub spec fn no_bed_is_passed_over(later: Plan, earlier: Plan) -> Bool {
 
 pub spec fn has_bed_free(plan: Plan, applicant: Applicant) -> Bool {
   any bed: Stay {
-    is_bed_for(bed, applicant, plan.workshop) and plan.has_room(bed)
+    is_useful_bed(bed, applicant, plan.workshop) and plan.has_room(bed)
   }
 }
 

@@ -20,7 +20,8 @@ test "a bed brings someone whom cash alone couldn't" {
 
 test "a night with one bed doesn't keep people out of the beds on the other nights" {
   applicants = List.filled_by(10, n => person("{n}", 50_000, hotel: 9_000, departs: 5))
-  plan = allocate(workshop_with(590_000, [each(0, 1), 10, 10, 10]), applicants).plan
+  steps = each(0, default_steps)
+  plan = allocate(workshop_with(590_000, [each(0, 1), 10, 10, 10]), applicants, steps).plan
   expect waiting_list(plan).is_empty()
 }
 
@@ -118,6 +119,37 @@ test "a freed bed is added to a cash offer, unless the cash already pays for the
   expect statuses(first) == [offered(0, stay(1, 3)), offered(bo_cash)]
   expect statuses(decline(first.plan, ["Aiko"]))[1]
     == if bo_cash == 100 { offered(100, stay(1, 3)) } else { offered(101) }
+}
+
+// Unless it's told otherwise, this is someone who stays from the 7th to the 11th.
+fn visitor(
+  name: Str,
+  travel: Yen = 50_000,
+  hotel: Yen = 9_000,
+  minimum: Yen? = none,
+  priority: Count = 50,
+  arrives: Int = 7,
+  departs: Int = 11,
+) -> Applicant {
+  person(name, travel, hotel, 0, minimum, priority, false, arrives, departs)
+}
+
+// `beds` begins with the night of the 7th.
+fn from_the_7th(budget: Yen, beds: List<Count>) -> Workshop {
+  workshop_with(budget, List.filled(6, Count(0)) + beds)
+}
+
+test "nights that a decline frees bring someone who stays for longer" {
+  first = allocate(from_the_7th(100_000, [1, 1, 1, 1]), [
+    visitor("A", departs: 9),
+    visitor("B", arrives: 9),
+    visitor("C", travel: 30_000, priority: 10),
+  ])
+  held = offered(50_000, stay(9, 11))
+  expect statuses(first) == [offered(50_000, stay(7, 9)), held, Status.waiting]
+  second = decline(first.plan, ["A"])
+  expect statuses(second) == [Status.declined, held, offered(48_000, stay(7, 9))]
+  expect second.plan.cash_left == 2_000
 }
 
 test "a reserved place passes to another student only if a student gave it up" {

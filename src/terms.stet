@@ -58,9 +58,14 @@ pub spec fn is_open_run(run: Stay, applicant: Applicant, workshop: Workshop) -> 
   }
 }
 
-// The one bed that this applicant may be offered: their longest open run, or the first of several.
+// The applicant may be offered this bed.
+pub spec fn is_useful_bed(bed: Stay, applicant: Applicant, workshop: Workshop) -> Bool {
+  applicant.hotel_per_night > 0 and is_open_run(bed, applicant, workshop)
+}
+
+// The most that this applicant may be offered: their longest open run, or the first of several.
 pub spec fn is_bed_for(bed: Stay, applicant: Applicant, workshop: Workshop) -> Bool {
-  applicant.hotel_per_night > 0 and is_open_run(bed, applicant, workshop) and every other: Stay {
+  is_useful_bed(bed, applicant, workshop) and every other: Stay {
     if is_open_run(other, applicant, workshop) {
       nights_in(other) < nights_in(bed)
         or (nights_in(other) == nights_in(bed)

@@ -3,7 +3,7 @@ pub module
 
 import json { Json }
 import time { Date }
-import ./terms { capacity, covers, is_bed_for, is_open_run }
+import ./terms { capacity, covers, is_bed_for, is_open_run, is_useful_bed }
 
 pub type Yen = Int where it >= 0
 pub type Count = Int where it >= 0
@@ -65,16 +65,40 @@ pub fn Workshop.open_nights(self) -> List<Date> {
   @beds.keys().filter(night => @beds_on(night) > 0).sorted_by(night => night.day_number())
 }
 
+// The open nights and the night after each, in order, so that a closed night stands in every gap.
+pub fn Workshop.calendar(self) -> List<Date> {
+  claim is_calendar(result, self)
+
+  open = @open_nights()
+  nights = Set.of(open + open.filter_map(night => night.plus_days(1)))
+  nights.keys().sorted_by(night => night.day_number())
+}
+
+pub spec fn is_calendar(nights: [Date], workshop: Workshop) -> Bool {
+  is_in_order(nights)
+    and (every night: Date {
+      if capacity(workshop, night) > 0 { nights.has(night) }
+    })
+    and every at in 1..nights.size {
+      if capacity(workshop, nights[at - 1]) > 0 {
+        nights[at].day_number() == nights[at - 1].day_number() + 1
+      }
+    }
+}
+
 pub spec fn is_in_order(nights: [Date]) -> Bool {
   every later in 0..nights.size {
     every earlier in 0..later { nights[earlier].day_number() < nights[later].day_number() }
   }
 }
 
-// The nights for which this applicant could be given a bed: the longest unbroken run of open nights
-// in their stay, and the earliest if there's a tie. It's none if a bed would save them nothing.
+// The longest bed that this applicant could be given: the longest unbroken run of open nights in
+// their stay, and the earliest if there's a tie. It's none if a bed would save them nothing.
 pub fn Workshop.bed_for(self, applicant: Applicant) -> Stay? {
   claim every bed: Stay { (result == bed) == is_bed_for(bed, applicant, self) }
+  claim every bed: Stay {
+    if is_useful_bed(bed, applicant, self) { result is not none }
+  }
 
   if applicant.hotel_per_night == 0 { return none }
 
