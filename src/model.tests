@@ -1,8 +1,9 @@
 // Compares the library with slow, plain versions of the rules, which call none of its helpers.
 import random { Rng }
+import ./offer { Offer }
 import ./plan { Entry, Plan }
 import ./plan_file
-import ./samples { march, person, workshop_with }
+import ./samples { march, person, stay, workshop_with }
 import ./support
 import ./workshop { Applicant, Count, Workshop, Yen }
 
@@ -93,6 +94,10 @@ fn longest_award(applicant: Applicant, workshop: Workshop) -> Award {
   least_awards(applicant, workshop).sorted_by(award => award.from - award.to)[0]
 }
 
+fn has_nights_of(award: Award, held: Award) -> Bool {
+  held.from == held.to or (award.from <= held.from and held.to <= award.to)
+}
+
 fn fits(awards: [Award], workshop: Workshop) -> Bool {
   for day, beds in beds_by_day(workshop) {
     if awards.count(award => award.from <= day < award.to) > beds { return false }
@@ -180,16 +185,25 @@ fn without_top_ups(before: Plan, after: Plan) -> List<Award?> {
   })
 }
 
-// Hands the spare beds to those who hold cash alone, from the highest priority down.
+// Hands the spare nights to those who hold offers, from the highest priority down.
 fn with_spare_beds(before: Plan, take awards: List<Award?>) -> List<Award?> {
   for priority in reverse 0..=top_priority {
     for at, entry in before.entries {
       held = awards[at] else continue
-      if entry.applicant.priority != priority or held.from != held.to { continue }
-      lodged = Award { ..longest_award(entry.applicant, before.workshop), cash: held.cash }
-      if worth(lodged, entry.applicant) > unfunded(entry.applicant) { continue }
-      awards[at] = lodged
-      if not fits(awards.filter_map(award => award), before.workshop) { awards[at] = held }
+      if entry.applicant.priority != priority { continue }
+      var best = held
+      for least in least_awards(entry.applicant, before.workshop) {
+        grown = Award { ..least, cash: held.cash }
+        if grown.to - grown.from <= best.to - best.from or not has_nights_of(grown, held) {
+          continue
+        }
+
+        if grown.cash > 0 and worth(grown, entry.applicant) > unfunded(entry.applicant) { continue }
+        awards[at] = grown
+        if fits(awards.filter_map(award => award), before.workshop) { best = grown }
+      }
+
+      awards[at] = best
     }
   }
 
@@ -246,9 +260,7 @@ fn expect_rules(before: Plan, after: Plan) {
     }
 
     if award_of(before.entries[at]) is some(held) {
-      expect award_of(entry) is some(now)
-        and now.cash >= held.cash
-        and (held.from == held.to or (now.from, now.to) == (held.from, held.to))
+      expect award_of(entry) is some(now) and now.cash >= held.cash and has_nights_of(now, held)
     }
   }
 }
@@ -329,6 +341,25 @@ test "the rules hold however early the search stops" (seed: u32, size: u8, steps
     expect_rules(before, outcome.plan)
     expect outcome.effort.steps <= steps
   })
+}
+
+test "whatever offers are held, a decline grows their beds by the rules" {
+  for seed in u32(0)..1_000 {
+    var rng = random.new(seed)
+    workshop = Workshop { ..random_workshop(edit rng, 8), budget: 100 }
+    var plan = Plan(workshop, random_applicants(edit rng, 8))
+    for at, entry in copy plan.entries {
+      awards = least_awards(entry.applicant, workshop)
+      award = awards[rng.below(awards.size)]
+      bed = if award.from < award.to { some(stay(award.from, award.to)) } else { none }
+      offer = Offer { cash: award.cash + rng.below(2), bed }
+      if plan.refusal(at, offer) is none { plan.make_offer(at, offer) }
+    }
+
+    after = support.decline(plan, ["0"], 1_000).plan
+    plan.withdraw(0)
+    expect_rules(plan, after)
+  }
 }
 
 test "no reserved place is empty that cash alone could fill" (seed: u32, steps: u8) {

@@ -5,7 +5,7 @@ pub module
 import time { Date }
 import ./mistakes { Mistake, has_no_mistakes }
 import ./offer { Offer }
-import ./terms { bed_worth, capacity, covers, is_suitable, needed, real_costs }
+import ./terms { bed_worth, capacity, covers, is_suitable, keeps_nights, needed, real_costs }
 import ./workshop { Applicant, Count, Stay, Workshop, Yen }
 
 pub type Status =
@@ -74,12 +74,16 @@ pub spec fn Plan.allows(self, at: Int, offer: Offer) -> Bool {
   entry.status is :waiting | :offered(_)
     and is_suitable(offer, entry.applicant)
     and 0 <= offer.cash - promised_cash(entry) <= @cash_left
-    and (offer.bed == promised_bed(entry)
-      or (promised_bed(entry) is none and offer.bed is some(stay) and @has_room(stay)))
+    and keeps_nights(offer.bed, promised_bed(entry))
+    and every night: Date {
+      if offer.bed is some(stay) and covers(stay, night) and not is_guest(entry, night) {
+        guest_count(@entries, night) < capacity(@workshop, night)
+      }
+    }
 }
 
 // The later plan is for the same workshop and people. Whoever had declined still has, and every
-// offer has at least its cash and the same bed, unless it has been declined.
+// offer has at least its cash and all of its nights, unless it has been declined.
 pub spec fn honors(later: Plan, earlier: Plan) -> Bool {
   identical(later.workshop, earlier.workshop)
     and later.entries.size == earlier.entries.size
@@ -106,7 +110,7 @@ spec fn follows(now: Entry, was: Entry) -> Bool {
   match was.status {
     :offered(held) => now.status is :offered(offer)
       and offer.cash >= held.cash
-      and (held.bed is none or offer.bed == held.bed)
+      and keeps_nights(offer.bed, held.bed)
     :declined => false
     :waiting | :self_funded => true
   }
@@ -171,10 +175,16 @@ pub fn Plan.free_beds_on(self, night: Date) -> Count {
   @workshop.beds_on(night) - @guests_on(night)
 }
 
-fn Plan.has_free_bed(self, stay: Stay) -> Bool {
-  claim result == @has_room(stay)
+fn Plan.can_lodge(self, entry: Entry, stay: Stay) -> Bool {
+  claim result == every night: Date {
+    if covers(stay, night) and not is_guest(entry, night) {
+      guest_count(@entries, night) < capacity(@workshop, night)
+    }
+  }
 
-  stay.arrives.through(stay.departs).all(night => not stay.has(night) or @free_beds_on(night) > 0)
+  entry.bed() == stay or stay.arrives.through(stay.departs).all(night => {
+    not stay.has(night) or entry.has_bed_on(night) or @free_beds_on(night) > 0
+  })
 }
 
 // Why this offer can't be made to the applicant at this position, or none if it can.
@@ -185,9 +195,12 @@ pub fn Plan.refusal(self, at: Size, offer: Offer) -> Refusal? {
   if entry.status is :declined | :self_funded { return :not_asking }
   if not offer.suits(entry.applicant) { return :unsuitable }
   if offer.cash < entry.cash() { return :smaller }
-  if entry.bed() is not none and offer.bed != entry.bed() { return :smaller }
+  if entry.bed() is some(held) and not (offer.bed is some(bed) and held.is_within(bed)) {
+    return :smaller
+  }
+
   if offer.cash - entry.cash() > @cash_left { return :over_budget }
-  if entry.bed() is none and offer.bed is some(stay) and not @has_free_bed(stay) { return :no_bed }
+  if offer.bed is some(stay) and not @can_lodge(entry, stay) { return :no_bed }
   none
 }
 

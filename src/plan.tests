@@ -40,6 +40,15 @@ test "an offer can grow, but can't lose cash or nights" {
   expect plan.cash_left == 50
 }
 
+test "a bed can grow into free nights, but can't move" {
+  var plan = sample_plan()
+  plan.make_offer(0, Offer { cash: 40, bed: stay(2, 3) })
+  plan.make_offer(1, Offer { cash: 40, bed: stay(3, 4) })
+  expect plan.make_offer(0, Offer { cash: 40, bed: stay(1, 2) }) fails :smaller
+  expect plan.make_offer(1, Offer { cash: 40, bed: stay(2, 4) }) fails :no_bed
+  plan.make_offer(0, Offer { cash: 40, bed: stay(1, 3) })
+}
+
 test "withdrawing frees the cash and the bed" {
   var plan = sample_plan()
   plan.make_offer(0, Offer { cash: 100, bed: stay(1, 3) })

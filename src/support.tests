@@ -110,15 +110,14 @@ test "two declines together can bring someone whom they wouldn't one at a time" 
     == [offered(100), Status.waiting]
 }
 
-test "a freed bed is added to a cash offer, unless the cash already pays for the hotel" {
-  bo_cash = each(100, 101)
+test "a freed bed is added to a cash offer, but for no night that the cash pays for" {
+  (bo_cash, bed) = each((100, some(stay(1, 3))), (101, some(stay(1, 2))), (111, none))
   first = allocate(workshop_with(bo_cash, [1, 1]), [
     person("Aiko", 0, hotel: 90),
     person("Bo", 100, hotel: 10, minimum: bo_cash),
   ])
   expect statuses(first) == [offered(0, stay(1, 3)), offered(bo_cash)]
-  expect statuses(decline(first.plan, ["Aiko"]))[1]
-    == if bo_cash == 100 { offered(100, stay(1, 3)) } else { offered(101) }
+  expect statuses(decline(first.plan, ["Aiko"]))[1] == offered(bo_cash, bed)
 }
 
 // Unless it's told otherwise, this is someone who stays from the 7th to the 11th.

@@ -42,6 +42,14 @@ pub spec fn is_during_stay(bed: Stay, applicant: Applicant) -> Bool {
     and bed.departs.day_number() <= applicant.stay.departs.day_number()
 }
 
+// This bed has every night of the one that was held.
+pub spec fn keeps_nights(bed: Stay?, held: Stay?) -> Bool {
+  was = held else return true
+  bed is some(now)
+    and now.arrives.day_number() <= was.arrives.day_number()
+    and was.departs.day_number() <= now.departs.day_number()
+}
+
 // The offer is enough for them to come, its cash pays for nothing that's already covered, and its
 // bed is only for nights of their stay.
 pub spec fn is_suitable(offer: Offer, applicant: Applicant) -> Bool {

@@ -1,19 +1,50 @@
 // Shares out what's left once nobody else can be brought.
+import time { Date }
 import ./offer { Offer }
 import ./plan { Entry, Plan, only_tops_up }
 import ./terms { bed_worth, unfunded }
-import ./workshop { Yen }
+import ./workshop { Applicant, Stay, Yen }
 
-// Gives spare beds to those who hold cash alone, with the highest priority first. Their cash can't
-// be cut, so it passes over anyone for whom the two together would be too much.
+// Gives spare nights to those who hold offers, with the highest priority first.
 pub fn add_beds(edit plan: Plan) {
   claim only_tops_up(plan, old plan)
 
+  nights = plan.workshop.open_nights()
+  var free = Set.of(nights.filter(night => plan.free_beds_on(night) > 0))
   order = plan.positions().sorted_by(at => -plan.entries[at].applicant.priority)
   for at in order {
     :offered(held) = plan.entries[at].status else continue
-    with_bed = Offer { cash: held.cash, bed: plan.workshop.bed_for(plan.entries[at].applicant) }
-    if plan.refusal(at, with_bed) is none { plan.grant(at, with_bed) }
+    applicant = plan.entries[at].applicant
+    available = nights.filter(night => held.has_bed_on(night) or free.has(night))
+    beds = applicant.stay.runs_of(available).filter_map(run => grown_bed(applicant, held, run))
+    bed = beds.min_by(each => -each.night_count()) else continue
+    if held.bed == bed { continue }
+
+    plan.make_offer(at, Offer { cash: held.cash, bed }) catch _ {
+      panic("a bed only grows into free nights that the cash doesn't pay for")
+    }
+
+    free.retain(night => not bed.has(night) or plan.free_beds_on(night) > 0)
+  }
+}
+
+// The longest bed in this run that keeps the offer's nights, and the earliest if there's a tie.
+// Cash can't be cut, so the bed stops short of any night that the cash pays for.
+fn grown_bed(applicant: Applicant, held: Offer, run: Stay) -> Stay? {
+  if applicant.hotel_per_night == 0 { return none }
+  unpaid_nights = (applicant.gap() - held.cash) / applicant.hotel_per_night
+  length = if held.cash == 0 { run.night_count() } else { min(run.night_count(), unpaid_nights) }
+  if length == 0 { return none }
+
+  var first_day: Int = run.arrives.day_number()
+  if held.bed is some(bed) {
+    if not bed.is_within(run) { return none }
+    first_day = max(first_day, bed.departs.day_number() - length)
+  }
+
+  Stay {
+    arrives: Date.from_day_number(first_day),
+    departs: Date.from_day_number(first_day + length),
   }
 }
 

@@ -3,7 +3,7 @@ pub module
 
 import json { Json }
 import time { Date }
-import ./terms { capacity, covers, is_bed_for, is_open_run, is_useful_bed }
+import ./terms { capacity, covers, is_bed_for, is_useful_bed }
 
 pub type Yen = Int where it >= 0
 pub type Count = Int where it >= 0
@@ -102,16 +102,17 @@ pub fn Workshop.bed_for(self, applicant: Applicant) -> Stay? {
 
   if applicant.hotel_per_night == 0 { return none }
 
-  runs = @open_runs(applicant)
+  runs = applicant.stay.runs_of(@open_nights())
   runs.min_by(run => -run.night_count())
 }
 
-// The unbroken runs of open nights in this applicant's stay, in order.
-fn Workshop.open_runs(self, applicant: Applicant) -> List<Stay> {
-  claim every run in result { is_open_run(run, applicant, self) }
+// The unbroken runs that these nights make within this stay, in order.
+internal fn Stay.runs_of(self, nights: [Date]) -> List<Stay> {
+  proved require is_in_order(nights)
+  claim every run in result { is_run_of(run, nights, self) }
   claim are_apart(result)
   claim every other: Stay {
-    if is_open_run(other, applicant, self) {
+    if is_run_of(other, nights, self) {
       any run in result {
         run.arrives.day_number() <= other.arrives.day_number()
           and other.departs.day_number() <= run.departs.day_number()
@@ -119,22 +120,21 @@ fn Workshop.open_runs(self, applicant: Applicant) -> List<Stay> {
     }
   }
 
-  nights = @open_nights()
   var runs = List<Stay>()
   for at, night in nights {
-    invariant every run in runs { is_open_run(run, applicant, self) }
+    invariant every run in runs { is_run_of(run, nights, self) }
     invariant are_apart(runs)
     invariant every run in runs {
       at > 0 and run.departs.day_number() <= nights[at - 1].day_number() + 1
     }
 
     invariant every done in 0..at {
-      if covers(applicant.stay, nights[done]) {
+      if covers(self, nights[done]) {
         any run in runs { covers(run, nights[done]) }
       }
     }
 
-    if not applicant.stay.has(night) { continue }
+    if not @has(night) { continue }
     morning = night.plus_days(1) else panic("a stay ends after each of its nights")
     if runs.last() is some(run) and run.departs == night {
       runs[runs.size - 1] = Stay { arrives: run.arrives, departs: morning }
@@ -144,21 +144,31 @@ fn Workshop.open_runs(self, applicant: Applicant) -> List<Stay> {
   }
 
   prove every night: Date {
-    if covers(applicant.stay, night) and capacity(self, night) > 0 {
+    if covers(self, night) and nights.has(night) {
       any run in runs { covers(run, night) }
     }
   }
 
-  // No open run reaches past the one that it begins in, since that one's next night is closed.
+  // No run reaches past the one that it begins in, since that one's next night isn't listed.
   prove every other: Stay {
     every run in runs {
-      if is_open_run(other, applicant, self) and covers(run, other.arrives) {
+      if is_run_of(other, nights, self) and covers(run, other.arrives) {
         not covers(other, run.departs)
       }
     }
   }
 
   runs
+}
+
+spec fn is_run_of(run: Stay, nights: [Date], stay: Stay) -> Bool {
+  stay.arrives.day_number()
+      <= run.arrives.day_number()
+      < run.departs.day_number()
+      <= stay.departs.day_number()
+    and every night: Date {
+      if covers(run, night) { nights.has(night) }
+    }
 }
 
 spec fn are_apart(runs: [Stay]) -> Bool {
