@@ -3,7 +3,7 @@
 // A bed is free to the budget but scarce, so it's weighed against cash by putting a price on a
 // night. At a given price, each candidate has one cost, and they're taken in order of priority per
 // yen. The right price isn't known, so several are tried.
-import ./selection { Candidate, Resources, Run, Selection, is_same_problem, is_well_posed }
+import ./selection { Candidate, Choice, Resources, Run, Selection, is_same_problem, is_well_posed }
 import ./workshop { Yen }
 
 const sampled_prices = 8
@@ -30,7 +30,10 @@ pub fn best_start(candidates: [Candidate], resources: Resources) -> Selection {
   if best.totals.students < min(students.size, resources.student_places) {
     var selection = Selection(candidates, resources)
     take_cheapest_students(edit selection, students)
-    selection.fill(by_priority_per_yen(candidates, candidate => candidate.least_cash()))
+    fill_with_whole_beds(
+      edit selection,
+      by_priority_per_yen(candidates, candidate => candidate.least_cash()),
+    )
     if selection.merit() > best.merit() { best = selection }
   }
 
@@ -63,7 +66,21 @@ fn take_in_order(edit selection: Selection, student_order: [Size], order: [Size]
     selection.bring(at, bed_at(price, selection.candidates[at]))
   }
 
-  selection.fill(order)
+  fill_with_whole_beds(edit selection, order)
+}
+
+// Like `Selection.fill`, but with whole beds only, as in the search's first pass.
+fn fill_with_whole_beds(edit selection: Selection, order: [Size]) {
+  proved require every at in order { at < selection.candidates.size }
+  claim is_same_problem(selection, old selection)
+
+  for choice in [Choice.cash, Choice.wait] {
+    for at in order {
+      if selection.choices[at] == choice {
+        selection.bring(at, selection.candidates[at].whole_bed())
+      }
+    }
+  }
 }
 
 // Fills the reserved places one at a time, each for the least extra cash. That may mean moving the

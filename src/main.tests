@@ -92,8 +92,7 @@ test "each command keeps to its steps, and says whether the search finished" wit
     command = each("allocate w.json a.csv", "decline plan Aiko")
     expect run_command("{command} --steps 1").stdout
       .ends_with("The search stopped after 1 step, so a better choice may exist.\n")
-    expect run_command(command).stdout
-      .ends_with("no better choice exists without splitting stays.\n")
+    expect run_command(command).stdout.ends_with("and no better choice exists.\n")
   })
 }
 

@@ -15,8 +15,8 @@ data Award { cash: Int, from: Int = 0, to: Int = 0 }
 
 data Invitation { row: Size, award: Award }
 
-// Reserved places filled, total priority and people, and then their cash and their rows, negated.
-type Score = (Int, Int, Int, Int, Int)
+// Reserved places filled, total priority and people, and then cash, short beds and rows, negated.
+type Score = (Int, Int, Int, Int, Int, Int)
 
 fn random_workshop(edit rng: Rng, size: Int) -> Workshop {
   beds = List.filled_by(last_day - 1, _ => Count(rng.below(size / 4 + 3)))
@@ -90,8 +90,8 @@ fn least_awards(applicant: Applicant, workshop: Workshop) -> List<Award> {
   awards
 }
 
-fn longest_award(applicant: Applicant, workshop: Workshop) -> Award {
-  least_awards(applicant, workshop).sorted_by(award => award.from - award.to)[0]
+fn is_shortened(award: Award, applicant: Applicant, workshop: Workshop) -> Bool {
+  least_awards(applicant, workshop).any(other => 0 < award.to - award.from < other.to - other.from)
 }
 
 fn has_nights_of(award: Award, held: Award) -> Bool {
@@ -115,6 +115,9 @@ fn score(before: Plan, invited: [Invitation]) -> Score {
     invited.sum(each => before.entries[each.row].applicant.priority),
     invited.size,
     -invited.sum(each => each.award.cash),
+    -invited.count(
+      each => is_shortened(each.award, before.entries[each.row].applicant, before.workshop)
+    ),
     -invited.sum(each => each.row),
   )
 }
@@ -125,7 +128,7 @@ fn possible_invitations(before: Plan) -> List<List<Invitation>> {
   var ways: List<List<Invitation>> = [[]]
   for row, entry in before.entries {
     if entry.status is not :waiting { continue }
-    awards = [least_award(entry.applicant, 0, 0), longest_award(entry.applicant, before.workshop)]
+    awards = least_awards(entry.applicant, before.workshop)
     ways += ways
       .flat_map(way => awards.map(award => way + [Invitation { row, award }]))
       .filter(way => fits(held + way.map(each => each.award), before.workshop))
@@ -146,34 +149,11 @@ fn invitations(before: Plan, after: Plan) -> List<Invitation> {
   invited
 }
 
-// Whether one way's rows are no later than another's, one for one, and aren't all the same.
-fn has_earlier_rows(way: [Invitation], other: [Invitation]) -> Bool {
-  var is_earlier = false
-  for at, each in way {
-    if each.row > other[at].row { return false }
-    if each.row < other[at].row { is_earlier = true }
-  }
-
-  is_earlier
-}
-
-fn guests(way: [Invitation]) -> List<Invitation> {
-  way.filter(each => each.award.from < each.award.to)
-}
-
-// No way to invite people scores higher, or scores the same with earlier rows or earlier guests.
+// No way to invite people scores higher.
 fn expect_best(before: Plan, outcome: support.Outcome) {
   expect outcome.effort.is_best
-  chosen = invitations(before, outcome.plan)
-  chosen_score = score(before, chosen)
-  for way in possible_invitations(before) {
-    way_score = score(before, way)
-    expect way_score <= chosen_score
-    expect way_score < chosen_score
-      or way.map(each => each.row) != chosen.map(each => each.row)
-      or guests(way).size != guests(chosen).size
-      or not has_earlier_rows(guests(way), guests(chosen))
-  }
+  expect score(before, invitations(before, outcome.plan))
+    == possible_invitations(before).map(way => score(before, way)).max()
 }
 
 // Each row's offer before any top-up: the one that was held, or the least that brings its holder.

@@ -29,7 +29,7 @@ pub fn describe_changes(earlier: Plan, later: Plan) -> Text {
 pub fn describe_effort(effort: Effort) -> Text {
   steps = effort.steps.with_noun("step")
   if effort.is_best {
-    "The search finished in {steps}, and no better choice exists without splitting stays.\n"
+    "The search finished in {steps}, and no better choice exists.\n"
   } else {
     "The search stopped after {steps}, so a better choice may exist.\n"
   }

@@ -3,21 +3,34 @@
 // Each round picks a small group of candidates, and finds the best choices for them while everyone
 // else's stay fixed. When rounds stop helping, the groups grow. If a round ever finishes with
 // everyone in its group, no better selection exists.
+//
+// It makes two passes. The first only gives whole beds, which is quick, and keeps long runs free
+// for those who need them. The second starts from there, and may give any run of nights.
+part split_search
+
 import random { Rng }
+import ./ceiling { Member, Sums, are_distinct, by_value, could_match, has_no_repeats }
 import ./greedy
+import ./prices { Outlook, Prices }
 import ./selection {
-  Candidate, Choice, Merit, Resources, Selection, has_enough_for_the_rest, is_feasible, is_full,
-  is_same_problem, is_well_posed,
+  Candidate, Choice, Merit, Resources, Run, Selection, has_enough_for_the_rest, is_feasible,
+  is_full, is_same_problem, is_well_posed,
 }
 import ./workshop { Count }
 
 const first_group_size = 6
 
+// The second pass gives up on a party's nights after this many steps, so that no party stalls it.
+// The limit doubles whenever it's all that keeps the search from finishing.
+const first_steps_per_party = 1_000
+
 // The seed is fixed, so that the same input always gives the same offers.
 const seed = 1
 
-// A step is one partial selection that was looked at.
+// A step lets each pass look at one partial selection, or do about as much work in pricing nights.
 pub data Effort { steps: Count, is_best: Bool }
+
+type Pass = whole_beds | split_beds
 
 pub fn search(
   candidates: [Candidate],
@@ -30,25 +43,36 @@ pub fn search(
 
   var selection = greedy.best_start(candidates, resources)
   ranking = greedy.by_priority_per_yen(candidates, candidate => candidate.cash)
+  whole = run_pass(edit selection, :whole_beds, ranking, max_steps)
+  split = run_pass(edit selection, :split_beds, ranking, max_steps)
+
+  // The last rounds may have freed enough for someone who wasn't in their groups.
+  selection.fill(ranking)
+  (selection.choices, Effort { steps: max(whole.steps, split.steps), is_best: split.is_best })
+}
+
+fn run_pass(edit selection: Selection, pass: Pass, ranking: [Size], max_steps: Count) -> Effort {
+  proved require every at in ranking { at < selection.candidates.size }
+  claim is_same_problem(selection, old selection)
 
   var rng = random.new(seed), steps_left: Count = max_steps, is_best = false
-  var group_size = min(first_group_size, candidates.size), idle_rounds = 0
+  var group_size = min(first_group_size, ranking.size), idle_rounds = 0
+  var steps_per_party: Count = first_steps_per_party
   while steps_left > 0 and not is_best {
     before = selection.merit()
     group = pick_group(ranking, before.people, group_size, edit rng)
-    is_finished = improve(edit selection, group, edit steps_left)
-    is_best = is_finished and group.size == candidates.size
+    is_finished = improve(edit selection, group, pass, steps_per_party, edit steps_left)
+    is_best = is_finished and group.size == ranking.size
 
     idle_rounds = if selection.merit() > before { 0 } else { idle_rounds + 1 }
-    if idle_rounds >= patience(candidates.size, group_size) {
-      group_size = min(group_size + 1, candidates.size)
+    if idle_rounds >= patience(ranking.size, group_size) {
+      if group_size == ranking.size { steps_per_party *= 2 }
+      group_size = min(group_size + 1, ranking.size)
       idle_rounds = 0
     }
   }
 
-  // The last rounds may have freed enough for someone who wasn't in their groups.
-  selection.fill(ranking)
-  (selection.choices, Effort { steps: max_steps - steps_left, is_best })
+  Effort { steps: max_steps - steps_left, is_best }
 }
 
 // About how many rounds it takes for every two candidates to have shared a group.
@@ -71,12 +95,6 @@ fn pick_group(ranking: [Size], cutoff: Size, size: Size, edit rng: Rng) -> List<
   group
 }
 
-spec fn has_no_repeats(group: [Size]) -> Bool {
-  every index, at in group {
-    every earlier in 0..index { group[earlier] != at }
-  }
-}
-
 // A branch-and-bound search of one group's choices.
 type Round {
   group: List<Size>,
@@ -85,6 +103,9 @@ type Round {
   // The selection in which those choices were found, which shows that they can be afforded.
   best: ProofOnly<Selection>,
   steps_left: Count,
+  steps_per_party: Count,
+  // The steps that the party being lodged has to leave for the rest of the search.
+  steps_reserved: Count = 0,
   is_cut_short: Bool = false,
 }
 
@@ -100,23 +121,52 @@ spec fn Round.is_about(self, selection: Selection) -> Bool {
     }
 }
 
-// Gives a group the best choices that can be found for it. Returns false if the steps ran out.
-fn improve(edit selection: Selection, take group: List<Size>, edit steps_left: Count) -> Bool {
+// These are different members of the group, and none of them has been chosen yet.
+spec fn Round.can_decide(self, party: [Size], selection: Selection) -> Bool {
+  @is_about(selection)
+    and has_no_repeats(party)
+    and every at in party { @is_undecided(at, selection) }
+}
+
+spec fn Round.is_undecided(self, at: Size, selection: Selection) -> Bool {
+  @group.has(at) and selection.choices.get(at) == Choice.wait
+}
+
+// The round may have found better choices, but it has left the selection as it was.
+spec fn only_looked(round: Round, selection: Selection, earlier: Round, before: Selection) -> Bool {
+  is_same_problem(selection, before)
+    and selection.choices == before.choices
+    and round.group == earlier.group
+    and round.is_about(selection)
+}
+
+// Gives a group the best choices that can be found for it. Returns false if it was cut short.
+fn improve(
+  edit selection: Selection,
+  group: [Size],
+  pass: Pass,
+  steps_per_party: Count,
+  edit steps_left: Count,
+) -> Bool {
   proved require has_no_repeats(group) and every at in group { at < selection.choices.size }
   claim is_same_problem(selection, old selection)
 
-  group.sort_with((a, b) => is_better_value(selection.candidates[a], selection.candidates[b]))
   var round = Round {
     group,
     best_choices: group.map(at => selection.choices[at]),
     best_merit: selection.merit(),
     best: proof_only(selection),
     steps_left,
+    steps_per_party,
   }
 
   for at in group { selection.choose(at, :wait) }
 
-  round.explore(edit selection, group)
+  match pass {
+    :whole_beds => round.try_whole_beds(edit selection)
+    :split_beds => round.try_split_beds(edit selection)
+  }
+
   for index, at in group {
     invariant every other, each in group {
       selection.choices[each] == if other < index { round.best_choices[other] } else { Choice.wait }
@@ -130,38 +180,50 @@ fn improve(edit selection: Selection, take group: List<Size>, edit steps_left: C
   not round.is_cut_short
 }
 
-// Compares priority per yen exactly, since `priority_ceiling` is only right in this order.
-fn is_better_value(a: Candidate, b: Candidate) -> Bool {
-  if b.least_cash() == 0 { return false }
-  a.least_cash() == 0 or i128(a.priority) * b.least_cash() > i128(b.priority) * a.least_cash()
-}
-
-// Tries the choices for the undecided candidates, who are waiting before and after the call.
-fn Round.explore(edit self, edit selection: Selection, undecided: [Size]) {
-  proved require @is_about(selection) and has_no_repeats(undecided)
-  proved require every at in undecided { @group.has(at) and selection.choices[at] is :wait }
-  claim is_same_problem(selection, old selection) and selection.choices == old selection.choices
-  claim @group == old @group and @is_about(selection)
-
-  if @steps_left == 0 {
+// Takes these steps, or those that are left. Returns false if there are none.
+fn Round.spend(edit self, steps: Count) -> Bool {
+  if @steps_left <= @steps_reserved {
     @is_cut_short = true
-    return
+    return false
   }
 
-  @steps_left -= 1
+  @steps_left -= min(steps, @steps_left)
+  true
+}
+
+fn Round.keep_if_best(edit self, selection: Selection) {
+  proved require @is_about(selection)
+  claim @group == old @group and @is_about(selection)
+
   if selection.merit() > @best_merit {
     @best_merit = selection.merit()
     @best = proof_only(selection)
     @best_choices = @group.map(at => selection.choices[at])
   }
+}
 
-  next = undecided.first() else return
-  if not could_match(selection, undecided, @best_merit) { return }
+fn Round.try_whole_beds(edit self, edit selection: Selection) {
+  proved require @can_decide(@group, selection)
+  claim only_looked(self, selection, old self, old selection)
+
+  members = by_value(@group, selection.candidates, candidate => candidate.least_cash())
+  @explore(edit selection, members)
+}
+
+// Tries the choices for the undecided candidates, who are waiting before and after the call.
+fn Round.explore(edit self, edit selection: Selection, undecided: [Member]) {
+  proved require @is_about(selection) and are_distinct(undecided)
+  proved require every member in undecided { @is_undecided(member.at, selection) }
+  claim only_looked(self, selection, old self, old selection)
+
+  if not @spend(1) { return }
+  @keep_if_best(selection)
+
+  next = undecided.first()?.at else return
+  if not could_match(selection, Sums {}, undecided, @best_merit) { return }
   with_bed = selection.candidates[next].whole_bed().map(run => Choice.bed(run))
   for option in [with_bed, some(Choice.cash), some(Choice.wait)] {
-    invariant is_same_problem(selection, old selection)
-      and selection.choices == old selection.choices
-    invariant @group == old @group and @is_about(selection)
+    invariant only_looked(self, selection, old self, old selection)
 
     choice = option else continue
     if not selection.can_afford(next, choice) { continue }
@@ -169,29 +231,4 @@ fn Round.explore(edit self, edit selection: Selection, undecided: [Size]) {
     @explore(edit selection, undecided[1..])
     selection.choose(next, :wait)
   }
-}
-
-// Returns false only if no choices for the undecided candidates can reach this merit.
-fn could_match(selection: Selection, undecided: [Size], merit: Merit) -> Bool {
-  students = selection.totals.students + undecided.count(at => selection.candidates[at].is_student)
-  places_filled = min(students, selection.resources.student_places)
-  (places_filled, priority_ceiling(selection, undecided)) >= (merit.places_filled, merit.priority)
-}
-
-// The total priority if there were beds for all, and the last person could be brought in part.
-fn priority_ceiling(selection: Selection, undecided: [Size]) -> Int {
-  var priority = selection.merit().priority, cash = selection.totals.cash_left
-  for at in undecided {
-    candidate = selection.candidates[at]
-    if candidate.least_cash() > cash {
-      part = candidate.priority.mul_div(cash, candidate.least_cash(), :floor)
-        else panic("a part of a priority fits")
-      return priority + part
-    }
-
-    cash -= candidate.least_cash()
-    priority += candidate.priority
-  }
-
-  priority
 }

@@ -24,6 +24,8 @@ pub data Merit {
   priority: Int,
   people: Int,
   cash_left: Int,
+  // The number of beds that are shorter than their guest's longest open run, negated.
+  wholeness: Int,
   // The sum of the chosen candidates' rows, negated, so that a tie goes to the earlier one.
   earliness: Int,
   // The same for those who have a bed.
@@ -49,9 +51,10 @@ pub type Selection {
 pub type Totals {
   pub readonly cash_left: Yen,
   pub readonly students: Int = 0,
-  beds_left: List<Count>,
-  priority: Int = 0,
+  pub readonly beds_left: List<Count>,
+  pub readonly priority: Int = 0,
   people: Int = 0,
+  wholeness: Int = 0,
   earliness: Int = 0,
   guest_earliness: Int = 0,
 }
@@ -191,6 +194,10 @@ pub fn Candidate.cash_with(self, night_count: Size) -> Yen {
 
 pub fn Candidate.whole_bed(self) -> Run? { @lodging?.longest_open_run }
 
+pub fn Candidate.is_short(self, bed: Run) -> Bool {
+  @whole_bed() is some(whole) and bed.night_count() < whole.night_count()
+}
+
 pub fn Candidate.least_cash(self) -> Yen { @cash_with(@whole_bed()?.night_count() else 0) }
 
 // Everyone begins by waiting.
@@ -213,8 +220,21 @@ pub fn Selection.merit(self) -> Merit {
     priority: @totals.priority,
     people: @totals.people,
     cash_left: @totals.cash_left,
+    wholeness: @totals.wholeness,
     earliness: @totals.earliness,
     guest_earliness: @totals.guest_earliness,
+  }
+}
+
+// The merit if these candidates, who are waiting, came too, and needed neither cash nor a bed.
+pub fn Selection.merit_with(self, party: [Size]) -> Merit {
+  students = @totals.students + party.count(at => @candidates[at].is_student)
+  Merit {
+    ..@merit(),
+    places_filled: min(students, @resources.student_places),
+    priority: @totals.priority + party.sum(at => @candidates[at].priority),
+    people: @totals.people + party.size,
+    earliness: @totals.earliness - party.sum(at => @candidates[at].row),
   }
 }
 
@@ -357,4 +377,5 @@ fn Totals.score(edit self, candidate: Candidate, choice: Choice, sign: Int) {
   @people += sign
   @earliness -= sign * candidate.row
   if choice is :bed(_) { @guest_earliness -= sign * candidate.row }
+  if choice is :bed(run) and candidate.is_short(run) { @wholeness -= sign }
 }

@@ -1,5 +1,6 @@
 import ./offer { Offer }
 import ./plan { Status }
+import ./report
 import ./samples { march, person, stay, workshop_with }
 import ./workshop { Stay, Yen }
 
@@ -136,6 +137,46 @@ fn visitor(
 // `beds` begins with the night of the 7th.
 fn from_the_7th(budget: Yen, beds: List<Count>) -> Workshop {
   workshop_with(budget, List.filled(6, Count(0)) + beds)
+}
+
+test "one person has the only bed on the first night, and nine more come for the rest" {
+  applicants = List.filled_by(10, n => visitor("{n}"))
+  outcome = allocate(from_the_7th(590_000, [1, 10, 10, 10]), applicants)
+  expect statuses(outcome)
+    == [offered(50_000, stay(7, 11))] + List.filled(9, offered(59_000, stay(8, 11)))
+  expect outcome.plan.cash_left == 9_000 and outcome.effort.is_best
+}
+
+test "for the same cash, one bed is shortened and not two" {
+  (budget, second) = each((118_000, offered(68_000, stay(8, 10))), (117_999, Status.waiting))
+  expect statuses(allocate(from_the_7th(budget, [1, 2, 2, 1]), [visitor("A"), visitor("B")]))
+    == [offered(50_000, stay(7, 11)), second]
+}
+
+// A and B both want the only bed on the 8th.
+fn overlapping(budget: Yen, minimum_of_b: Yen?) -> Outcome {
+  allocate(from_the_7th(budget, [1, 1, 1, 1]), [
+    visitor("A", hotel: 12_000, departs: 9),
+    visitor("B", minimum: minimum_of_b, arrives: 8),
+  ])
+}
+
+test "a bed doesn't grow into a night that its guest's cash pays for" {
+  first = overlapping(109_000, none)
+  expect statuses(first) == [offered(50_000, stay(7, 9)), offered(59_000, stay(9, 11))]
+  second = decline(first.plan, ["A"])
+  expect statuses(second) == [Status.declined, offered(59_000, stay(9, 11))]
+  expect second.plan.cash_left == 50_000
+}
+
+test "a bed grows into a freed night before its guest's cash is topped up" {
+  first = overlapping(92_000, 60_000)
+  expect statuses(first) == [offered(50_000, stay(7, 9)), offered(42_000, stay(9, 11))]
+  second = decline(first.plan, ["A"])
+  expect statuses(second) == [Status.declined, offered(50_000, stay(8, 11))]
+  expect second.plan.cash_left == 42_000
+  expect report.describe_changes(first.plan, second.plan)
+    .contains("¥50,000  2027-03-08 to 2027-03-11")
 }
 
 test "nights that a decline frees bring someone who stays for longer" {
