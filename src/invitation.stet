@@ -34,20 +34,25 @@ fn invite(edit plan: Plan, max_steps: Count) -> Effort {
 
     proof selection.next_choice_fits(candidates, choices, resources, index)
     applicant = plan.entries[at].applicant
+    prove stands_for(candidates[index], applicant, plan.workshop, nights)
     bed = match choices[index] {
       :wait => continue
       :cash => none
-      :bed(run) => some(as_stay(run, nights))
+      :bed(run) => {
+        stay = as_stay(run, nights)
+        prove every night in run.first_night..run.end_night {
+          beds_used(choices[index], night) == 1
+            and beds_after(candidates, choices[..index], resources, night) > 0
+        }
+
+        proof free_run_is_a_bed(plan, applicant, nights, candidates[index], run, stay)
+        some(stay)
+      }
     }
 
-    prove stands_for(candidates[index], applicant, plan.workshop, nights)
     prove cash_needed(applicant, bed) == cash_used(candidates[index], choices[index])
     prove every night, date in nights {
       beds_used(choices[index], night) == Int(bed is some(stay) and covers(stay, date))
-    }
-
-    prove if bed is some(stay) { plan.has_room(stay) } by {
-      room_is_on_open_nights(plan, applicant, nights)
     }
 
     plan.grant(at, offer.least_offer(applicant, bed))
@@ -153,6 +158,10 @@ spec fn has_same_nights(run: Run, stay: Stay, nights: [Date]) -> Bool {
   }
 }
 
+spec fn is_same_bed(run: Run, bed: Stay, nights: [Date]) -> Bool {
+  has_same_nights(run, bed, nights) and run.end_night - run.first_night == nights_in(bed)
+}
+
 // The plan has the cash and the beds that the search counts on being left after these choices.
 spec fn has_left(
   plan: Plan,
@@ -167,20 +176,67 @@ spec fn has_left(
   }
 }
 
-// A bed is only for open nights, so those are the only ones that need a spare bed.
-proof fn room_is_on_open_nights(plan: Plan, applicant: Applicant, nights: [Date]) {
-  require every night: Date {
-    if capacity(plan.workshop, night) > 0 { nights.has(night) }
+// The calendar skips no date after an open night.
+proof fn dates_follow(workshop: Workshop, nights: [Date], first: Int, last: Int) {
+  require is_calendar(nights, workshop) and 0 <= first <= last < nights.size
+  require every at in first..last { capacity(workshop, nights[at]) > 0 }
+  decreases last - first
+
+  claim every at in first..=last {
+    nights[at].day_number() == nights[first].day_number() + at - first
   }
 
-  claim every bed: Stay {
-    if is_useful_bed(bed, applicant, plan.workshop) and every night in nights {
-      if covers(bed, night) {
-        guest_count(plan.entries, night) < capacity(plan.workshop, night)
-      }
-    } {
-      plan.has_room(bed)
+  if first < last { dates_follow(workshop, nights, first, last - 1) }
+}
+
+// Whatever free run the search gives someone, its dates make a bed that the plan can give them.
+proof fn free_run_is_a_bed(
+  plan: Plan,
+  applicant: Applicant,
+  nights: [Date],
+  candidate: Candidate,
+  run: Run,
+  bed: Stay,
+) {
+  require is_calendar(nights, plan.workshop)
+  require stands_for(candidate, applicant, plan.workshop, nights) and may_use(candidate, run)
+  require bed.arrives == nights[run.first_night]
+  require bed.departs.day_number() == nights[run.end_night - 1].day_number() + 1
+  require every at in run.first_night..run.end_night {
+    guest_count(plan.entries, nights[at]) < capacity(plan.workshop, nights[at])
+  }
+
+  claim is_same_bed(run, bed, nights)
+  claim is_useful_bed(bed, applicant, plan.workshop) and plan.has_room(bed)
+
+  dates_follow(plan.workshop, nights, run.first_night, run.end_night - 1)
+  prove every night: Date {
+    if covers(bed, night) {
+      nights[run.first_night + night.day_number() - bed.arrives.day_number()] == night
     }
+  }
+}
+
+// Whatever bed someone could use, the search may give them its nights.
+proof fn bed_is_a_run(
+  workshop: Workshop,
+  applicant: Applicant,
+  nights: [Date],
+  candidate: Candidate,
+  bed: Stay,
+) {
+  require is_calendar(nights, workshop) and stands_for(candidate, applicant, workshop, nights)
+  require is_useful_bed(bed, applicant, workshop)
+
+  claim any run: Run { may_use(candidate, run) and is_same_bed(run, bed, nights) }
+
+  last_night = Date.from_day_number(bed.departs.day_number() - 1)
+  prove covers(bed, bed.arrives) and covers(bed, last_night)
+  if nights.find(bed.arrives) is some(first) and nights.find(last_night) is some(last) {
+    prove every at in first..last { covers(bed, nights[at]) }
+    dates_follow(workshop, nights, first, last)
+    run = Run { first_night: first, end_night: last + 1 }
+    prove may_use(candidate, run) and is_same_bed(run, bed, nights)
   }
 }
 
@@ -194,6 +250,7 @@ proof fn nothing_more_fits(
   resources: Resources,
   index: Int,
 ) {
+  require is_calendar(nights, plan.workshop)
   require selection.is_full(candidates, choices, resources)
   require has_left(plan, nights, candidates, choices, resources)
   require 0 <= index < candidates.size
@@ -201,4 +258,23 @@ proof fn nothing_more_fits(
 
   claim if choices[index] is :wait { not leftovers_could_bring(plan, applicant) }
   claim if choices[index] is :cash { not has_bed_free(plan, applicant) }
+
+  prove every bed: Stay {
+    if is_useful_bed(bed, applicant, plan.workshop) and plan.has_room(bed) {
+      any run: Run {
+        may_use(candidates[index], run)
+          and is_free_after(candidates, choices, resources, run)
+          and cash_beside(candidates[index], run) == cash_needed(applicant, bed)
+      }
+    }
+  } by {
+    bed_is_a_run(plan.workshop, applicant, nights, candidates[index], bed)
+  }
+
+  prove every bed: Stay {
+    if is_during_stay(bed, applicant) and plan.has_room(bed) {
+      is_useful_bed(bed, applicant, plan.workshop)
+        or cash_needed(applicant, bed) == needed(applicant)
+    }
+  }
 }

@@ -308,8 +308,23 @@ fn Selection.bring_on_free_nights(edit self, at: Size) {
 }
 
 fn longest_free_run(stay: Run, beds_left: [Count]) -> Run? {
+  claim if result is some(run) { is_part_of(run, stay) and is_free(run, beds_left) }
+  claim every other: Run {
+    if is_part_of(other, stay) and is_free(other, beds_left) { is_as_long(result, other) }
+  }
+
   var longest: Run? = none, first_night = stay.first_night
   for night in stay.first_night..stay.end_night {
+    invariant stay.first_night <= first_night <= night
+    invariant first_night == stay.first_night or beds_left.get(first_night - 1) == 0
+    invariant every each, beds in beds_left { beds > 0 or not (first_night <= each < night) }
+    invariant if longest is some(run) { is_part_of(run, stay) and is_free(run, beds_left) }
+    invariant every other: Run {
+      if is_part_of(other, stay) and is_free(other, beds_left) and other.end_night <= night {
+        is_as_long(longest, other)
+      }
+    }
+
     if beds_left[night] == 0 {
       first_night = night + 1
     } else if night - first_night >= (longest?.night_count() else 0) {
@@ -318,6 +333,10 @@ fn longest_free_run(stay: Run, beds_left: [Count]) -> Run? {
   }
 
   longest
+}
+
+spec fn is_as_long(bed: Run?, other: Run) -> Bool {
+  bed is some(run) and run.end_night - run.first_night >= other.end_night - other.first_night
 }
 
 // The run, with all the free nights of the stay that adjoin it.

@@ -9,11 +9,13 @@ import ./offer { Offer }
 import ./plan { Plan, guest_count, honors, only_adds_to, only_tops_up, promised_bed }
 import ./search
 import ./selection {
-  Candidate, Choice, Lodging, Resources, Run, beds_after, beds_used, cash_after, cash_used,
+  Candidate, Choice, Lodging, Resources, Run, beds_after, beds_used, cash_after, cash_beside,
+  cash_used, is_free_after, may_use,
 }
 import ./spelling
 import ./terms {
   capacity, cash_needed, covers, is_bed_for, is_during_stay, is_same_name, is_useful_bed, needed,
+  nights_in,
 }
 import ./top_up
 import ./workshop { Applicant, Count, Stay, Workshop, is_calendar, is_in_order }

@@ -70,8 +70,19 @@ pub fn Workshop.calendar(self) -> List<Date> {
   claim is_calendar(result, self)
 
   open = @open_nights()
-  nights = Set.of(open + open.filter_map(night => night.plus_days(1)))
-  nights.keys().sorted_by(night => night.day_number())
+  var nights = List<Date>()
+  for at, night in open {
+    invariant is_in_order(nights) and skips_only_after_closed(nights, self)
+    invariant every done in 0..at { nights.has(open[done]) }
+    invariant if nights.last() is some(last) {
+      at > 0 and last == (open[at - 1].plus_days(1) else open[at - 1])
+    }
+
+    if nights.last() != night { nights.push(night) }
+    if night.plus_days(1) is some(next) { nights.push(next) }
+  }
+
+  nights
 }
 
 pub spec fn is_calendar(nights: [Date], workshop: Workshop) -> Bool {
@@ -79,11 +90,15 @@ pub spec fn is_calendar(nights: [Date], workshop: Workshop) -> Bool {
     and (every night: Date {
       if capacity(workshop, night) > 0 { nights.has(night) }
     })
-    and every at in 1..nights.size {
-      if capacity(workshop, nights[at - 1]) > 0 {
-        nights[at].day_number() == nights[at - 1].day_number() + 1
-      }
+    and skips_only_after_closed(nights, workshop)
+}
+
+spec fn skips_only_after_closed(nights: [Date], workshop: Workshop) -> Bool {
+  every at in 1..nights.size {
+    if capacity(workshop, nights[at - 1]) > 0 {
+      nights[at].day_number() == nights[at - 1].day_number() + 1
     }
+  }
 }
 
 pub spec fn is_in_order(nights: [Date]) -> Bool {
