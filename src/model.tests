@@ -304,6 +304,60 @@ test "among applicants who are nearly alike, ties favor earlier rows" {
   }
 }
 
+// Most of them can come, and they compete for the beds, with few prices so that there are many
+// ties.
+fn crowded_workshop(edit rng: Rng, size: Int) -> (Workshop, List<Applicant>) {
+  applicants = List.filled_by(
+    size,
+    number => person(
+      "{number}",
+      3 * rng.below(3),
+      hotel: 3 + rng.below(2),
+      funding: rng.below(2) * rng.below(12),
+      priority: rng.below(top_priority + 1),
+      is_student: rng.chance(0.4),
+      arrives: 1 + rng.below(2),
+      departs: last_day - rng.below(2),
+    ),
+  )
+
+  beds = List.filled_by(last_day - 1, _ => Count(rng.below(3) + rng.below(2)))
+  (workshop_with(rng.below(8 * size), beds, student_places: rng.below(3)), applicants)
+}
+
+test "a crowded guesthouse is split in the best way" {
+  for seed in u32(0)..400 {
+    var rng = random.new(seed)
+    (workshop, applicants) = crowded_workshop(edit rng, 2 + seed % 4)
+    play_with(edit rng, workshop, applicants, 100_000, (before, outcome) => {
+      expect_rules(before, outcome.plan)
+      expect_best(before, outcome)
+    })
+  }
+}
+
+// The student places that a finished search fills, and its total priority.
+fn strength(workshop: Workshop, applicants: [Applicant]) -> (Int, Int) {
+  outcome = support.allocate(workshop, applicants)
+  expect outcome.effort.is_best
+  before = Plan(workshop, applicants)
+  found = score(before, invitations(before, outcome.plan))
+  (found.0, found.1)
+}
+
+test "one more bed never fills fewer places, or as many with a lower priority" {
+  for seed in u32(0)..300 {
+    var rng = random.new(seed)
+    (workshop, applicants) = crowded_workshop(edit rng, 2 + seed % 9)
+    without = strength(workshop, applicants)
+    for day in 1..last_day {
+      var larger = copy workshop
+      larger.beds[march(day)] = beds_by_day(workshop)[day] + 1
+      expect strength(larger, applicants) >= without
+    }
+  }
+}
+
 test "when many sets cost the same, the lowest sum of rows wins" {
   for seed in u32(0)..150 {
     var rng = random.new(seed)

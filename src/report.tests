@@ -62,6 +62,14 @@ test "a report tells what's used from what there is" {
   expect report.contains("Cash: ¥15 offered of ¥50, with ¥35 left\n")
 }
 
+test "the waiting list counts the longest open run, even if only a part of it is free" {
+  plan = support.allocate(workshop_with(0, [1, 0, 1, 2]), [
+    person("Aiko", 0, hotel: 10, arrives: 3, departs: 5),
+    person("Bo", 100, hotel: 10, departs: 5),
+  ]).plan
+  expect waiting_list(plan).ends_with("¥140        ¥120\n")
+}
+
 test "a name can't send control characters to the terminal" {
   escape = "{Char(u8(27))}"
   plan = support.allocate(workshop_with(10), [person("A{escape}[2J", each(0, 10, 20))]).plan
