@@ -32,13 +32,14 @@ The applicants are CSV in UTF-8, with all of these columns. Others are ignored. 
 Names are compared as they're read, without regard to case, width, invisible characters, or the kind and number of spaces. So "佐藤 愛子" and "佐藤　愛子" are one person. But accents count, and so does whether there's a space at all: "佐藤愛子" is another person, and someone who applies both ways can get two offers.
 
 ## How it chooses
-1. It searches for whom to bring, and who gets a bed, counting each person at their minimum. It wants the reserved student places filled, then the highest total priority, then the most people, and then the least cash spent. Ties favor earlier rows, which means the lowest sum of row numbers.
-2. Leftover cash pays the same fraction of what each of them would still pay from their own pocket.
-3. After a decline, the offers that were made stay, and both steps run again on what's free.
+1. It searches for whom to bring, and who gets a bed on which nights, counting each person at their minimum. It wants the reserved student places filled, then the highest total priority, then the most people, then the least cash spent, and then the fewest guests whose bed is shorter than their longest open run. Ties favor earlier rows, which means the lowest sum of row numbers.
+2. Nights that are still free go to those who hold offers, with the highest priority first. A bed may grow, but never moves.
+3. Leftover cash pays the same fraction of what each of them would still pay from their own pocket.
+4. After a decline, the offers that were made stay, and all three steps run again on what's free.
 
-A bed is for the longest run of its guest's nights on which the guesthouse has any beds, and never for just a part of that run. So one night with few beds can leave beds empty on the others, as NOTES.md shows.
+A bed is for any one unbroken run of its guest's nights, and they spend the others in a hotel. Their longest open run is the longest such run on which the guesthouse has any beds.
 
-The report says whether the search finished, as it usually does for up to 20 applicants. If it didn't, you get the best that it found. The same input always gives the same offers.
+The search makes two passes, and each may take the given number of steps. The first only gives people their longest open run, and the second improves on that with any run. The report says whether the search finished, as it usually does for up to 20 applicants who stay about a week. If it didn't, you get the best that it found. The same input always gives the same offers.
 
 ## The library
 To use it in another Stet project, run `stet add DIR/src travel/support` there, where DIR is this folder. `support` is the entry point, `workshop` has the types that it takes, and `plan_file` turns a plan into JSON and back. It uses no files, clock or network.
@@ -68,8 +69,8 @@ Of every plan, including one that's read from a file:
 Of `allocate` and `decline`, however few steps they're given:
 - `allocate` only refuses applications that have a blank or repeated name, too high a minimum, or figures too large to add up, and always refuses those. `decline` refuses just when a name matches nobody.
 - Everyone who's named in a decline has declined, and nobody else loses a yen or a night. Whoever has declined gets no further offer.
-- Each new offer starts at the person's minimum. It has a bed for their longest run of open nights, unless that bed is taken or would save them nothing.
-- Nobody is left waiting whom the cash and beds that were then left, before any top-up, could have brought. A bed only counts if it's free for that whole run, so someone may wait whom a part of it would have brought. But if the budget covers the minimum of anyone who needs support, `allocate` makes an offer.
+- Each new offer starts at the person's minimum. It has a bed, unless none of their nights is left free or a bed would save them nothing.
+- Nobody is left waiting whom the cash that was then left, before any top-up, could have brought, alone or with any unbroken run of free nights. If the budget covers the minimum of anyone who needs support, `allocate` makes an offer.
 - Cash is only left over if nobody with an offer has anything more to pay.
 - The search never overdraws the cash or a night's beds, and the plan never refuses an offer that it chose, or a top-up in cash.
 
@@ -80,13 +81,15 @@ Of the saved plan:
 ## What's checked at run time
 A plan file may have been edited, so its applicants, their statuses and each of its offers are checked as it's read. It's proved that those checks keep the rules of every plan. They can't tell that an offer was changed by hand to another that's allowed.
 
-Sums and indexes that aren't proved safe are checked as they run. If one failed during an allocation, the command would stop without saving.
+Sums and indexes that aren't proved safe are checked as they run, and so is each bed that a top-up adds or grows. If one failed during an allocation, the command would stop without saving.
 
 ## What's only tested
 - No such check fails, even with huge figures or 10,000 applicants. The search ends, and keeps to its steps.
-- The search's choice is the best there is on small workshops, including how it breaks ties, and is within 0.5% of the best total priority on ten workshops of 100 applicants who share their dates, with no reserved places. A search that didn't finish may not have favored the earlier rows.
+- The search's choice is the best there is on small workshops, including the nights and how it breaks ties, and is within 0.5% of the best total priority on ten workshops of 100 applicants who share their dates, with no reserved places. A search that didn't finish may not have favored the earlier rows.
+- When both searches finish, one more bed never fills fewer student places, or as many with a lower total priority.
+- On nine week-long workshops of 60 to 300 applicants, two with visitors who stay for six months, the total priority is at least what it was with whole beds only.
 - However few steps it's given, it fills at least the student places that cash alone could fill. If the students all have the same dates, it fills as many as cash and beds for whole runs could.
-- Who gets a freed bed and for which nights, and that each share of a top-up is within a yen of its proportion. These are compared with a plain model on drawn workshops, with up to three people declining at once and the plan going through its file each time.
+- Who gets the nights that no new offer takes, and that each share of a top-up is within a yen of its proportion. These are compared with a plain model on drawn workshops, with up to three people declining at once and the plan going through its file each time.
 - Ties on the waiting list stay in the order of their rows.
 - Which names count as the same or as blank, and that `decline` takes a name as it's printed.
 - That another project can add the library and call it.
