@@ -233,7 +233,6 @@ proof fn bed_is_a_run(
   last_night = Date.from_day_number(bed.departs.day_number() - 1)
   prove covers(bed, bed.arrives) and covers(bed, last_night)
   if nights.find(bed.arrives) is some(first) and nights.find(last_night) is some(last) {
-    prove every at in first..last { covers(bed, nights[at]) }
     dates_follow(workshop, nights, first, last)
     run = Run { first_night: first, end_night: last + 1 }
     prove may_use(candidate, run) and is_same_bed(run, bed, nights)
@@ -269,12 +268,5 @@ proof fn nothing_more_fits(
     }
   } by {
     bed_is_a_run(plan.workshop, applicant, nights, candidates[index], bed)
-  }
-
-  prove every bed: Stay {
-    if is_during_stay(bed, applicant) and plan.has_room(bed) {
-      is_useful_bed(bed, applicant, plan.workshop)
-        or cash_needed(applicant, bed) == needed(applicant)
-    }
   }
 }

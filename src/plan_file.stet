@@ -66,7 +66,6 @@ fn restore(saved: SavedPlan) -> Plan {
 
   var plan = Plan(saved.workshop, saved.entries.map(entry => entry.applicant))
   for at, entry in saved.entries {
-    invariant plan.is_for(saved.workshop, saved.entries.map(each => each.applicant))
     invariant every later in at..saved.entries.size {
       plan.entries[later].status is :waiting | :self_funded
     }

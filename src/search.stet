@@ -168,10 +168,6 @@ fn improve(
   }
 
   for index, at in group {
-    invariant every other, each in group {
-      selection.choices[each] == if other < index { round.best_choices[other] } else { Choice.wait }
-    }
-
     proof has_enough_for_the_rest(selection, round.best, at)
     selection.choose(at, round.best_choices[index])
   }

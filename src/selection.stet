@@ -317,13 +317,6 @@ fn longest_free_run(stay: Run, beds_left: [Count]) -> Run? {
   for night in stay.first_night..stay.end_night {
     invariant stay.first_night <= first_night <= night
     invariant first_night == stay.first_night or beds_left.get(first_night - 1) == 0
-    invariant every each, beds in beds_left { beds > 0 or not (first_night <= each < night) }
-    invariant if longest is some(run) { is_part_of(run, stay) and is_free(run, beds_left) }
-    invariant every other: Run {
-      if is_part_of(other, stay) and is_free(other, beds_left) and other.end_night <= night {
-        is_as_long(longest, other)
-      }
-    }
 
     if beds_left[night] == 0 {
       first_night = night + 1

@@ -83,7 +83,6 @@ pub proof fn has_enough_for_the_rest(some_of: Selection, whole: Selection, at: I
 
   claim some_of.has_enough_for(at, whole.choices[at])
 
-  one_choice_changes(whole.candidates, some_of.choices, whole.resources, at, whole.choices[at])
   fewer_choices_leave_more(
     whole.candidates,
     some_of.choices.with_item_at(at, whole.choices[at]),

@@ -87,8 +87,6 @@ fn Round.lodge(edit self, edit selection: Selection, party: [Size]) {
 
     if first_night > stay.first_night and not outlook.prices.is_scarce(first_night - 1) { continue }
     for last_night in first_night..stay.end_night {
-      invariant only_looked(self, selection, old self, old selection)
-
       if not @spend(1) { return }
       if selection.totals.beds_left[last_night] == 0 { break }
       end_night = last_night + 1

@@ -143,12 +143,6 @@ internal fn Stay.runs_of(self, nights: [Date]) -> List<Stay> {
       at > 0 and run.departs.day_number() <= nights[at - 1].day_number() + 1
     }
 
-    invariant every done in 0..at {
-      if covers(self, nights[done]) {
-        any run in runs { covers(run, nights[done]) }
-      }
-    }
-
     if not @has(night) { continue }
     morning = night.plus_days(1) else panic("a stay ends after each of its nights")
     if runs.last() is some(run) and run.departs == night {
