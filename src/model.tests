@@ -304,8 +304,7 @@ test "among applicants who are nearly alike, ties favor earlier rows" {
   }
 }
 
-// Most of them can come, and they compete for the beds, with few prices so that there are many
-// ties.
+// Most of them can come, and they compete for the beds. Few prices make for many ties.
 fn crowded_workshop(edit rng: Rng, size: Int) -> (Workshop, List<Applicant>) {
   applicants = List.filled_by(
     size,

@@ -1,5 +1,4 @@
-// The problem that the search works on, reduced to numbers: whom to bring, and who gets which
-// nights.
+// The problem that the search works on, as numbers: whom to bring, and who gets which nights.
 part selection_lemmas
 
 import ./workshop { Count, Priority, Yen }
@@ -290,8 +289,7 @@ pub fn Selection.bring(edit self, at: Size, bed: Run?) {
   }
 }
 
-// Brings a candidate, if that can be afforded, with the longest bed that keeps any nights they
-// have.
+// Brings a candidate, if they can be afforded, with the longest bed that keeps their nights.
 fn Selection.bring_on_free_nights(edit self, at: Size) {
   proved require at < @choices.size
   claim @choices == (old @choices).with_item_at(at, @choices[at])
