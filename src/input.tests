@@ -38,6 +38,7 @@ test "a workshop needs only a budget" {
   expect read_workshop(`{"budget": 5}`) == workshop_with(5)
   expect read_workshop(`{"budget": 5, "student_places": 2, "beds": {"2027-03-01": 3}}`)
     == workshop_with(5, [3], student_places: 2)
+  expect read_workshop(`{"budget": 5, "hold_top_ups": true}`).hold_top_ups
 }
 
 test "a bad workshop is refused" {
@@ -46,6 +47,7 @@ test "a bad workshop is refused" {
     `{"budget": -5}`,
     `{"budget": 5.5}`,
     `{"budget": 5, "students": 2}`,
+    `{"budget": 5, "hold_top_ups": "yes"}`,
     `{"budget": 5, "beds": {"2027-03-01": -1}}`,
     `{"budget": 5, "beds": {"2027-03-01": 3, "2027-03-01": 4}}`,
   )

@@ -218,7 +218,13 @@ fn expect_top_ups(before: Plan, after: Plan) {
 fn expect_rules(before: Plan, after: Plan) {
   awards = after.entries.filter_map(award_of)
   expect fits(awards, before.workshop)
-  expect_top_ups(before, after)
+  is_on_hold = before.workshop.hold_top_ups
+  if is_on_hold {
+    expect after.entries.map(award_of) == without_top_ups(before, after)
+  } else {
+    expect_top_ups(before, after)
+  }
+
   is_spent = awards.sum(award => award.cash) == before.workshop.budget
   committed = without_top_ups(before, after).filter_map(award => award)
 
@@ -236,7 +242,7 @@ fn expect_rules(before: Plan, after: Plan) {
       value = worth(award, applicant)
       expect 0 < needed(applicant) <= value <= costs(applicant)
       expect award.cash == 0 or value <= unfunded(applicant)
-      expect is_spent or value >= unfunded(applicant)
+      expect is_on_hold or is_spent or value >= unfunded(applicant)
     }
 
     if award_of(before.entries[at]) is some(held) {
@@ -277,6 +283,19 @@ fn play(seed: u32, size: Int, steps: Count, check: fn(Plan, support.Outcome)) {
 test "a small workshop gets the best offers that exist" {
   for seed in u32(0)..400 {
     play(seed, 1 + seed % 9, 100_000, (before, outcome) => {
+      expect_rules(before, outcome.plan)
+      expect_best(before, outcome)
+    })
+  }
+}
+
+test "with top-ups on hold, the best offers are made, and none of them grows" {
+  for seed in u32(0)..200 {
+    var rng = random.new(seed)
+    size = 1 + seed % 8
+    workshop = Workshop { ..random_workshop(edit rng, size), hold_top_ups: true }
+    applicants = random_applicants(edit rng, size)
+    play_with(edit rng, workshop, applicants, 100_000, (before, outcome) => {
       expect_rules(before, outcome.plan)
       expect_best(before, outcome)
     })

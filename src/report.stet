@@ -74,7 +74,9 @@ fn beds(plan: Plan) -> Text {
 fn totals(plan: Plan) -> Text {
   budget = plan.workshop.budget
   places = plan.workshop.student_places.with_noun("place")
+  hold = if plan.workshop.hold_top_ups { "Top-ups are on hold.\n" } else { "" }
   "Cash: {yen(budget - plan.cash_left)} offered of {yen(budget)}, with {yen(plan.cash_left)} left\n"
+    + hold
     + "Students: {support.student_offer_count(plan).with_noun("offer")}, with {places} reserved\n"
 }
 

@@ -1,4 +1,5 @@
 import ./samples { person, workshop_with }
+import ./workshop { Workshop }
 
 test "a report shows the offers, who's waiting, and what's used" {
   first = support.allocate(workshop_with(1_500, [1, 1], student_places: 2), [
@@ -60,6 +61,12 @@ test "a report tells what's used from what there is" {
   report = describe(support.allocate(workshop_with(50, [3]), [person("Aiko", 10, hotel: 5)]).plan)
   expect report.contains("2027-03-01       1     3\n")
   expect report.contains("Cash: ¥15 offered of ¥50, with ¥35 left\n")
+}
+
+test "a report says that top-ups are on hold, right after the cash" {
+  workshop = Workshop { budget: 50, hold_top_ups: true }
+  report = describe(support.allocate(workshop, [person("Aiko", 40, minimum: 10)]).plan)
+  expect report.contains("with ¥40 left\nTop-ups are on hold.\nStudents:")
 }
 
 test "the waiting list counts the longest open run, even if only a part of it is free" {

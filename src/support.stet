@@ -82,13 +82,18 @@ pub spec fn only_these_declined(later: Plan, earlier: Plan, names: [Text]) -> Bo
 }
 
 // People were invited at their minimum until the leftovers could bring nobody else. Only then were
-// the offers topped up, with all of the cash that they had any use for.
+// the offers topped up, with all of the cash that they had any use for, unless that's on hold.
 pub spec fn is_shared_out(later: Plan, earlier: Plan) -> Bool {
-  top_up.leaves_no_cash_idle(later) and any invited: Plan {
+  any invited: Plan {
     only_invites(invited, earlier)
       and no_bed_is_passed_over(invited, earlier)
       and nobody_waits_needlessly(invited)
       and only_tops_up(later, invited)
+      and if later.workshop.hold_top_ups {
+        later.entries == invited.entries
+      } else {
+        top_up.leaves_no_cash_idle(later)
+      }
   }
 }
 
@@ -201,7 +206,10 @@ fn share_what_is_left(edit plan: Plan, max_steps: Count) -> Effort {
   claim only_adds_to(plan, old plan) and is_shared_out(plan, old plan)
 
   effort = invite(edit plan, max_steps)
-  top_up.add_beds(edit plan)
-  top_up.add_cash(edit plan)
+  if not plan.workshop.hold_top_ups {
+    top_up.add_beds(edit plan)
+    top_up.add_cash(edit plan)
+  }
+
   effort
 }

@@ -192,6 +192,41 @@ test "nights that a decline frees bring someone who stays for longer" {
   expect second.plan.cash_left == 2_000
 }
 
+fn on_hold(workshop: Workshop) -> Workshop { Workshop { ..workshop, hold_top_ups: true } }
+
+// Three who could use far more than their minimum, and one who needs two of their offers.
+fn three_and_one() -> List<Applicant> {
+  ["A", "B", "C"].map(name => visitor(name, travel: 100_000, minimum: 50_000))
+    + [visitor("D", priority: 40)]
+}
+
+test "with top-ups on hold, declines one at a time add up to a new offer" {
+  least = offered(50_000)
+  first = allocate(on_hold(workshop_with(150_000)), three_and_one())
+  expect statuses(first) == [least, least, least, Status.waiting]
+  second = decline(first.plan, ["A"])
+  expect statuses(second) == [Status.declined, least, least, Status.waiting]
+  expect second.plan.cash_left == 50_000
+  third = decline(second.plan, ["B"])
+  expect statuses(third)[2..] == [least, offered(86_000)] and third.plan.cash_left == 14_000
+}
+
+test "without the hold, the same declines only top up an offer" {
+  first = allocate(workshop_with(150_000), three_and_one())
+  expect statuses(decline(decline(first.plan, ["A"]).plan, ["B"]))[2..]
+    == [offered(136_000), Status.waiting]
+}
+
+test "with top-ups on hold, a bed doesn't grow into a freed night" {
+  workshop = from_the_7th(92_000, [1, 1, 1, 1])
+  applicants = [visitor("A", hotel: 12_000, departs: 9), visitor("B", minimum: 60_000, arrives: 8)]
+  held = offered(42_000, stay(9, 11))
+  first = allocate(on_hold(workshop), applicants)
+  expect statuses(first) == [offered(50_000, stay(7, 9)), held]
+  second = decline(first.plan, ["A"])
+  expect statuses(second) == [Status.declined, held] and second.plan.cash_left == 50_000
+}
+
 test "a reserved place passes to another student only if a student gave it up" {
   first = allocate(workshop_with(100, student_places: 1), [
     person("Aiko", 50, priority: 9),

@@ -16,6 +16,8 @@ pub data Workshop {
   // The guesthouse's beds, by the date on which each night begins.
   beds: Map<Date, Count> = Map(),
   student_places: Count = 0,
+  // Keeps spare nights and leftover cash for new offers, and not for those who already hold one.
+  hold_top_ups: Bool = false,
 }
 
 pub Workshop is Json
