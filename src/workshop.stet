@@ -50,6 +50,14 @@ pub fn Stay.is_within(self, other: Stay) -> Bool {
     and @departs.day_number() <= other.departs.day_number()
 }
 
+// The nights that are in both stays, or none if there aren't any.
+internal fn Stay.overlap(self, other: Stay) -> Stay? {
+  first_day = max(@arrives.day_number(), other.arrives.day_number())
+  last_day = min(@departs.day_number(), other.departs.day_number())
+  if first_day >= last_day { return none }
+  Stay { arrives: Date.from_day_number(first_day), departs: Date.from_day_number(last_day) }
+}
+
 pub fn Applicant.costs(self) -> Yen { @travel_cost + @hotel_per_night * @stay.night_count() }
 
 // The costs that their own funding doesn't cover.
