@@ -32,6 +32,17 @@ pub Obstacle is Shown {
   }
 }
 
+// Why an update was refused. People come first, in the plan's order, then nights, then the budget.
+pub data BrokenPromises { obstacles: List<Obstacle> }
+
+pub BrokenPromises is Shown {
+  fn text(self) -> Text {
+    var message = "the update can't keep every promise:"
+    for obstacle in @obstacles { message.add("\n  {obstacle}") }
+    message
+  }
+}
+
 internal spec fn is_obstacle(
   obstacle: Obstacle,
   plan: Plan,

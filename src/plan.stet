@@ -128,6 +128,10 @@ pub proof fn no_offer_is_excessive(plan: Plan, at: Size, night: Date) {
   claim if is_guest(entry, night) { covers(entry.applicant.stay, night) }
 }
 
+internal fn Entry.without_offer(applicant: Applicant) -> Entry {
+  Entry { applicant, status: if applicant.minimum() == 0 { :self_funded } else { :waiting } }
+}
+
 pub fn Entry.cash(self) -> Yen {
   if @status is :offered(offer) { offer.cash } else { 0 }
 }
@@ -149,12 +153,34 @@ pub fn Plan.new(workshop: Workshop, applicants: [Applicant]) -> Plan fails Mista
   }
 
   mistakes.check_applicants(applicants)
-  entries = applicants.map(applicant => Entry {
-    applicant,
-    status: if applicant.minimum() == 0 { :self_funded } else { :waiting },
-  })
+  Plan { workshop, entries: applicants.map(Entry.without_offer), cash_left: workshop.budget }
+}
 
-  Plan { workshop, entries, cash_left: workshop.budget }
+// A plan whose offers and statuses the caller proves are allowed.
+internal fn Plan.with_entries(workshop: Workshop, entries: [Entry]) -> Plan fails Mistake {
+  proved require are_allowed(entries, workshop)
+  claim succeeds == has_no_mistakes(entries.map(entry => entry.applicant))
+  claim if succeeds {
+    identical(result.workshop, workshop) and result.entries == entries
+  }
+
+  mistakes.check_applicants(entries.map(entry => entry.applicant))
+  Plan { workshop, entries, cash_left: workshop.budget - entries.sum(entry => entry.cash()) }
+}
+
+internal spec fn are_allowed(entries: [Entry], workshop: Workshop) -> Bool {
+  (every entry in entries { is_allowed(entry) })
+    and entries.sum(entry => promised_cash(entry)) <= workshop.budget
+    and every night: Date { guest_count(entries, night) <= capacity(workshop, night) }
+}
+
+internal spec fn is_allowed(entry: Entry) -> Bool {
+  match entry.status {
+    :offered(offer) => needed(entry.applicant) > 0 and is_suitable(offer, entry.applicant)
+    :waiting => needed(entry.applicant) > 0
+    :self_funded => needed(entry.applicant) == 0
+    :declined => true
+  }
 }
 
 pub spec fn Plan.is_for(self, workshop: Workshop, applicants: [Applicant]) -> Bool {

@@ -1,5 +1,7 @@
 // Short ways for tests to write their inputs. Every date is a day of March 2027.
 import time { Date }
+import ./offer { Offer }
+import ./plan { Status }
 import ./selection { Candidate, Choice, Lodging, Run }
 import ./workshop { Applicant, Count, Priority, Stay, Workshop, Yen }
 
@@ -39,6 +41,28 @@ pub fn person(
     is_student,
   }
 }
+
+// Unless it's told otherwise, this is someone who stays from the 7th to the 11th.
+pub fn visitor(
+  name: Str,
+  travel: Yen = 50_000,
+  hotel: Yen = 9_000,
+  minimum: Yen? = none,
+  priority: Count = 50,
+  arrives: Int = 7,
+  departs: Int = 11,
+) -> Applicant {
+  person(name, travel, hotel, 0, minimum, priority, false, arrives, departs)
+}
+
+// `beds` begins with the night of the 7th.
+pub fn from_the_7th(budget: Yen, beds: List<Count>) -> Workshop {
+  workshop_with(budget, List.filled(6, Count(0)) + beds)
+}
+
+pub fn on_hold(workshop: Workshop) -> Workshop { Workshop { ..workshop, hold_top_ups: true } }
+
+pub fn offered(cash: Yen, bed: Stay? = none) -> Status { :offered(Offer { cash, bed }) }
 
 pub fn candidate(
   priority: Priority,

@@ -5,8 +5,10 @@ part invitation
 
 import time { Date }
 import ./mistakes { Mistake, has_no_mistakes }
+import ./obstacles { BrokenPromises }
 import ./offer { Offer }
-import ./plan { Plan, guest_count, honors, only_adds_to, only_tops_up, promised_bed }
+import ./plan { Entry, Plan, guest_count, honors, only_adds_to, only_tops_up, promised_bed }
+import ./revision { can_carry_over, is_carried_over }
 import ./search
 import ./selection {
   Candidate, Choice, Lodging, Resources, Run, beds_after, beds_used, cash_after, cash_beside,
@@ -15,7 +17,7 @@ import ./selection {
 import ./spelling
 import ./terms {
   capacity, cash_needed, covers, is_bed_for, is_during_stay, is_same_name, is_useful_bed, needed,
-  nights_in,
+  keeps_nights, nights_in,
 }
 import ./top_up
 import ./workshop { Applicant, Count, Stay, Workshop, is_calendar, is_in_order }
@@ -71,6 +73,59 @@ pub fn decline(plan: Plan, names: [Text], max_steps: Count = default_steps) -> O
   claim if succeeds { is_shared_out(result.plan, plan) }
 
   reallocate(plan, names.map(name => position_of(plan, name)), max_steps)
+}
+
+// Brings a plan up to date with the workshop and the applications as they now stand, and shares out
+// what's free. Fails if an application has a mistake in it, or if a promise couldn't be kept.
+pub fn update(
+  earlier: Plan,
+  workshop: Workshop,
+  applicants: [Applicant],
+  max_steps: Count = default_steps,
+) -> Outcome fails Mistake | BrokenPromises {
+  claim succeeds == can_carry_over(earlier, workshop, applicants)
+  claim if succeeds { keeps_promises(result.plan, earlier) }
+  claim if succeeds { is_up_to_date(result.plan, workshop, applicants) }
+  claim if succeeds {
+    any raised: Plan {
+      is_carried_over(raised, earlier, workshop, applicants) and is_shared_out(result.plan, raised)
+    }
+  }
+
+  var plan = revision.carry_over(earlier, workshop, applicants)
+  effort = share_what_is_left(edit plan, max_steps)
+  Outcome { plan, effort }
+}
+
+// Nobody has lost their row, their name, a yen or a night, and just the same people have declined.
+pub spec fn keeps_promises(later: Plan, earlier: Plan) -> Bool {
+  later.entries.size >= earlier.entries.size and every at, now in later.entries {
+    if earlier.entries.get(at) is some(was) {
+      has_lost_nothing(now, was)
+    } else {
+      now.status is not :declined
+    }
+  }
+}
+
+spec fn has_lost_nothing(now: Entry, was: Entry) -> Bool {
+  now.applicant.name == was.applicant.name and match was.status {
+    :offered(held) => now.status is :offered(offer)
+      and offer.cash >= held.cash
+      and keeps_nights(offer.bed, held.bed)
+    :declined => now.status is :declined
+    :waiting | :self_funded => now.status is not :declined
+  }
+}
+
+// The plan has this workshop and every applicant's figures, so its own rules hold of them.
+pub spec fn is_up_to_date(plan: Plan, workshop: Workshop, applicants: [Applicant]) -> Bool {
+  identical(plan.workshop, workshop) and every applicant in applicants {
+    any entry in plan.entries {
+      is_same_name(entry.applicant.name, applicant.name)
+        and applicant == Applicant { ..entry.applicant, name: applicant.name }
+    }
+  }
 }
 
 // Everyone who's named has declined, and nobody else has lost a yen or a night.

@@ -1,12 +1,9 @@
-import ./offer { Offer }
 import ./plan { Status }
 import ./report
-import ./samples { march, person, stay, workshop_with }
+import ./samples { from_the_7th, march, offered, on_hold, person, stay, visitor, workshop_with }
 import ./workshop { Stay, Yen }
 
 fn statuses(outcome: Outcome) -> List<Status> { outcome.plan.entries.map(entry => entry.status) }
-
-fn offered(cash: Yen, bed: Stay? = none) -> Status { :offered(Offer { cash, bed }) }
 
 test "nobody is offered half an airfare" {
   outcome = allocate(workshop_with(100), [person("Aiko", 101, priority: 9), person("Bo", 40)])
@@ -121,24 +118,6 @@ test "a freed bed is added to a cash offer, but for no night that the cash pays 
   expect statuses(decline(first.plan, ["Aiko"]))[1] == offered(bo_cash, bed)
 }
 
-// Unless it's told otherwise, this is someone who stays from the 7th to the 11th.
-fn visitor(
-  name: Str,
-  travel: Yen = 50_000,
-  hotel: Yen = 9_000,
-  minimum: Yen? = none,
-  priority: Count = 50,
-  arrives: Int = 7,
-  departs: Int = 11,
-) -> Applicant {
-  person(name, travel, hotel, 0, minimum, priority, false, arrives, departs)
-}
-
-// `beds` begins with the night of the 7th.
-fn from_the_7th(budget: Yen, beds: List<Count>) -> Workshop {
-  workshop_with(budget, List.filled(6, Count(0)) + beds)
-}
-
 test "one person has the only bed on the first night, and nine more come for the rest" {
   applicants = List.filled_by(10, n => visitor("{n}"))
   outcome = allocate(from_the_7th(590_000, [1, 10, 10, 10]), applicants)
@@ -192,8 +171,6 @@ test "nights that a decline frees bring someone who stays for longer" {
   expect second.plan.cash_left == 2_000
 }
 
-fn on_hold(workshop: Workshop) -> Workshop { Workshop { ..workshop, hold_top_ups: true } }
-
 // Three who could use far more than their minimum, and one who needs two of their offers.
 fn three_and_one() -> List<Applicant> {
   ["A", "B", "C"].map(name => visitor(name, travel: 100_000, minimum: 50_000))
@@ -209,6 +186,12 @@ test "with top-ups on hold, declines one at a time add up to a new offer" {
   expect second.plan.cash_left == 50_000
   third = decline(second.plan, ["B"])
   expect statuses(third)[2..] == [least, offered(86_000)] and third.plan.cash_left == 14_000
+
+  lifted = update(third.plan, workshop_with(150_000), three_and_one())
+  expect statuses(lifted)[2..] == [offered(64_000), offered(86_000)] and lifted.plan.cash_left == 0
+  expect not report.describe(lifted.plan).contains("on hold")
+  again = update(lifted.plan, workshop_with(150_000), three_and_one())
+  expect report.describe_changes(lifted.plan, again.plan) == "New or larger offers: none\n"
 }
 
 test "without the hold, the same declines only top up an offer" {
@@ -217,7 +200,7 @@ test "without the hold, the same declines only top up an offer" {
     == [offered(136_000), Status.waiting]
 }
 
-test "with top-ups on hold, a bed doesn't grow into a freed night" {
+test "with top-ups on hold, a bed doesn't grow until the hold is lifted" {
   workshop = from_the_7th(92_000, [1, 1, 1, 1])
   applicants = [visitor("A", hotel: 12_000, departs: 9), visitor("B", minimum: 60_000, arrives: 8)]
   held = offered(42_000, stay(9, 11))
@@ -225,6 +208,12 @@ test "with top-ups on hold, a bed doesn't grow into a freed night" {
   expect statuses(first) == [offered(50_000, stay(7, 9)), held]
   second = decline(first.plan, ["A"])
   expect statuses(second) == [Status.declined, held] and second.plan.cash_left == 50_000
+
+  lifted = update(second.plan, workshop, applicants)
+  expect statuses(lifted) == [Status.declined, offered(50_000, stay(8, 11))]
+  expect lifted.plan.cash_left == 42_000
+  held_again = update(lifted.plan, on_hold(workshop), applicants).plan
+  expect held_again.workshop.hold_top_ups and held_again.entries == lifted.plan.entries
 }
 
 test "a reserved place passes to another student only if a student gave it up" {
