@@ -4,16 +4,18 @@ import io
 import system
 import ./input
 import ./mistakes { Mistake }
+import ./obstacles { BrokenPromises }
 import ./plan { Plan }
 import ./plan_file { is_file_of }
 import ./report
-import ./support { only_these_declined }
-import ./workshop { Count }
+import ./support { is_up_to_date, keeps_promises, only_these_declined }
+import ./workshop { Applicant, Count, Workshop }
 
 // Shares a workshop's travel money and guesthouse beds among its applicants.
 type Command =
   | allocate(workshop: cli.File, applicants: cli.File, Allocate)  // make the first offers
   | decline(plan: cli.File, names: Names, Decline)  // reallocate what these people held
+  | update(plan: cli.File, workshop: cli.File, applicants: cli.File, Update)  // take in new figures
   | show(plan: cli.File)  // print a saved plan
 
 data Allocate {
@@ -25,17 +27,23 @@ data Decline {
   steps: Count = support.default_steps,  // search for at most N steps
 }
 
+data Update {
+  preview: Bool,                         // print the report, but save nothing
+  steps: Count = support.default_steps,  // search for at most N steps
+}
+
 type Names = List<Text> where it.size > 0
 
 Command is cli.Cli
 Allocate is cli.Cli { save as "--save PLAN" }
 Decline is cli.Cli
+Update is cli.Cli
 
 // Why a file's contents can't be used.
 data Refused { reason: Text }
 
-// Only these two commands write anything.
-claim never uses files except [files.read, allocate, decline]
+// Only these three commands write anything.
+claim never uses files except [files.read, allocate, decline, update]
 
 fn allocate(workshop_file: cli.File, applicants_file: cli.File, options: Allocate) -> Text {
   claim never uses files except [files.read, io.save_new]
@@ -43,19 +51,8 @@ fn allocate(workshop_file: cli.File, applicants_file: cli.File, options: Allocat
     last support.allocate returned outcome and is_file_of(saved, outcome.plan)
   }
 
-  workshop_text = io.read_text(workshop_file.path())
-  applicants_text = io.read_text(applicants_file.path())
-  workshop = input.read_workshop(workshop_text) catch e {
-    fail Refused { reason: "in the workshop: {e}" }
-  }
-
-  applicants = input.read_applicants(applicants_text) catch e {
-    fail Refused { reason: "in the applicants: {e}" }
-  }
-
-  outcome = support.allocate(workshop, applicants, options.steps) catch e {
-    fail Refused { reason: "{e}" }
-  }
+  (workshop, applicants) = read_inputs(workshop_file, applicants_file)
+  outcome = support.allocate(workshop, applicants, options.steps)
 
   // A plan that's already there may hold offers that have been sent, so it's never replaced.
   if options.save is some(file) { io.save_new(file.path(), plan_file.encode(outcome.plan)) }
@@ -80,14 +77,56 @@ fn decline(file: cli.File, names: Names, options: Decline) -> Text {
       fail Refused { reason: "{e}" }
     }
 
-    output = report.describe_changes(earlier, outcome.plan)
-      + "\n"
-      + report.describe(outcome.plan)
-      + report.describe_effort(outcome.effort)
+    output = report.describe_reallocation(earlier, outcome)
     plan_file.encode(outcome.plan).into_bytes()
   })
 
   output
+}
+
+fn update(file: cli.File, workshop: Workshop, applicants: [Applicant], options: Update) -> Text {
+  claim never uses files except [files.read, io.update]
+  claim io.update.calls.size <= 1
+  claim if options.preview { io.update never called }
+
+  if options.preview {
+    earlier = read_plan(io.read(file.path()))
+    outcome = support.update(earlier, workshop, applicants, options.steps)
+    return report.describe_reallocation(earlier, outcome)
+  }
+
+  var output = ""
+  io.update(file.path(), contents => {
+    // What's saved has the new figures, and keeps every promise of the plan that was read.
+    claim if succeeds {
+      contents is some(saved) and plan_file.decode(saved) returns was and any now: Plan {
+        is_file_of(result, now)
+          and keeps_promises(now, was)
+          and is_up_to_date(now, workshop, applicants)
+      }
+    }
+
+    earlier = read_plan(contents else fail io.error(file.path(), :missing))
+    outcome = support.update(earlier, workshop, applicants, options.steps)
+    output = report.describe_reallocation(earlier, outcome)
+    plan_file.encode(outcome.plan).into_bytes()
+  })
+
+  output
+}
+
+fn read_inputs(workshop_file: cli.File, applicants_file: cli.File) -> (Workshop, List<Applicant>) {
+  workshop_text = io.read_text(workshop_file.path())
+  applicants_text = io.read_text(applicants_file.path())
+  workshop = input.read_workshop(workshop_text) catch e {
+    fail Refused { reason: "in the workshop: {e}" }
+  }
+
+  applicants = input.read_applicants(applicants_text) catch e {
+    fail Refused { reason: "in the applicants: {e}" }
+  }
+
+  (workshop, applicants)
 }
 
 fn read_plan(contents: [u8]) -> Plan {
@@ -105,6 +144,10 @@ fn run(command: Command) -> Text {
   match command {
     :allocate(workshop, applicants, options) => allocate(workshop, applicants, options)
     :decline(file, names, options) => decline(file, names, options)
+    :update(file, workshop_file, applicants_file, options) => {
+      (workshop, applicants) = read_inputs(workshop_file, applicants_file)
+      update(file, workshop, applicants, options)
+    }
     :show(file) => report.describe(read_plan(io.read(file.path())))
   }
 }
@@ -118,6 +161,12 @@ fn main() -> u8 {
   output = run(command) catch e {
     return match e {
       Refused(refused) => complain(1, refused.reason)
+      Mistake(mistake) => complain(1, "{mistake}")
+      BrokenPromises(broken) => {
+        // It has a line for each obstacle, and `complain` only prints one.
+        io.print_error("travel-support: {broken}")
+        1
+      }
       io.Error(error) => complain(if error.reason is :not_utf8 { 1 } else { 2 }, "{error}")
     }
   }

@@ -12,7 +12,16 @@ const applicants = """
 
 fn with_tool(scene: fn()) {
   workshop = `{"budget": 100, "beds": {"2027-03-01": 1}}`
-  scenarios.run(main, autostart: false, files: [("w.json", workshop), ("a.csv", applicants)], scene)
+  scenarios.run(
+    main,
+    autostart: false,
+    files: [("w.json", workshop), ("a.csv", applicants)],
+    () => {
+      write_file("more.json", workshop.replace("100", "160"))
+      write_file("late.csv", "{applicants}\nDev,no,99,2027-03-01,2027-03-02,50,10,0,")
+      scene()
+    },
+  )
 }
 
 fn with_plan(scene: fn()) {
@@ -89,7 +98,7 @@ test "decline saves the new offers, and lists them first" with scenarios {
 
 test "each command keeps to its steps, and says whether the search finished" with scenarios {
   with_plan(() => {
-    command = each("allocate w.json a.csv", "decline plan Aiko")
+    command = each("allocate w.json a.csv", "decline plan Aiko", "update plan more.json late.csv")
     expect run_command("{command} --steps 1").stdout
       .ends_with("The search stopped after 1 step, so a better choice may exist.\n")
     expect run_command(command).stdout.ends_with("and no better choice exists.\n")
@@ -112,6 +121,88 @@ test "two declines at once act as if one came after the other" with scenarios {
 
 test "whatever fails, a decline is saved whole or not at all" with scenarios {
   with_plan(() => check_all_or_nothing("decline plan Aiko", reads: ["show plan"]))
+}
+
+test "update saves the new offers and lists them first, as its preview said it would"
+    with scenarios {
+  with_plan(() => {
+    changes = """
+      New or larger offers
+      Name  Student  Priority  Minimum  Cash  Bed  Own pocket
+      Dev   no             99      ¥60   ¥60  -            ¥0
+      """
+    before = read_file("plan")
+    preview = run_command("update plan more.json late.csv --preview")
+    expect preview.exit_code == 0 and read_file("plan") == before
+    expect run_command("update plan more.json late.csv") == preview
+    expect preview.stdout.starts_with("{changes}\n\n" + run_command("show plan").stdout)
+
+    after = read_file("plan")
+    again = run_command("update plan more.json late.csv")
+    expect again.stdout.starts_with("New or larger offers: none\n") and read_file("plan") == after
+  })
+}
+
+test "an update that would break promises lists them all, and saves nothing" with scenarios {
+  with_plan(() => {
+    before = read_file("plan")
+    write_file("w.json", `{"budget": 100}`)
+    write_file(
+      "a.csv",
+      """
+        {applicants.lines()[0]}
+        Bo,no,8,2027-03-01,2027-03-02,1000,0,0,
+        AIKO,no,9,2027-03-02,2027-03-03,50,10,60,
+        """,
+    )
+    message = """
+      the update can't keep every promise:
+        "Aiko" has a bed that's now outside their stay
+        "Aiko" has cash that would now pay for something that's already covered
+        "Aiko" has an offer, but their minimum is now 0
+        "Chen" hasn't declined, but is missing from the applicants
+        the night of 2027-03-01 has 1 guest and 0 beds
+        the offers need a budget of at least ¥1,050
+      """
+    expect run_command("update plan w.json a.csv {each("", "--preview")}") == failure(1, message)
+    expect read_file("plan") == before
+  })
+}
+
+test "update refuses what allocate refuses, and needs a plan" with scenarios {
+  with_plan(() => {
+    before = read_file("plan")
+    option = each("", "--preview")
+    write_file("twice.csv", applicants.replace("Bo", "Aiko"))
+    for inputs in ["w.json twice.csv", "a.csv a.csv", "w.json w.json", "w.json other"] {
+      refused = run_command("allocate {inputs}")
+      expect refused.exit_code != 0 and run_command("update plan {inputs} {option}") == refused
+    }
+
+    expect run_command("update other w.json a.csv {option}")
+      == failure(2, `"other": no such file or folder`)
+    expect read_file("plan") == before and read_file("other") is none
+  })
+}
+
+test "the hold is saved with the plan, until an update lifts it" with scenarios {
+  with_plan(() => {
+    write_file("hold.json", `{"budget": 100, "beds": {"2027-03-01": 1}, "hold_top_ups": true}`)
+    for command in ["update plan hold.json a.csv", "decline plan Aiko", "show plan"] {
+      expect run_command(command).stdout.contains(" left\nTop-ups are on hold.\n")
+    }
+
+    expect run_command("update plan w.json a.csv").stdout.contains(" left\nStudents:")
+  })
+}
+
+test "an update and another change at once act as if one came after the other" with scenarios {
+  other = each("decline plan Aiko", "update plan more.json a.csv")
+  with_plan(() => check_concurrent("update plan more.json late.csv", other, reads: ["show plan"]))
+}
+
+test "whatever fails, an update is saved whole or not at all" with scenarios {
+  with_plan(() => check_all_or_nothing("update plan more.json late.csv", reads: ["show plan"]))
 }
 
 fn write_applicants(names: [Text]) {

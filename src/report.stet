@@ -20,9 +20,17 @@ pub fn describe(plan: Plan) -> Text {
   sections.filter(section => not section.is_empty()).join("\n")
 }
 
+pub fn describe_reallocation(earlier: Plan, outcome: support.Outcome) -> Text {
+  describe_changes(earlier, outcome.plan)
+    + "\n"
+    + describe(outcome.plan)
+    + describe_effort(outcome.effort)
+}
+
 // The offers that a reallocation made or raised, which are the letters to send.
 pub fn describe_changes(earlier: Plan, later: Plan) -> Text {
-  changed = later.positions().filter(at => later.entries[at] != earlier.entries[at])
+  changed =
+    later.positions().filter(at => earlier.entries.get(at)?.status != later.entries[at].status)
   offers("New or larger offers", changed.map(at => later.entries[at]))
 }
 

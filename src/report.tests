@@ -57,6 +57,23 @@ test "the changes include an offer that only gained a bed, and one that only gai
     """
 }
 
+test "an update's changes have raises and newcomers, and not those whose figures alone changed" {
+  first = support.allocate(workshop_with(20), [person("Aiko", 10), person("Bo", 10)]).plan
+  second = support.update(first, workshop_with(35), [
+    person("Chen", 10),
+    person("Bo", 15),
+    person("Aiko", 10, minimum: 5, priority: 9, is_student: true),
+    person("Dev", 99),
+  ]).plan
+  expect describe_changes(first, second) == """
+    New or larger offers
+    Name  Student  Priority  Minimum  Cash  Bed  Own pocket
+    Bo    no              1      ¥15   ¥15  -            ¥0
+    Chen  no              1      ¥10   ¥10  -            ¥0
+
+    """
+}
+
 test "a report tells what's used from what there is" {
   report = describe(support.allocate(workshop_with(50, [3]), [person("Aiko", 10, hotel: 5)]).plan)
   expect report.contains("2027-03-01       1     3\n")

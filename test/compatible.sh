@@ -1,5 +1,5 @@
 #!/bin/sh
-# Checks what the program gave before it could split stays: the example's offers, and a saved plan.
+# Checks what earlier versions of the program gave: the example's offers, and two saved plans.
 set -e
 here=$(dirname "$0")
 
@@ -26,3 +26,34 @@ cp "$here/whole_beds_plan.json" plan.json
 grep -q '^B .*¥50,000  2027-03-09 to 2027-03-11' out
 grep -q '^C .*¥48,000  2027-03-07 to 2027-03-09' out
 grep -q 'with ¥2,000 left' out
+
+# In this plan, which has no word of the hold, A has the whole budget and B and S wait.
+cp "$here/before_updates_plan.json" plan.json
+cat > applicants.csv <<END
+name,student,priority,arrives,departs,travel_cost,hotel_per_night,own_funding,minimum
+A,no,90,2027-03-07,2027-03-11,50000,9000,0,
+B,no,60,2027-03-07,2027-03-11,50000,9000,0,
+S,yes,10,2027-03-07,2027-03-11,50000,9000,0,
+END
+
+echo '{"budget": 86000, "student_places": 1}' > workshop.json
+"$PROGRAM" update plan.json workshop.json applicants.csv > out
+grep -q '^New or larger offers: none$' out
+
+echo '{"budget": 172000, "student_places": 1}' > workshop.json
+"$PROGRAM" update plan.json workshop.json applicants.csv > out
+sed '/^B /q' out > offers
+diff - offers <<END
+New or larger offers
+Name  Student  Priority  Minimum     Cash  Bed  Own pocket
+S     yes            10  ¥86,000  ¥86,000  -            ¥0
+
+Offers
+Name  Student  Priority  Minimum     Cash  Bed  Own pocket
+A     no             90  ¥86,000  ¥86,000  -            ¥0
+S     yes            10  ¥86,000  ¥86,000  -            ¥0
+
+Waiting list
+Name  Student  Priority  Minimum  With a bed
+B     no             60  ¥86,000           -
+END

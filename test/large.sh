@@ -18,18 +18,35 @@ awk 'BEGIN {
   }
 }' > applicants.csv
 
-# The offers use up the budget exactly, and no night has more than 300 guests.
+# check_offers BUDGET BEDS
+# The offers use up the budget exactly, and no night has more guests than beds.
 check_offers() {
   "$PROGRAM" show plan.json > report
   sed -e '1,2d' -e '/^$/,$d' -e 's/¥//g' -e 's/,//g' -e 's/2027-03-//g' report > offers
-  awk '
+  awk -v budget=$1 -v beds=$2 '
     { cash += $5 }
-    $7 == "to" { for (day = $6 + 0; day < $8 + 0; day++) if (++guests[day] > 300) overfull = 1 }
-    END { exit overfull || cash != 300000000 }
+    $7 == "to" { for (day = $6 + 0; day < $8 + 0; day++) if (++guests[day] > beds) overfull = 1 }
+    END { exit overfull || cash != budget }
   ' offers
 }
 
 "$PROGRAM" allocate workshop.json applicants.csv --save plan.json > out
-check_offers
+check_offers 300000000 300
 "$PROGRAM" decline plan.json $(awk 'NR <= 100 { print $1 }' offers) > out
-check_offers
+check_offers 300000000 300
+
+# Every fare and minimum rises, the rows are reversed, and 1,000 more people apply.
+sed -e 's/300000000/350000000/' -e 's/: 300\([,}]\)/: 320\1/g' workshop.json > larger.json
+head -n 1 applicants.csv | tee nobody.csv > later.csv
+sed 1d applicants.csv | tac | awk -F, -v OFS=, '
+  { $6 += 1000; $9 += 1000; print }
+  NR % 10 == 0 { $1 = "late" NR; print }
+' >> later.csv
+"$PROGRAM" update plan.json larger.json later.csv > out
+check_offers 350000000 320
+
+# However many obstacles there are, the message has them all.
+status=0
+"$PROGRAM" update plan.json larger.json nobody.csv 2> err || status=$?
+test $status = 1
+test "$(grep -c 'is missing' err)" = 10900

@@ -10,6 +10,7 @@ cat > src/main.stet <<'END'
 import time { Date }
 import travel/support { Effort, UnknownName }
 import travel/support/mistakes { Mistake }
+import travel/support/obstacles { BrokenPromises }
 import travel/support/offer { Offer }
 import travel/support/plan { Plan }
 import travel/support/plan_file
@@ -40,8 +41,14 @@ fn main() {
   second = support.decline(plan_file.decode(plan_file.encode(first.plan)), ["Aiko"])
   print_plan(second.plan, second.effort)
 
+  third = support.update(second.plan, Workshop { budget: 120 }, [person("Chen"), person("Bo")])
+  print_plan(third.plan, third.effort)
+
   _ = support.allocate(workshop, [person("")]) catch Mistake(e) { Console.print("{e.problem}") }
   _ = support.decline(first.plan, ["Zed"]) catch UnknownName(e) { Console.print("{e}") }
+  _ = support.update(third.plan, workshop, [person("Bo")]) catch BrokenPromises(e) {
+    for obstacle in e.obstacles { Console.print("{obstacle}") }
+  }
 }
 END
 
@@ -52,6 +59,11 @@ Bo is waiting
 best: true
 Bo: 60
 best: true
+Bo: 60
+Chen: 60
+best: true
 blank_name
 no applicant is named "Zed"
+"Chen" hasn't declined, but is missing from the applicants
+the offers need a budget of at least ¥120
 END
