@@ -1,5 +1,6 @@
 // Compares the library with slow, plain versions of the rules, which call none of its helpers.
 import random { Rng }
+import ./obstacles { BrokenPromises, Obstacle }
 import ./offer { Offer }
 import ./plan { Entry, Plan }
 import ./plan_file
@@ -412,6 +413,157 @@ test "whatever offers are held, a decline grows their beds by the rules" {
     plan.withdraw(0)
     expect_rules(plan, after)
   }
+}
+
+// One of their figures is drawn again.
+fn with_new_figure(edit rng: Rng, take applicant: Applicant) -> Applicant {
+  drawn = random_applicants(edit rng, 1)[0]
+  match rng.below(8) {
+    0 => applicant.travel_cost += drawn.travel_cost
+    1 => applicant.travel_cost = drawn.travel_cost
+    2 => applicant.hotel_per_night = drawn.hotel_per_night
+    3 => applicant.own_funding = drawn.own_funding
+    4 => applicant.stay = drawn.stay
+    5 => applicant.stated_minimum = drawn.stated_minimum
+    6 => applicant.priority = drawn.priority
+    else => applicant.is_student = not applicant.is_student
+  }
+
+  if needed(applicant) > unfunded(applicant) { applicant.stated_minimum = none }
+  applicant
+}
+
+// Some rows change, a few are left out or added, and all are shuffled.
+fn later_applicants(edit rng: Rng, plan: Plan) -> List<Applicant> {
+  var rows = random_applicants(edit rng, rng.below(2))
+  for edit row in rows { row.name = "{plan.entries.size}" }
+  for entry in plan.entries {
+    if rng.chance(if entry.status is :declined { 0.5 } else { 0.01 }) { continue }
+    is_changed = rng.below(plan.entries.size) < 2
+    rows.push(if is_changed { with_new_figure(edit rng, entry.applicant) } else { entry.applicant })
+  }
+
+  rng.shuffle(edit rows)
+  rows
+}
+
+fn later_workshop(edit rng: Rng, was: Workshop) -> Workshop {
+  beds = beds_by_day(was)[1..].map(count => Count(max(count + rng.below(2) - rng.below(6) / 5, 0)))
+  budget = max(was.budget + rng.below(30) - 5, 0)
+  Workshop { ..workshop_with(budget, beds, rng.below(4)), hold_top_ups: rng.chance(0.5) }
+}
+
+fn row_for(entry: Entry, rows: [Applicant]) -> Applicant? {
+  rows.first_where(row => row.name == entry.applicant.name)
+}
+
+fn raised_award(entry: Entry, rows: [Applicant]) -> Award? {
+  var award = try award_of(entry)
+  row = row_for(entry, rows) else return award
+  while worth(award, row) < needed(row) { award.cash += 1 }
+  award
+}
+
+fn obstacles_to(plan: Plan, workshop: Workshop, rows: [Applicant]) -> List<Obstacle> {
+  var found = List<Obstacle>()
+  for entry in plan.entries {
+    name = entry.applicant.name
+    row = row_for(entry, rows) else {
+      if entry.status is not :declined { found.push(:person(name, :missing)) }
+      continue
+    }
+
+    award = award_of(entry) else continue
+    var unpaid = unfunded(row), is_outside = false
+    for day in award.from..award.to {
+      is_there = row.stay.arrives.day <= day < row.stay.departs.day
+      if is_there { unpaid -= row.hotel_per_night } else { is_outside = true }
+    }
+
+    if is_outside { found.push(:person(name, :bed_outside_stay)) }
+    if award.cash > max(unpaid, 0) { found.push(:person(name, :already_covered)) }
+    if needed(row) == 0 { found.push(:person(name, :needs_nothing)) }
+  }
+
+  awards = plan.entries.filter_map(entry => raised_award(entry, rows))
+  for day, beds in beds_by_day(workshop) {
+    guests = awards.count(award => award.from <= day < award.to)
+    if guests > beds { found.push(:night(march(day), guests, beds)) }
+  }
+
+  cash = awards.sum(award => award.cash)
+  if cash > workshop.budget { found.push(:budget(cash)) }
+  found
+}
+
+// The plan with its new figures and its raises, before anything is shared out.
+fn with_raises(plan: Plan, workshop: Workshop, rows: [Applicant]) -> Plan {
+  known = plan.entries.map(entry => row_for(entry, rows) else entry.applicant)
+  var raised = Plan(workshop, known + rows.filter(row => not known.has(row)))
+  for at, entry in plan.entries {
+    if entry.status is :declined { raised.withdraw(at) }
+    if entry.status is :offered(held) and raised_award(entry, rows) is some(award) {
+      raised.make_offer(at, Offer { ..held, cash: award.cash })
+    }
+  }
+
+  raised
+}
+
+// Tries four updates of a drawn workshop, with declines in between, and the plan going through its
+// file. Checks the refusals, and that a repeat changes nothing. Calls `check` after each update
+// that's accepted, and returns how many were.
+fn play_updates(seed: u32, size: Int, steps: Count, check: fn(Plan, support.Outcome)) -> Int {
+  var rng = random.new(seed), accepted = 0
+  first = Workshop { ..random_workshop(edit rng, size), hold_top_ups: rng.chance(0.5) }
+  var plan = support.allocate(first, random_applicants(edit rng, size), steps).plan
+  for _ in 0..4 {
+    if rng.chance(0.3) {
+      plan = support.decline(plan, ["{rng.below(size)}"], steps).plan
+    }
+
+    workshop = later_workshop(edit rng, plan.workshop)
+    rows = later_applicants(edit rng, plan)
+    expected = obstacles_to(plan, workshop, rows)
+    outcome = support.update(plan, workshop, rows, steps) catch BrokenPromises(broken) {
+      expect broken.obstacles == expected and not expected.is_empty()
+      continue
+    }
+
+    expect expected.is_empty()
+    before = with_raises(plan, workshop, rows)
+    check(before, outcome)
+
+    saved = plan_file.encode(outcome.plan)
+    plan = plan_file.decode(saved)
+    expect plan.workshop == workshop
+    expect plan.entries.map(entry => entry.applicant)
+      == before.entries.map(entry => entry.applicant)
+    expect plan_file.encode(support.update(plan, workshop, rows, 1_000).plan) == saved
+    accepted += 1
+  }
+
+  accepted
+}
+
+test "an update is refused for just its obstacles, or else makes the best offers that are left" {
+  var accepted = 0
+  for seed in u32(0)..500 {
+    accepted += play_updates(seed, 1 + seed % 7, 100_000, (before, outcome) => {
+      expect_rules(before, outcome.plan)
+      expect_best(before, outcome)
+    })
+  }
+
+  // Of the 2,000, plenty go each way.
+  expect 500 < accepted < 1_700
+}
+
+test "an update keeps the rules however early the search stops" (seed: u32, size: u8, steps: u8) {
+  _ = play_updates(seed, 1 + size % 40, steps, (before, outcome) => {
+    expect_rules(before, outcome.plan)
+    expect outcome.effort.steps <= steps
+  })
 }
 
 test "no reserved place is empty that cash alone could fill" (seed: u32, steps: u8) {
