@@ -43,6 +43,16 @@ pub BrokenPromises is Shown {
   }
 }
 
+internal spec fn can_keep_promises(plan: Plan, workshop: Workshop, people: [Person]) -> Bool {
+  (every person in people {
+    every conflict: Conflict { not has_conflict(person, conflict) }
+  })
+    and (every night: Date {
+      guest_count(plan.entries, night) <= capacity(workshop, night)
+    })
+    and people.sum(person => cash_owed(person)) <= workshop.budget
+}
+
 internal spec fn is_obstacle(
   obstacle: Obstacle,
   plan: Plan,
@@ -50,13 +60,19 @@ internal spec fn is_obstacle(
   people: [Person],
 ) -> Bool {
   match obstacle {
-    :person(name, conflict) => any person in people {
-      person.saved.applicant.name == name and has_conflict(person, conflict)
-    }
-    :night(night, guests, beds) => guests == guest_count(plan.entries, night)
-      and beds == capacity(workshop, night)
-      and guests > beds
+    :person(name, conflict) => is_in_conflict(name, conflict, people)
+    :night(night, guests, beds) => is_overfull(night, guests, beds, plan, workshop)
     :budget(least) => least == people.sum(person => cash_owed(person)) and least > workshop.budget
+  }
+}
+
+spec fn is_overfull(night: Date, guests: Int, beds: Int, plan: Plan, workshop: Workshop) -> Bool {
+  guests == guest_count(plan.entries, night) and beds == capacity(workshop, night) and guests > beds
+}
+
+spec fn is_in_conflict(name: Str, conflict: Conflict, people: [Person]) -> Bool {
+  any person in people {
+    person.saved.applicant.name == name and has_conflict(person, conflict)
   }
 }
 
@@ -87,23 +103,76 @@ internal spec fn cash_owed(person: Person) -> Int {
 }
 
 internal fn find_all(plan: Plan, workshop: Workshop, people: [Person]) -> List<Obstacle> {
+  claim result.is_empty() == can_keep_promises(plan, workshop, people)
   claim every obstacle: Obstacle {
     result.has(obstacle) == is_obstacle(obstacle, plan, workshop, people)
   }
 
-  var found = List<Obstacle>()
-  for person in people {
-    for conflict in conflicts(person) { found.push(:person(person.saved.applicant.name, conflict)) }
+  var found = personal_obstacles(people) + overfull_nights(plan, workshop)
+  least_budget = people.sum(person => i128(raised_cash(person)))
+  prove least_budget == people.sum(person => cash_owed(person))
+  if least_budget > workshop.budget { found.push(:budget(least_budget)) }
+
+  prove if found.first() is some(first) { is_obstacle(first, plan, workshop, people) }
+  prove every person in people {
+    every conflict: Conflict {
+      if has_conflict(person, conflict) {
+        found.has(:person(person.saved.applicant.name, conflict))
+      }
+    }
   }
 
-  for night in plan.workshop.open_nights() {
+  prove every night: Date {
+    guests = guest_count(plan.entries, night)
+    beds = capacity(workshop, night)
+    guests <= beds or found.has(:night(night, guests, beds))
+  }
+
+  found
+}
+
+fn personal_obstacles(people: [Person]) -> List<Obstacle> {
+  claim every obstacle: Obstacle {
+    result.has(obstacle)
+      == (obstacle is :person(name, conflict) and is_in_conflict(name, conflict, people))
+  }
+
+  var found = List<Obstacle>()
+  for at, person in people {
+    invariant every obstacle: Obstacle {
+      found.has(obstacle)
+        == (obstacle is :person(name, conflict) and is_in_conflict(name, conflict, people[..at]))
+    }
+
+    found += conflicts(person)
+      .map(conflict => Obstacle.person(person.saved.applicant.name, conflict))
+  }
+
+  found
+}
+
+fn overfull_nights(plan: Plan, workshop: Workshop) -> List<Obstacle> {
+  claim every obstacle: Obstacle {
+    result.has(obstacle)
+      == (obstacle is :night(night, guests, beds)
+        and is_overfull(night, guests, beds, plan, workshop))
+  }
+
+  nights = plan.workshop.open_nights()
+  var found = List<Obstacle>()
+  for at, night in nights {
+    invariant every obstacle: Obstacle {
+      found.has(obstacle)
+        == (obstacle is :night(date, guests, beds)
+          and nights[..at].has(date)
+          and is_overfull(date, guests, beds, plan, workshop))
+    }
+
     guests = plan.guests_on(night)
     beds = workshop.beds_on(night)
     if guests > beds { found.push(:night(night, guests, beds)) }
   }
 
-  least_budget = people.sum(person => i128(raised_cash(person)))
-  if least_budget > workshop.budget { found.push(:budget(least_budget)) }
   found
 }
 

@@ -1,4 +1,3 @@
-import time { Date }
 import ./plan { Status }
 import ./plan_file
 import ./report

@@ -8,7 +8,7 @@ import ./mistakes { Mistake, has_no_mistakes }
 import ./obstacles { BrokenPromises }
 import ./offer { Offer }
 import ./plan { Entry, Plan, guest_count, honors, only_adds_to, only_tops_up, promised_bed }
-import ./revision { can_carry_over, is_carried_over }
+import ./revision { can_carry_over, gives_every_obstacle, is_carried_over }
 import ./search
 import ./selection {
   Candidate, Choice, Lodging, Resources, Run, beds_after, beds_used, cash_after, cash_beside,
@@ -84,6 +84,11 @@ pub fn update(
   max_steps: Count = default_steps,
 ) -> Outcome fails Mistake | BrokenPromises {
   claim succeeds == can_carry_over(earlier, workshop, applicants)
+  claim (fails Mistake) == not has_no_mistakes(applicants)
+  claim if fails BrokenPromises(broken) {
+    gives_every_obstacle(broken, earlier, workshop, applicants)
+  }
+
   claim if succeeds { keeps_promises(result.plan, earlier) }
   claim if succeeds { is_up_to_date(result.plan, workshop, applicants) }
   claim if succeeds {
