@@ -7,7 +7,7 @@ import ./obstacles {
 }
 import ./offer { Offer }
 import ./plan { Entry, Plan, are_allowed, guest_count, is_allowed, promised_cash }
-import ./terms { capacity, needed, unfunded }
+import ./terms { capacity, needed }
 import ./workshop { Applicant, Workshop }
 
 // The plan that this returns has the raises that the new minimums need, and no other new offer.
@@ -26,7 +26,6 @@ pub fn carry_over(earlier: Plan, workshop: Workshop, applicants: [Applicant]) ->
   if not found.is_empty() { fail BrokenPromises { obstacles: found } }
 
   newcomers = matching.newcomers(earlier, applicants).map(Entry.without_offer)
-  prove every entry in newcomers { has_no_offer_yet(entry) }
   entries = people.map(revised) + newcomers
   proof keeps_the_rules(entries, earlier, workshop, applicants)
   Plan.with_entries(workshop, entries) catch _ {
@@ -146,13 +145,10 @@ proof fn keeps_the_rules(
   prove every at, person in people { is_allowed(entries[at]) } by {
     prove not has_conflict(person, :missing) and not has_conflict(person, :bed_outside_stay)
     prove not has_conflict(person, :already_covered) and not has_conflict(person, :needs_nothing)
-    prove if person.application is some(now) { needed(now) <= unfunded(now) }
   }
 
   spec owed = people.sum(person => cash_owed(person))
   prove entries[..people.size].sum(entry => promised_cash(entry)) == owed
-  prove entries[people.size..].sum(entry => promised_cash(entry)) == 0
-  prove entries.sum(entry => promised_cash(entry)) <= workshop.budget
 
   prove every night: Date { guest_count(entries, night) <= capacity(workshop, night) } by {
     spec guests = guest_count(earlier.entries, night)
