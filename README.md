@@ -31,11 +31,34 @@ The applicants are CSV in UTF-8, with all of these columns. Others are ignored. 
 
 Names are compared as they're read, without regard to case, width, invisible characters, or the kind and number of spaces. So "佐藤 愛子" and "佐藤　愛子" are one person. But accents count, and so does whether there's a space at all: "佐藤愛子" is another person, and someone who applies both ways can get two offers.
 
+## Updating a plan
+When people apply late, or the fares, the budget or the beds change, give `update` the plan and both files as they now stand. Here a second grant has come, Nguyen's fare has risen by ¥15,000, and Yuna has applied:
+
+    tmp/main update tmp/plan.json example/later_workshop.json example/later_applicants.csv --preview
+
+    New or larger offers
+    Name         Student  Priority   Minimum      Cash  Bed  Own pocket
+    Nguyen Minh  yes            75  ¥121,000  ¥121,000  -            ¥0
+    Yuna Kim     yes            85   ¥96,000   ¥96,000  -            ¥0
+
+The whole report follows, as it does for `decline`. Run it again without `--preview` to save it. It takes `--steps` too.
+
+Rows are matched by name. Those in the plan keep their row numbers and their spelling, and take their other figures from the file. New names follow them. Whoever has declined stays declined, and may be left out. Every offer keeps its cash and its nights, and its cash is raised if it no longer reaches its holder's minimum. Then what's free is shared out.
+
+**An update can't lower an offer, even if its holder now needs less.** It's refused, and the plan is left as it was, if there's a mistake that `allocate` would refuse or any of these obstacles. The message lists every obstacle:
+- Someone who hasn't declined is missing from the file.
+- A holder's bed is now outside their stay, their cash would pay for something that's already covered, or their minimum is now 0.
+- A night has more guests than its new beds.
+- The budget is below the offers' cash plus the raises. The message gives the least that would do.
+
+## Holding top-ups
+A top-up can't be taken back, so it may spend what a later decline or update could have used to bring someone. Put `"hold_top_ups": true` in the workshop to keep the leftovers. New offers and raises are still made, but no spare night or leftover cash goes to anyone who holds an offer, and each report says "Top-ups are on hold." An update that lifts the hold shares them out, and one that sets it takes nothing back. The hold is off unless the workshop's file says so, in an update too.
+
 ## How it chooses
 1. It searches for whom to bring, and who gets a bed on which nights, counting each person at their minimum. It wants the reserved student places filled, then the highest total priority, then the most people, then the least cash spent, and then the fewest guests whose bed is shorter than their longest open run. Ties favor earlier rows, which means the lowest sum of row numbers.
 2. Nights that are still free go to those who hold offers, with the highest priority first. A bed may grow, but never moves.
 3. Leftover cash pays the same fraction of what each of them would still pay from their own pocket.
-4. After a decline, the offers that were made stay, and all three steps run again on what's free.
+4. After a decline or an update, the offers that were made stay, and the steps run again on what's free. Steps 2 and 3 are skipped while top-ups are on hold.
 
 A bed is for any one unbroken run of its guest's nights, and they spend the others in a hotel. Their longest open run is the longest such run on which the guesthouse has any beds.
 
@@ -55,6 +78,8 @@ To use it in another Stet project, run `stet add DIR/src travel/support` there, 
 
     for applicant in support.waiting_list(second) { Console.print("{applicant.name} is waiting") }
 
+`support.update(plan, workshop, applicants)` returns the updated plan in the same way. It fails with a `Mistake`, or with `obstacles.BrokenPromises`, which lists the obstacles.
+
 ## What's proved
 The claims are stated in the terms of src/terms.stet, which work from the application's own figures and not from the code's helpers. They're about calls that return. Names count as the same if `spelling.key` says so.
 
@@ -66,22 +91,28 @@ Of every plan, including one that's read from a file:
 - Unless they've declined, those whose minimum is above 0, and only those, have an offer or are waiting.
 - `waiting_list` has just those who are waiting, with the highest priority first.
 
-Of `allocate` and `decline`, however few steps they're given:
+Of `allocate`, `decline` and `update`, however few steps they're given:
 - `allocate` only refuses applications that have a blank or repeated name, too high a minimum, or figures too large to add up, and always refuses those. `decline` refuses just when a name matches nobody.
 - Everyone who's named in a decline has declined, and nobody else loses a yen or a night. Whoever has declined gets no further offer.
 - Each new offer starts at the person's minimum. It has a bed, unless none of their nights is left free or a bed would save them nothing.
 - Nobody is left waiting whom the cash that was then left, before any top-up, could have brought, alone or with any unbroken run of free nights. If the budget covers the minimum of anyone who needs support, `allocate` makes an offer.
-- Cash is only left over if nobody with an offer has anything more to pay.
+- Without the hold, cash is only left over if nobody with an offer has anything more to pay. With it, new offers stay as they start, and no other offer grows, apart from an update's raises.
 - The search never overdraws the cash or a night's beds, and the plan never refuses an offer that it chose, or a top-up in cash.
+
+Of `update`:
+- It refuses just when `allocate` would refuse the applications or there's one of the obstacles above. It then gives the mistake, or else every obstacle and no other, with the right numbers.
+- Nobody loses their row, their spelling, a yen or a night, and just the same people have declined. New names follow in the order given.
+- The plan has the new workshop and every applicant's new figures, so the rules of every plan hold of those.
+- Before anything is shared out, each offer has the same bed, and the least raise that reaches its holder's new minimum.
 
 Of the saved plan:
 - Every plan reads back from its file with the same workshop, applicants, offers and declines. A file that's accepted is read just as it stands.
-- `allocate --save` writes the plan that the library returned, and only to a new file. What `decline` saves keeps the rule about declines above, compared with the plan that it read. `show` writes no file.
+- `allocate --save` writes the plan that the library returned, and only to a new file. What `decline` saves keeps the rule about declines above, compared with the plan that it read. What `update` saves has the new figures, and costs nobody a yen or a night. `show` and `update --preview` write no file.
 
 ## What's checked at run time
 A plan file may have been edited, so its applicants, their statuses and each of its offers are checked as it's read. It's proved that those checks keep the rules of every plan. They can't tell that an offer was changed by hand to another that's allowed.
 
-Sums and indexes that aren't proved safe are checked as they run, and so is each bed that a top-up adds or grows. If one failed during an allocation, the command would stop without saving.
+Sums and indexes that aren't proved safe are checked as they run, and so is each bed that a top-up adds or grows, and that an updated plan's applicants have no mistake among them. If one failed during an allocation, the command would stop without saving.
 
 ## What's only tested
 - No such check fails, even with huge figures or 10,000 applicants. The search ends, and keeps to its steps.
@@ -90,7 +121,9 @@ Sums and indexes that aren't proved safe are checked as they run, and so is each
 - On nine week-long workshops of 60 to 300 applicants, two with visitors who stay for six months, the total priority is at least what it was with whole beds only.
 - However few steps it's given, it fills at least the student places that cash alone could fill. If the students all have the same dates, it fills as many as cash and beds for whole runs could.
 - Who gets the nights that no new offer takes, and that each share of a top-up is within a yen of its proportion. These are compared with a plain model on drawn workshops, with up to three people declining at once and the plan going through its file each time.
+- Repeating an update changes nothing, and a preview prints what the update would. Updates are also compared with the plain model, with and without the hold.
+- Plans that earlier versions saved still open, with no hold.
 - Ties on the waiting list stay in the order of their rows.
 - Which names count as the same or as blank, and that `decline` takes a name as it's printed.
 - That another project can add the library and call it.
-- Reading the organizers' files, printing, and that a save is whole despite a crash or two declines at once.
+- Reading the organizers' files, printing, and that a save is whole despite a crash, or two declines or updates at once.
