@@ -27,8 +27,11 @@ grep -q '^B .*¥50,000  2027-03-09 to 2027-03-11' out
 grep -q '^C .*¥48,000  2027-03-07 to 2027-03-09' out
 grep -q 'with ¥2,000 left' out
 
-# In this plan, which has no word of the hold, A has the whole budget and B and S wait.
+# This plan was saved before there was a hold, so it has none. A has all the cash, and B and S wait.
 cp "$here/before_updates_plan.json" plan.json
+"$PROGRAM" show plan.json > out
+grep -A 1 '^Cash:' out | grep -q '^Students:'
+
 cat > applicants.csv <<END
 name,student,priority,arrives,departs,travel_cost,hotel_per_night,own_funding,minimum
 A,no,90,2027-03-07,2027-03-11,50000,9000,0,
