@@ -1,7 +1,7 @@
 # Notes
 
 ## Open questions about the spec
-- With top-ups on hold, should a new offer's bed stop once it reaches the person's minimum? For now the search chooses as it does without the hold, and prefers whole beds. So someone who needs ¥10,000 may get four nights at ¥9,000, with no cash.
+- Should a minimum that isn't a multiple of the cash unit be rounded up? The ticket rounds every amount down, but rules 1, 5 and 13 outrank it, so some offers aren't round. Someone who needs ¥50,640 gets ¥50,640, unless a round of leftovers lifts it to ¥51,000. Always rounding up could overdraw the budget or change who's invited, and would break rule 14.
 
 ## Rules that must always hold
 1. Every offer is enough for the person to come: its cash and its bed together reach their minimum.
@@ -18,6 +18,9 @@
 12. An update is only refused for a mistake that `allocate` refuses, or for these obstacles, and then it gives all of them: someone who hasn't declined is missing; a holder's bed is outside their stay, their cash pays for what's covered, or their minimum is 0; a night has more guests than beds; the budget is below the offers' cash and the raises that they need.
 13. An update that's refused or previewed saves nothing, and repeating one that succeeded changes nothing.
 14. While top-ups are on hold, each new offer has the least cash that brings its holder, and an offer only grows when an update raises its cash to a new minimum.
+15. A cash unit of 1 rounds nothing, and hands out nothing more.
+16. Starting from the same offers, a command invites the same people and gives the same nights, whatever the unit.
+17. Without the hold, cash is only left over when no offer could rise to its next multiple of the unit.
 
 ## Other rules
 - The stated minimum is a figure that the applicant gives: the least support with which they can come. If they give none, it's all of their costs less their own funding.
@@ -35,6 +38,10 @@
 - An applicant's longest open run is the longest unbroken run of their nights on which the guesthouse has any beds. The waiting list's "With a bed" counts that run, whether or not it's free.
 - A bed may be worth more than the applicant's gap, and then comes with no cash. Nobody whose hotel price is 0 gets one, though they keep one that they held before an update.
 - Unless top-ups are on hold, nights that no new offer takes go to those who hold offers, before cash is topped up, highest priority first and then the earlier row. Each gets the longest run available that includes every night that they hold and leaves their cash paying for nothing twice. Of equal runs, they get the earliest.
+- A new offer's bed is chosen in the same way with or without the hold. So someone who needs ¥10,000 may get four nights at ¥9,000, with no cash.
+- Rounding down stops at the cash that the person held before the command, and at the least that brings them with the bed that they end up with. Under the hold every offer is at one of those, so the unit changes nothing.
+- When spare nights follow a raise or a new offer, rounding may take its cash below what it was before the top-ups. If a repeat of the command would then invite someone or grow a bed, no offer in that command is rounded below its cash before the top-ups.
+- Every offer takes part in the rounds, including one with no cash, and one that isn't a multiple and wouldn't otherwise have changed.
 - Someone on the waiting list may decline too. Declining twice changes nothing, and a decline can't be undone.
 - A refused update has a line for each obstacle: people in the plan's order, with every reason that applies, then nights, then the budget.
 - Every offer counts in full toward a night's guests and the least budget, even if its holder is missing or is an obstacle. A night outside its guest's new stay still counts toward their minimum, but isn't taken to cover any of their costs.
