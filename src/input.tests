@@ -41,6 +41,11 @@ test "a workshop needs only a budget" {
   expect read_workshop(`{"budget": 5, "hold_top_ups": true}`).hold_top_ups
 }
 
+test "the cash unit is 1 unless it's given" {
+  expect read_workshop(`{"budget": 5}`).cash_unit == 1
+  expect read_workshop(`{"budget": 5, "cash_unit": 1000}`).cash_unit == 1_000
+}
+
 test "a bad workshop is refused" {
   text = each(
     `{}`,

@@ -196,6 +196,20 @@ test "the hold is saved with the plan, until an update lifts it" with scenarios 
   })
 }
 
+test "a bad cash unit is refused by name, and nothing is saved" with scenarios {
+  with_plan(() => {
+    before = read_file("plan")
+    unit = each("0", "-1000", "1000.5", `"a thousand"`, `"1000"`, "null", "true", "1e30")
+    write_file("w.json", `{"budget": 100, "beds": {"2027-03-01": 1}, "cash_unit": ` + unit + "}")
+    for command in ["allocate w.json a.csv --save other", "update plan w.json a.csv"] {
+      refused = run_command(command)
+      expect refused.exit_code == 1 and refused.stderr.contains("cash_unit")
+    }
+
+    expect read_file("plan") == before and read_file("other") is none
+  })
+}
+
 test "an update and another change at once act as if one came after the other" with scenarios {
   other = each("decline plan Aiko", "update plan more.json a.csv")
   with_plan(() => check_concurrent("update plan more.json late.csv", other, reads: ["show plan"]))

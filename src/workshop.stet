@@ -7,6 +7,7 @@ import ./terms { capacity, covers, is_bed_for, is_useful_bed }
 
 pub type Yen = Int where it >= 0
 pub type Count = Int where it >= 0
+pub type CashUnit = Int where it >= 1
 
 // A higher score is a stronger wish to have the person come.
 pub type Priority = Int where it >= 0
@@ -18,6 +19,8 @@ pub data Workshop {
   student_places: Count = 0,
   // Keeps spare nights and leftover cash for new offers, and not for those who already hold one.
   hold_top_ups: Bool = false,
+  // Cash is offered in multiples of this many yen, where the other rules allow.
+  cash_unit: CashUnit = 1,
 }
 
 pub Workshop is Json
