@@ -168,6 +168,18 @@ internal fn Plan.with_entries(workshop: Workshop, entries: [Entry]) -> Plan fail
   Plan { workshop, entries, cash_left: workshop.budget - entries.sum(entry => entry.cash()) }
 }
 
+// A draft in which the offers have these amounts. It's a new plan, since no plan's offers shrink.
+internal fn Plan.with_less_cash(self, amounts: [Yen]) -> Plan {
+  entries = @positions().map(at => @entries[at].with_cash(amounts[at]))
+  cash_left = @workshop.budget - entries.sum(entry => entry.cash())
+  Plan { workshop: copy @workshop, entries, cash_left }
+}
+
+fn Entry.with_cash(self, cash: Yen) -> Entry {
+  :offered(held) = @status else return self
+  Entry { ..self, status: :offered(Offer { ..held, cash }) }
+}
+
 internal spec fn are_allowed(entries: [Entry], workshop: Workshop) -> Bool {
   (every entry in entries { is_allowed(entry) })
     and entries.sum(entry => promised_cash(entry)) <= workshop.budget

@@ -9,6 +9,7 @@ import ./obstacles { BrokenPromises }
 import ./offer { Offer }
 import ./plan { Entry, Plan, guest_count, honors, only_adds_to, only_tops_up, promised_bed }
 import ./revision { can_carry_over, gives_every_obstacle, is_carried_over }
+import ./rounding
 import ./search
 import ./selection {
   Candidate, Choice, Lodging, Resources, Run, beds_after, beds_used, cash_after, cash_beside,
@@ -267,8 +268,10 @@ fn share_what_is_left(edit plan: Plan, max_steps: Count) -> Effort {
 
   effort = invite(edit plan, max_steps)
   if not plan.workshop.hold_top_ups {
+    before_top_ups = plan.entries.map(entry => entry.cash())
     top_up.add_beds(edit plan)
     top_up.add_cash(edit plan)
+    if plan.workshop.cash_unit > 1 { plan = rounding.round_cash(plan, before_top_ups) }
   }
 
   effort
