@@ -203,6 +203,8 @@ pub spec fn Plan.is_for(self, workshop: Workshop, applicants: [Applicant]) -> Bo
 
 pub fn Plan.positions(self) -> List<Size> { List.filled_by(@entries.size, at => at) }
 
+internal fn Plan.cash_by_row(self) -> List<Yen> { @entries.map(entry => entry.cash()) }
+
 pub fn Plan.guests_on(self, night: Date) -> Count {
   @entries.count(entry => entry.has_bed_on(night))
 }

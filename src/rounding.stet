@@ -5,9 +5,11 @@ import ./top_up
 import ./workshop { CashUnit, Yen }
 
 // Rounds each offer down, though not below its floor, and then hands out the cash that's left.
+// A row past the end of `floors` has none.
 pub fn round_cash(exact: Plan, floors: [Yen]) -> Plan {
   unit = exact.workshop.cash_unit
-  amounts = exact.positions().map(at => rounded_down(exact.entries[at], floors[at], unit))
+  amounts =
+    exact.positions().map(at => rounded_down(exact.entries[at], floors.get(at) else 0, unit))
   var plan = exact.with_less_cash(amounts)
   raise_in_rounds(edit plan)
   plan

@@ -1,9 +1,9 @@
 import ./plan { Status }
 import ./plan_file
 import ./report
-import ./samples { from_the_7th, offered, on_hold, person, stay, visitor, workshop_with }
+import ./samples { from_the_7th, march, offered, on_hold, person, stay, visitor, workshop_with }
 import ./support { allocate, decline, update }
-import ./workshop { Applicant, Priority, Workshop }
+import ./workshop { Applicant, Count, Priority, Workshop }
 
 fn in_units(budget: Yen, cash_unit: CashUnit = 1_000) -> Workshop { Workshop { budget, cash_unit } }
 
@@ -91,6 +91,33 @@ test "a bed with no cash takes part in the rounds" {
   workshop = Workshop { ..from_the_7th(1_000, [2, 2, 2, 2]), cash_unit: 1_000 }
   rows = ["A", "B"].map(name => visitor(name, minimum: 10_000))
   expect_cash(allocate(workshop, rows).plan, [1_000, 0], 0)
+}
+
+// Adds one bed on each of these days of March, and checks that a repeat changes nothing.
+fn update_with_beds(first: Plan, budget: Yen, days: [Int], rows: [Applicant]) -> Plan {
+  workshop = Workshop { ..in_units(budget), beds: Map.of(days, day => (march(day), Count(1))) }
+  plan = update(first, workshop, rows).plan
+  expect update(plan, workshop, rows).plan.entries == plan.entries
+  plan
+}
+
+test "a raise is rounded down once spare nights cover part of the minimum" {
+  (held, cash) = each((50_000, 60_000), (60_200, 60_200))
+  first = allocate(workshop_with(held), [modest("A")]).plan
+  plan = update_with_beds(first, 60_600, [7], [visitor("A", 70_000, minimum: 60_600)])
+  expect plan.entries[0].status == offered(cash, stay(7, 8))
+}
+
+test "a raise isn't rounded down if a repeat would then grow the bed" {
+  first = allocate(in_units(50_000), [modest("A")]).plan
+  plan = update_with_beds(first, 60_600, [7, 8, 9], [visitor("A", 51_000, minimum: 60_600)])
+  expect plan.entries[0].status == offered(60_600, stay(7, 9))
+}
+
+test "a raise isn't rounded down if a repeat would then invite someone" {
+  first = allocate(in_units(50_000), [modest("A")]).plan
+  rows = [visitor("A", 70_000, minimum: 60_600), person("B", 500)]
+  expect_cash(update_with_beds(first, 60_600, [7], rows), [60_600, 0], 0)
 }
 
 test "a next multiple that's too large for an Int is out of reach" {

@@ -21,7 +21,7 @@ import ./terms {
   keeps_nights, nights_in,
 }
 import ./top_up
-import ./workshop { Applicant, Count, Stay, Workshop, is_calendar, is_in_order }
+import ./workshop { Applicant, Count, Stay, Workshop, Yen, is_calendar, is_in_order }
 
 pub type Effort = search.Effort
 
@@ -56,7 +56,7 @@ pub fn allocate(
 
   var plan = Plan(workshop, applicants)
   spec empty = plan
-  effort = share_what_is_left(edit plan, max_steps)
+  effort = share_what_is_left(edit plan, [], max_steps)
   proof no_cash_is_withheld(plan, empty)
 
   Outcome { plan, effort }
@@ -99,7 +99,7 @@ pub fn update(
   }
 
   var plan = revision.carry_over(earlier, workshop, applicants)
-  effort = share_what_is_left(edit plan, max_steps)
+  effort = share_what_is_left(edit plan, earlier.cash_by_row(), max_steps)
   Outcome { plan, effort }
 }
 
@@ -259,20 +259,38 @@ fn reallocate(earlier: Plan, leaving: [Size], max_steps: Count) -> Outcome {
     entry.status is :declined or entry.status == earlier.entries[at].status
   }
 
-  effort = share_what_is_left(edit plan, max_steps)
+  effort = share_what_is_left(edit plan, earlier.cash_by_row(), max_steps)
   Outcome { plan, effort }
 }
 
-fn share_what_is_left(edit plan: Plan, max_steps: Count) -> Effort {
+// `promised` is the cash that each row held before this command, and leaves out any new rows.
+fn share_what_is_left(edit plan: Plan, promised: [Yen], max_steps: Count) -> Effort {
   claim only_adds_to(plan, old plan) and is_shared_out(plan, old plan)
 
   effort = invite(edit plan, max_steps)
   if not plan.workshop.hold_top_ups {
-    before_top_ups = plan.entries.map(entry => entry.cash())
+    before_top_ups = plan.cash_by_row()
     top_up.add_beds(edit plan)
     top_up.add_cash(edit plan)
-    if plan.workshop.cash_unit > 1 { plan = rounding.round_cash(plan, before_top_ups) }
+    if plan.workshop.cash_unit > 1 { plan = in_round_amounts(plan, promised, before_top_ups) }
   }
 
   effort
+}
+
+// Spare nights may cover part of a raise or a new offer, so rounding can take back cash that the
+// invitations and the beds were worked out with. It mustn't, if a repeat would then change those.
+fn in_round_amounts(exact: Plan, promised: [Yen], before_top_ups: [Yen]) -> Plan {
+  plan = rounding.round_cash(exact, promised)
+  takes_nothing_back = plan.positions().all(at => plan.entries[at].cash() >= before_top_ups[at])
+  if takes_nothing_back or is_settled(plan) { return plan }
+  rounding.round_cash(exact, before_top_ups)
+}
+
+// Whether sharing out what's left would invite nobody and grow no bed.
+fn is_settled(plan: Plan) -> Bool {
+  var repeated = copy plan
+  _ = invite(edit repeated, max_steps: 0)
+  top_up.add_beds(edit repeated)
+  repeated.entries == plan.entries
 }
