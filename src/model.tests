@@ -566,6 +566,122 @@ test "an update keeps the rules however early the search stops" (seed: u32, size
   })
 }
 
+// Takes each award down a yen at a time to a multiple, its floor or its holder's minimum, and then
+// goes through everyone in rounds until nobody rises.
+fn rounded_awards(exact: Plan, floors: Plan, unit: Int) -> List<Award?> {
+  var awards = exact.entries.map(award_of)
+  for at, entry in exact.entries {
+    var award = awards[at] else continue
+    floor = if floors.entries.get(at) is some(was) { award_of(was)?.cash else 0 } else { 0 }
+    while award.cash % unit != 0
+        and award.cash > floor
+        and worth(award, entry.applicant) > needed(entry.applicant) {
+      award.cash -= 1
+    }
+
+    awards[at] = award
+  }
+
+  loop {
+    next = after_a_round(exact, awards, unit)
+    if next == awards { return awards }
+    awards = next
+  }
+}
+
+fn after_a_round(plan: Plan, take awards: List<Award?>, unit: Int) -> List<Award?> {
+  for priority in reverse 0..=top_priority {
+    for at, entry in plan.entries {
+      held = awards[at] else continue
+      risen = Award { ..held, cash: (held.cash / unit + 1) * unit }
+      left = plan.workshop.budget - awards.sum(award => award?.cash else 0)
+      if entry.applicant.priority == priority
+          and risen.cash - held.cash <= left
+          and worth(risen, entry.applicant) <= unfunded(entry.applicant) {
+        awards[at] = risen
+      }
+    }
+  }
+
+  awards
+}
+
+fn a_repeat_would_change(plan: Plan, awards: List<Award?>) -> Bool {
+  held = awards.filter_map(award => award)
+  with_spare_beds(plan, awards) != awards or plan.entries.any(entry => {
+    entry.status is :waiting
+      and least_awards(entry.applicant, plan.workshop).any(new => fits(held + [new], plan.workshop))
+  })
+}
+
+// Runs a command on the earlier plan's offers, and compares it with the same at a unit of 1.
+fn run_rounded(earlier: Plan, workshop: Workshop, command: fn(Workshop) -> Plan) -> Plan {
+  exact = command(Workshop { ..workshop, cash_unit: 1 })
+  var expected = exact.entries.map(award_of)
+  if not workshop.hold_top_ups {
+    expected = rounded_awards(exact, earlier, workshop.cash_unit)
+    if a_repeat_would_change(exact, expected) {
+      before_top_ups = command(Workshop { ..workshop, cash_unit: 1, hold_top_ups: true })
+      expected = rounded_awards(exact, before_top_ups, workshop.cash_unit)
+    }
+  }
+
+  plan = command(workshop)
+  expect plan.entries.map(award_of) == expected
+  plan
+}
+
+fn with_random_unit(edit rng: Rng, workshop: Workshop) -> Workshop {
+  Workshop { ..workshop, cash_unit: 1 + rng.below(10), hold_top_ups: rng.chance(0.2) }
+}
+
+test "allocate and decline round by the rules, and the unit changes no invitation or night" {
+  for seed in u32(0)..500 {
+    var rng = random.new(seed)
+    size = 1 + seed % 12
+    steps = rng.below(2) * 1_000
+    workshop = with_random_unit(edit rng, random_workshop(edit rng, size))
+    rows = random_applicants(edit rng, size)
+    first =
+      run_rounded(Plan(workshop, rows), workshop, each => support.allocate(each, rows, steps).plan)
+
+    names = ["{rng.below(size)}"]
+    second = run_rounded(first, workshop, each => {
+      support.decline(with_raises(first, each, rows), names, steps).plan
+    })
+
+    expect support.decline(second, names).plan.entries == second.entries
+  }
+}
+
+test "updates that change the unit round by the rules, and a repeat changes nothing" {
+  for seed in u32(0)..1_000 {
+    var rng = random.new(seed)
+    size = 1 + seed % 7
+    steps = rng.below(2) * 1_000
+    first = with_random_unit(edit rng, random_workshop(edit rng, size))
+    var plan = support.allocate(first, random_applicants(edit rng, size), steps).plan
+    for _ in 0..4 {
+      var workshop = with_random_unit(edit rng, later_workshop(edit rng, plan.workshop))
+      var rows = later_applicants(edit rng, plan)
+
+      // Rounding is hardest when there are raises, and the budget only just covers them.
+      if rng.chance(0.5) {
+        for edit row in rows {
+          row.travel_cost += rng.below(10)
+          row.stated_minimum = max(unfunded(row) - rng.below(15), needed(row))
+        }
+
+        workshop.budget = plan.entries.sum(entry => raised_award(entry, rows)?.cash else 0)
+      }
+
+      if not obstacles_to(plan, workshop, rows).is_empty() { continue }
+      plan = run_rounded(plan, workshop, each => support.update(plan, each, rows, steps).plan)
+      expect support.update(plan, workshop, rows).plan.entries == plan.entries
+    }
+  }
+}
+
 test "no reserved place is empty that cash alone could fill" (seed: u32, steps: u8) {
   var rng = random.new(seed)
   workshop = random_workshop(edit rng, 12)

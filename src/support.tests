@@ -301,9 +301,11 @@ test "no mix of huge and tiny figures stops the search or the top-ups" (
   multiple: u8,
   beds: [Scale; 3],
   places: Scale,
+  unit: Scale,
 ) {
   applicants = List.filled_by(applications.size, at => with_figures("{at}", applications[at]))
-  workshop = workshop_with(figure(budget) * (multiple % 65), beds.map(figure), figure(places))
+  var workshop = workshop_with(figure(budget) * (multiple % 65), beds.map(figure), figure(places))
+  workshop.cash_unit = each(1, 1 + figure(unit))
   var plan = allocate(workshop, applicants, 2_000).plan
   for applicant in applicants { plan = decline(plan, [applicant.name], 2_000).plan }
   expect plan.cash_left == workshop.budget
