@@ -60,3 +60,34 @@ Waiting list
 Name  Student  Priority  Minimum  With a bed
 B     no             60  ¥86,000           -
 END
+
+# This plan was saved before there was a unit, so it has a unit of 1. A, B and C have ¥50,000 each.
+sed 's/150000/150002/' "$here/before_units_plan.json" > plan.json
+"$PROGRAM" decline plan.json A > out
+grep -q '^B .*¥75,001' out
+
+cp "$here/before_units_plan.json" plan.json
+cat > applicants.csv <<END
+name,student,priority,arrives,departs,travel_cost,hotel_per_night,own_funding,minimum
+A,no,50,2027-03-07,2027-03-11,50000,9000,0,50000
+B,no,50,2027-03-07,2027-03-11,50000,9000,0,50000
+C,no,60,2027-03-07,2027-03-11,50000,9000,0,50000
+END
+
+echo '{"budget": 160500, "cash_unit": 1000}' > workshop.json
+"$PROGRAM" update plan.json workshop.json applicants.csv > out
+"$PROGRAM" show plan.json > out
+diff - out <<END
+Offers
+Name  Student  Priority  Minimum     Cash  Bed  Own pocket
+A     no             50  ¥50,000  ¥53,000  -       ¥33,000
+B     no             50  ¥50,000  ¥53,000  -       ¥33,000
+C     no             60  ¥50,000  ¥54,000  -       ¥32,000
+
+Waiting list: none
+
+Guesthouse: none
+
+Cash: ¥160,000 offered of ¥160,500, with ¥500 left
+Students: 0 offers, with 0 places reserved
+END

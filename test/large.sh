@@ -50,3 +50,26 @@ status=0
 "$PROGRAM" update plan.json larger.json nobody.csv 2> err || status=$?
 test $status = 1
 test "$(grep -c 'is missing' err)" = 10900
+
+# With a unit, the same people have the same nights. Every minimum is a multiple of 10 here, so every
+# offer is one too, and nothing is left.
+awk -F, -v OFS=, 'NR > 1 { $9 -= $9 % 10 } { print }' applicants.csv > tens.csv
+for unit in 1 10; do
+  sed "s/\"budget\"/\"cash_unit\": $unit, &/" workshop.json > unit.json
+  rm plan.json
+  "$PROGRAM" allocate unit.json tens.csv --save plan.json > out
+  check_offers 300000000 300
+  awk '{ print $1, $6, $8 }' offers > nights$unit
+done
+cmp nights1 nights10
+awk '$5 % 10 { exit 1 }' offers
+
+# The most rounds: 60,000 offers lose nearly a unit each, and only one other can take it up.
+echo '{"budget": 60000000000, "cash_unit": 1000}' > unit.json
+head -n 1 applicants.csv > rounds.csv
+awk 'BEGIN {
+  for (i = 0; i < 60000; i++) printf "p%d,no,1,2027-03-01,2027-03-01,1999,0,0,1000\n", i
+  print "far,no,1,2027-03-01,2027-03-01,60000000000,0,0,1000"
+}' >> rounds.csv
+timeout 20 "$PROGRAM" allocate unit.json rounds.csv > out
+grep -q '^far .*¥59,940,000,000' out

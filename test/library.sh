@@ -41,7 +41,8 @@ fn main() {
   second = support.decline(plan_file.decode(plan_file.encode(first.plan)), ["Aiko"])
   print_plan(second.plan, second.effort)
 
-  third = support.update(second.plan, Workshop { budget: 120 }, [person("Chen"), person("Bo")])
+  later = Workshop { budget: 120, cash_unit: 10 }
+  third = support.update(second.plan, later, [person("Chen"), person("Bo")])
   print_plan(third.plan, third.effort)
 
   _ = support.allocate(workshop, [person("")]) catch Mistake(e) { Console.print("{e.problem}") }

@@ -41,3 +41,22 @@ Name         Student  Priority   Minimum      Cash  Bed  Own pocket
 Nguyen Minh  yes            75  ¥121,000  ¥121,000  -            ¥0
 Yuna Kim     yes            85   ¥96,000   ¥96,000  -            ¥0
 END
+
+# The README's first example, with a unit.
+sed 's/"budget"/"cash_unit": 1000, &/' "$example/workshop.json" > workshop.json
+"$PROGRAM" allocate workshop.json "$example/applicants.csv" > out
+grep -q 'with ¥0 left' out
+sed '/^Priya/q' out > offers
+diff - offers <<END
+Offers
+Name           Student  Priority   Minimum      Cash  Bed                       Own pocket
+Amara Okafor   no             92  ¥250,000  ¥232,000  2027-03-07 to 2027-03-11      ¥7,000
+Lucia Ferrari  no             80   ¥80,000   ¥62,000  2027-03-07 to 2027-03-11      ¥8,000
+Nguyen Minh    yes            75  ¥106,000  ¥106,000  -                                 ¥0
+Sato Haruka    yes            48   ¥40,000   ¥50,000  -                             ¥5,000
+
+Waiting list
+Name         Student  Priority   Minimum  With a bed
+Mateo Rojas  yes            70  ¥220,000    ¥184,000
+Priya Nair   no             61  ¥135,000     ¥99,000
+END
