@@ -5,7 +5,9 @@ pub module
 import time { Date }
 import ./mistakes { Mistake, has_no_mistakes }
 import ./offer { Offer }
-import ./terms { bed_worth, capacity, covers, is_suitable, keeps_nights, needed, real_costs }
+import ./terms {
+  bed_worth, capacity, cash_needed, covers, is_suitable, keeps_nights, needed, real_costs,
+}
 import ./workshop { Applicant, Count, Stay, Workshop, Yen }
 
 pub type Status =
@@ -104,6 +106,22 @@ pub spec fn only_tops_up(later: Plan, earlier: Plan) -> Bool {
   }
 }
 
+// The two plans have the same workshop and people, and offer the same nights to the same ones.
+pub spec fn only_cash_differs(later: Plan, earlier: Plan) -> Bool {
+  identical(later.workshop, earlier.workshop)
+    and later.entries.size == earlier.entries.size
+    and every at, was in earlier.entries { is_same_but_for_cash(later.entries[at], was) }
+}
+
+spec fn is_same_but_for_cash(now: Entry, was: Entry) -> Bool {
+  now.applicant == was.applicant
+    and if was.status is :offered(held) {
+      now.status is :offered(offer) and offer.bed == held.bed
+    } else {
+      now.status == was.status
+    }
+}
+
 spec fn follows(now: Entry, was: Entry) -> Bool {
   if now.applicant != was.applicant { return false }
   if now.status is :declined { return true }
@@ -170,6 +188,17 @@ internal fn Plan.with_entries(workshop: Workshop, entries: [Entry]) -> Plan fail
 
 // A draft in which the offers have these amounts. It's a new plan, since no plan's offers shrink.
 internal fn Plan.with_less_cash(self, amounts: [Yen]) -> Plan {
+  proved require amounts.size == @entries.size and every at, entry in @entries {
+    if entry.status is :offered(held) {
+      cash_needed(entry.applicant, held.bed) <= amounts[at] <= held.cash
+    } else {
+      amounts[at] == 0
+    }
+  }
+
+  claim only_cash_differs(result, self)
+  claim every at, entry in result.entries { promised_cash(entry) == amounts[at] }
+
   entries = @positions().map(at => @entries[at].with_cash(amounts[at]))
   cash_left = @workshop.budget - entries.sum(entry => entry.cash())
   Plan { workshop: copy @workshop, entries, cash_left }

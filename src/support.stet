@@ -7,9 +7,12 @@ import time { Date }
 import ./mistakes { Mistake, has_no_mistakes }
 import ./obstacles { BrokenPromises }
 import ./offer { Offer }
-import ./plan { Entry, Plan, guest_count, honors, only_adds_to, only_tops_up, promised_bed }
+import ./plan {
+  Entry, Plan, guest_count, honors, only_adds_to, only_cash_differs, only_tops_up, promised_bed,
+  promised_cash,
+}
 import ./revision { can_carry_over, gives_every_obstacle, is_carried_over }
-import ./rounding
+import ./rounding { has_at_least, is_rounding_of }
 import ./search
 import ./selection {
   Candidate, Choice, Lodging, Resources, Run, beds_after, beds_used, cash_after, cash_beside,
@@ -99,7 +102,10 @@ pub fn update(
   }
 
   var plan = revision.carry_over(earlier, workshop, applicants)
+  spec carried = plan
+  prove is_up_to_date(carried, workshop, applicants)
   effort = share_what_is_left(edit plan, earlier.cash_by_row(), max_steps)
+  prove every at, was in carried.entries { plan.entries[at].applicant == was.applicant }
   Outcome { plan, effort }
 }
 
@@ -149,13 +155,31 @@ pub spec fn is_shared_out(later: Plan, earlier: Plan) -> Bool {
     only_invites(invited, earlier)
       and no_bed_is_passed_over(invited, earlier)
       and nobody_waits_needlessly(invited)
-      and only_tops_up(later, invited)
       and if later.workshop.hold_top_ups {
-        later.entries == invited.entries
+        only_tops_up(later, invited) and later.entries == invited.entries
+      } else if later.workshop.cash_unit == 1 {
+        is_topped_up(later, invited)
       } else {
-        top_up.leaves_no_cash_idle(later)
+        is_topped_up_and_rounded(later, invited)
       }
   }
+}
+
+pub spec fn is_topped_up(later: Plan, invited: Plan) -> Bool {
+  only_tops_up(later, invited) and top_up.leaves_no_cash_idle(later)
+}
+
+// Any cash that was topped up is a multiple, and rounding freed none that could bring someone.
+pub spec fn is_topped_up_and_rounded(later: Plan, invited: Plan) -> Bool {
+  (any exact: Plan {
+    is_topped_up(exact, invited) and is_rounding_of(later, exact)
+  })
+    and (later.cash_left <= invited.cash_left or nobody_waits_needlessly(later))
+    and later.entries.size == invited.entries.size
+    and every at, entry in later.entries {
+      promised_cash(entry) % later.workshop.cash_unit == 0
+        or promised_cash(entry) <= promised_cash(invited.entries[at])
+    }
 }
 
 // Apart from declines, all that has changed is that some who were waiting have their least offer.
@@ -225,6 +249,20 @@ pub proof fn no_cash_is_withheld(later: Plan, earlier: Plan) {
   claim every entry in later.entries {
     if entry.status is :waiting { needed(entry.applicant) > later.cash_left }
   }
+
+  prove every invited: Plan {
+    if only_tops_up(later, invited) or is_topped_up_and_rounded(later, invited) {
+      every at, entry in later.entries {
+        if entry.status is :waiting { invited.entries[at] == entry }
+      }
+    }
+  }
+
+  prove every invited: Plan {
+    if only_tops_up(later, invited) { later.cash_left <= invited.cash_left }
+  } by {
+    larger_offers_leave_less(later, invited)
+  }
 }
 
 pub fn student_offer_count(plan: Plan) -> Count {
@@ -265,22 +303,56 @@ fn reallocate(earlier: Plan, leaving: [Size], max_steps: Count) -> Outcome {
 
 // `promised` is the cash that each row held before this command, and leaves out any new rows.
 fn share_what_is_left(edit plan: Plan, promised: [Yen], max_steps: Count) -> Effort {
-  claim only_adds_to(plan, old plan) and is_shared_out(plan, old plan)
+  proved require has_at_least(plan, promised)
+  claim keeps_all_but_cash(plan, old plan) and has_at_least(plan, promised)
+  claim is_shared_out(plan, old plan)
 
   effort = invite(edit plan, max_steps)
   if not plan.workshop.hold_top_ups {
+    spec invited = plan
     before_top_ups = plan.cash_by_row()
     top_up.add_beds(edit plan)
     top_up.add_cash(edit plan)
-    if plan.workshop.cash_unit > 1 { plan = in_round_amounts(plan, promised, before_top_ups) }
+    if plan.workshop.cash_unit > 1 {
+      spec exact = plan
+      plan = in_round_amounts(plan, promised, before_top_ups)
+      prove is_topped_up(exact, invited)
+      proof larger_offers_leave_less(plan, invited)
+      prove every at, entry in plan.entries {
+        cash_needed(entry.applicant, promised_bed(entry)) <= before_top_ups[at]
+          or promised_cash(entry) == 0
+      }
+
+      prove is_topped_up_and_rounded(plan, invited)
+    }
   }
 
   effort
 }
 
+// The workshop, the people and the declines are the same, and nobody has lost an offer or a night.
+spec fn keeps_all_but_cash(later: Plan, earlier: Plan) -> Bool {
+  any exact: Plan {
+    only_adds_to(exact, earlier) and only_cash_differs(later, exact)
+  }
+}
+
 // Spare nights may cover part of a raise or a new offer, so rounding can take back cash that the
 // invitations and the beds were worked out with. It mustn't, if a repeat would then change those.
 fn in_round_amounts(exact: Plan, promised: [Yen], before_top_ups: [Yen]) -> Plan {
+  proved require has_at_least(exact, promised) and has_at_least(exact, before_top_ups)
+  proved require before_top_ups.size == exact.entries.size and every at, entry in exact.entries {
+    entry.status is :declined or before_top_ups[at] >= (promised.get(at) else 0)
+  }
+
+  claim is_rounding_of(result, exact) and has_at_least(result, promised)
+  claim has_at_least(result, before_top_ups) or nobody_waits_needlessly(result)
+  claim every at, entry in result.entries {
+    promised_cash(entry) % exact.workshop.cash_unit == 0
+      or promised_cash(entry)
+        <= max(before_top_ups[at], cash_needed(entry.applicant, promised_bed(entry)))
+  }
+
   plan = rounding.round_cash(exact, promised)
   takes_nothing_back = plan.positions().all(at => plan.entries[at].cash() >= before_top_ups[at])
   if takes_nothing_back or is_settled(plan) { return plan }
@@ -289,8 +361,18 @@ fn in_round_amounts(exact: Plan, promised: [Yen], before_top_ups: [Yen]) -> Plan
 
 // Whether sharing out what's left would invite nobody and grow no bed.
 fn is_settled(plan: Plan) -> Bool {
+  claim if result { nobody_waits_needlessly(plan) }
+
   var repeated = copy plan
   _ = invite(edit repeated, max_steps: 0)
   top_up.add_beds(edit repeated)
   repeated.entries == plan.entries
+}
+
+proof fn larger_offers_leave_less(later: Plan, earlier: Plan) {
+  require later.workshop.budget == earlier.workshop.budget
+  require later.entries.size == earlier.entries.size
+
+  claim later.cash_left <= earlier.cash_left
+    or any at, was in earlier.entries { promised_cash(later.entries[at]) < promised_cash(was) }
 }

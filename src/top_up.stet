@@ -74,7 +74,7 @@ pub spec fn leaves_no_cash_idle(plan: Plan) -> Bool {
   plan.cash_left == 0 or every entry in plan.entries { still_to_pay(entry) == 0 }
 }
 
-spec fn still_to_pay(entry: Entry) -> Int {
+pub spec fn still_to_pay(entry: Entry) -> Int {
   :offered(held) = entry.status else return 0
   max(unfunded(entry.applicant) - bed_worth(entry.applicant, held.bed) - held.cash, 0)
 }
