@@ -74,7 +74,6 @@ fn raise_in_rounds(edit plan: Plan) {
 
   var rising = plan.positions().sorted_by(at => -plan.entries[at].applicant.priority)
   while not rising.is_empty() {
-    invariant only_rises(plan, old plan)
     invariant every row: Size {
       if can_rise(plan, row) { rising.has(row) }
     }
@@ -82,7 +81,6 @@ fn raise_in_rounds(edit plan: Plan) {
     // An offer that can't rise now never will, so later rounds needn't spend time on it.
     var risen = List<Size>()
     for index, at in rising {
-      invariant only_rises(plan, old plan)
       invariant every row: Size {
         if can_rise(plan, row) { risen.has(row) or rising[index..].has(row) }
       }

@@ -260,8 +260,6 @@ pub proof fn no_cash_is_withheld(later: Plan, earlier: Plan) {
 
   prove every invited: Plan {
     if only_tops_up(later, invited) { later.cash_left <= invited.cash_left }
-  } by {
-    larger_offers_leave_less(later, invited)
   }
 }
 
