@@ -54,10 +54,22 @@ Rows are matched by name. Those in the plan keep their row numbers and their spe
 ## Holding top-ups
 A top-up can't be taken back, so it may spend what a later decline or update could have used to bring someone. Put `"hold_top_ups": true` in the workshop to keep the leftovers. New offers and raises are still made, but no spare night or leftover cash goes to anyone who holds an offer, and each report says "Top-ups are on hold." An update that lifts the hold shares them out, and one that sets it takes nothing back. The hold is off unless the workshop's file says so, in an update too.
 
+## Cash in round amounts
+Put `"cash_unit": 1000` in the workshop to offer cash that can be paid in banknotes. It's a whole number of yen, from 1. In the first example, Amara then has ¥232,000 and not ¥231,424. The plan keeps the unit, and an update may change it. It's 1 unless the workshop's file says so, in an update too.
+
+`allocate`, `decline` and `update` invite the same people and give the same nights as they would with a unit of 1. Each amount that they set or change is rounded down to a multiple of the unit. Then, unless top-ups are on hold, the cash that's left is handed out in rounds, with the highest priority first and then the earlier row. Each offer rises to its next multiple, if the rise is no more than the cash that's left, and no more than its holder still pays from their own pocket. When no offer can rise, the rest stays in the budget.
+
+**Some offers may still not be round,** if the rounds don't lift them:
+- Rounding never takes an offer below its holder's minimum. Someone who needs ¥50,640 in cash gets at least that.
+- It never takes away cash that someone already holds, as when an update brings in a unit.
+- Rarely, spare nights cover part of a raise or a new offer, and rounding it down would let a repeat of the command invite someone or grow a bed. Then every offer keeps at least the cash that it had before the top-ups.
+
+Under the hold, new offers and raises are exactly at the minimum, so the unit changes nothing until the hold is lifted.
+
 ## How it chooses
 1. It searches for whom to bring, and who gets a bed on which nights, counting each person at their minimum. It wants the reserved student places filled, then the highest total priority, then the most people, then the least cash spent, and then the fewest guests whose bed is shorter than their longest open run. Ties favor earlier rows, which means the lowest sum of row numbers.
 2. Nights that are still free go to those who hold offers, with the highest priority first. A bed may grow, but never moves.
-3. Leftover cash pays the same fraction of what each of them would still pay from their own pocket.
+3. Leftover cash pays the same fraction of what each of them would still pay from their own pocket. Then the amounts are rounded to the cash unit.
 4. After a decline or an update, the offers that were made stay, and the steps run again on what's free. Steps 2 and 3 are skipped while top-ups are on hold.
 
 A bed is for any one unbroken run of its guest's nights, and they spend the others in a hotel. Their longest open run is the longest such run on which the guesthouse has any beds.
@@ -96,7 +108,8 @@ Of `allocate`, `decline` and `update`, however few steps they're given:
 - Everyone who's named in a decline has declined, and nobody else loses a yen or a night. Whoever has declined gets no further offer.
 - Each new offer starts at the person's minimum. It has a bed, unless none of their nights is left free or a bed would save them nothing.
 - Nobody is left waiting whom the cash that was then left, before any top-up, could have brought, alone or with any unbroken run of free nights. If the budget covers the minimum of anyone who needs support, `allocate` makes an offer.
-- Without the hold, cash is only left over if nobody with an offer has anything more to pay. With it, new offers stay as they start, and no other offer grows, apart from an update's raises.
+- Without the hold, cash is only left over if no offer could rise to its next multiple of the unit. With a unit of 1, that means that nobody with an offer has anything more to pay. With the hold, new offers stay as they start, and no other offer grows, apart from an update's raises.
+- Any offer that ends with more cash than it had before the top-ups has a multiple of the unit. The step that rounds changes nothing but cash, and leaves nobody with less than their exact amount rounded down.
 - The search never overdraws the cash or a night's beds, and the plan never refuses an offer that it chose, or a top-up in cash.
 
 Of `update`:
@@ -121,8 +134,9 @@ Sums and indexes that aren't proved safe are checked as they run, and so is each
 - On nine week-long workshops of 60 to 300 applicants, two with visitors who stay for six months, the total priority is at least what it was with whole beds only.
 - However few steps it's given, it fills at least the student places that cash alone could fill. If the students all have the same dates, it fills as many as cash and beds for whole runs could.
 - Who gets the nights that no new offer takes, and that each share of a top-up is within a yen of its proportion. These are compared with a plain model on drawn workshops, with up to three people declining at once and the plan going through its file each time.
-- Repeating an update changes nothing, and a preview prints what the update would. Updates are also compared with the plain model, with and without the hold.
-- Plans that earlier versions saved still open, with no hold.
+- The unit changes no invitation or night, just where rounding down stops, and who rises in the rounds. These are compared with the plain model, and with the same command at a unit of 1. The rounds end, and are quick with 60,000 offers.
+- Repeating an update changes nothing, whatever the unit, and a preview prints what the update would. Updates are also compared with the plain model, with and without the hold.
+- Plans that earlier versions saved still open, with no hold and a unit of 1.
 - Ties on the waiting list stay in the order of their rows.
 - Which names count as the same or as blank, and that `decline` takes a name as it's printed.
 - That another project can add the library and call it.
