@@ -64,7 +64,7 @@ Put `"cash_unit": 1000` in the workshop to offer cash that can be paid in bankno
 - It never takes away cash that someone already holds, as when an update brings in a unit.
 - Rarely, spare nights cover part of a raise or a new offer, and rounding it down would let a repeat of the command invite someone or grow a bed. Then every offer keeps at least the cash that it had before the top-ups.
 
-Under the hold, new offers and raises are exactly at the minimum, so the unit changes nothing until the hold is lifted.
+Under the hold, new offers and raises have the least cash that reaches the minimum, so the unit changes nothing until the hold is lifted.
 
 ## How it chooses
 1. It searches for whom to bring, and who gets a bed on which nights, counting each person at their minimum. It wants the reserved student places filled, then the highest total priority, then the most people, then the least cash spent, and then the fewest guests whose bed is shorter than their longest open run. Ties favor earlier rows, which means the lowest sum of row numbers.

@@ -51,8 +51,8 @@ status=0
 test $status = 1
 test "$(grep -c 'is missing' err)" = 10900
 
-# With a unit, the same people have the same nights. Every minimum is a multiple of 10 here, so every
-# offer is one too, and nothing is left.
+# With a unit, the same people have the same nights. Every minimum is a multiple of 10 here, so
+# every offer is one too, and nothing is left.
 awk -F, -v OFS=, 'NR > 1 { $9 -= $9 % 10 } { print }' applicants.csv > tens.csv
 for unit in 1 10; do
   sed "s/\"budget\"/\"cash_unit\": $unit, &/" workshop.json > unit.json
