@@ -93,7 +93,7 @@ To use it in another Stet project, run `stet add DIR/src travel/support` there, 
 `support.update(plan, workshop, applicants)` returns the updated plan in the same way. It fails with a `Mistake`, or with `obstacles.BrokenPromises`, which lists the obstacles.
 
 ## What's proved
-The claims are stated in the terms of src/terms.stet, which work from the application's own figures and not from the code's helpers. They're about calls that return. Names count as the same if `spelling.key` says so.
+These rules hold of every answer that's given. That a call always reaches an answer is only tested. So is which names count as the same: to every rule here, someone whose two spellings don't match is two people.
 
 Of every plan, including one that's read from a file:
 - Each offer's cash and bed together reach the applicant's minimum.
@@ -103,24 +103,31 @@ Of every plan, including one that's read from a file:
 - Unless they've declined, those whose minimum is above 0, and only those, have an offer or are waiting.
 - `waiting_list` has just those who are waiting, with the highest priority first.
 
-Of `allocate`, `decline` and `update`, however few steps they're given:
+Of the library's `allocate`, `decline` and `update`, however few steps they're given:
 - `allocate` only refuses applications that have a blank or repeated name, too high a minimum, or figures too large to add up, and always refuses those. `decline` refuses just when a name matches nobody.
 - Everyone who's named in a decline has declined, and nobody else loses a yen or a night. Whoever has declined gets no further offer.
-- Each new offer starts at the person's minimum. It has a bed, unless none of their nights is left free or a bed would save them nothing.
-- Nobody is left waiting whom the cash that was then left, before any top-up, could have brought, alone or with any unbroken run of free nights. If the budget covers the minimum of anyone who needs support, `allocate` makes an offer.
-- Without the hold, cash is only left over if no offer could rise to its next multiple of the unit. With a unit of 1, that means that nobody with an offer has anything more to pay. With the hold, new offers stay as they start, and no other offer grows, apart from an update's raises.
-- Any offer that ends with more cash than it had before the top-ups has a multiple of the unit. The step that rounds changes nothing but cash, and leaves nobody with less than their exact amount rounded down.
-- The search never overdraws the cash or a night's beds, and the plan never refuses an offer that it chose, or a top-up in cash.
+- Before top-ups, each new offer has the least cash that, with its bed, reaches the person's minimum. It has a bed for at least one night, unless none of their nights is left free or a bed would save them nothing. How many nights it gets is only tested.
+- Nobody is left waiting whom the cash that was then left, before any top-up, could have brought, alone or with any unbroken run of free nights. If the budget covers the minimum of at least one person who needs support, `allocate` makes at least one offer.
+- Without the hold, cash is only left over if no offer could rise to its next multiple of the unit. With a unit of 1, that means that nobody with an offer has anything more to pay.
+- With the hold, new offers aren't topped up, and no other offer grows, apart from an update's raises.
+- If an offer's cash is topped up, it ends as a multiple of the unit.
+- Rounding changes nothing but cash, and never takes an amount lower than the multiple at or just below it. That it starts from the offers which a unit of 1 would give is only tested.
+- Every offer that the search chooses, and every top-up in cash, keeps the rules of every plan, so none of them can be refused.
 
-Of `update`:
-- It refuses just when `allocate` would refuse the applications or there's one of the obstacles above. It then gives the mistake, or else every obstacle and no other, with the right numbers.
+Of the library's `update`:
+- It refuses just when `allocate` would refuse the applications or there's one of the obstacles above. If the applications have no mistake, a refusal lists every obstacle and no other, with the right numbers.
 - Nobody loses their row, their spelling, a yen or a night, and just the same people have declined. New names follow in the order given.
 - The plan has the new workshop and every applicant's new figures, so the rules of every plan hold of those.
 - Before anything is shared out, each offer has the same bed, and the least raise that reaches its holder's new minimum.
 
 Of the saved plan:
 - Every plan reads back from its file with the same workshop, applicants, offers and declines. A file that's accepted is read just as it stands.
-- `allocate --save` writes the plan that the library returned, and only to a new file. What `decline` saves keeps the rule about declines above, compared with the plan that it read. What `update` saves has the new figures, and costs nobody a yen or a night. `show` and `update --preview` write no file.
+- What `allocate` saves is the plan that the library returned, and it never replaces a file.
+- What `decline` saves adds just the named people to those who have declined, and costs nobody else a yen or a night.
+- What `update` saves has the new figures, and costs nobody a yen or a night. A preview saves nothing.
+- Nothing else in the program writes a file.
+
+That a command does save, to the file that you named, and that it prints the same offers as it saved, is only tested.
 
 ## What's checked at run time
 A plan file may have been edited, so its applicants, their statuses and each of its offers are checked as it's read. It's proved that those checks keep the rules of every plan. They can't tell that an offer was changed by hand to another that's allowed.
@@ -134,10 +141,11 @@ Sums and indexes that aren't proved safe are checked as they run, and so is each
 - On nine week-long workshops of 60 to 300 applicants, two with visitors who stay for six months, the total priority is at least what it was with whole beds only.
 - However few steps it's given, it fills at least the student places that cash alone could fill. If the students all have the same dates, it fills as many as cash and beds for whole runs could.
 - Who gets the nights that no new offer takes, and that each share of a top-up is within a yen of its proportion. These are compared with a plain model on drawn workshops, with up to three people declining at once and the plan going through its file each time.
-- The unit changes no invitation or night, just where rounding down stops, and who rises in the rounds. These are compared with the plain model, and with the same command at a unit of 1. The rounds end, and are quick with 60,000 offers.
+- That the unit changes no invitation or night. Also exactly how far each offer is rounded down, and who rises in the rounds. These are compared with the plain model, and with the same command at a unit of 1. The rounds end, and are quick with 60,000 offers.
 - Repeating an update changes nothing, whatever the unit, and a preview prints what the update would. Updates are also compared with the plain model, with and without the hold.
 - Plans that earlier versions saved still open, with no hold and a unit of 1.
 - Ties on the waiting list stay in the order of their rows.
+- That a refusal for a mistake names the right applicant and the right mistake.
 - Which names count as the same or as blank, and that `decline` takes a name as it's printed.
 - That another project can add the library and call it.
-- Reading the organizers' files, printing, and that a save is whole despite a crash, or two declines or updates at once.
+- Reading the command line and the organizers' files, printing, and that a save is whole despite a crash, or two declines or updates at once.
