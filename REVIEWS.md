@@ -42,3 +42,33 @@ README.md or NOTES.md allows each of these, but they could hurt a user. Unless i
 - **Declines recorded one at a time can leave someone out.** The budget is ¥150,000, A, B and C have offers, and D needs ¥80,000. If A and B decline together, D is invited. One at a time, D waits and ¥64,000 is left.
 - **One more bed can bring fewer people if the search doesn't finish.** On one of the 36 workshops, with 150 applicants, 75 offers became 74, and the total priority fell from 4,073 to 4,043.
 - **An offer that's cut by hand goes unnoticed.** A saved ¥86,000 was edited to ¥50,000, and `show` printed it with no warning.
+
+## 2027-01-08, of d7b8cbe
+This looked where the review above didn't. It found one small bug, which takes a library call or a plan edited by hand. The code hasn't changed, so the two bugs above are still open.
+
+### What was tried
+- The library, called from another project, with empty lists, a name declined twice, and offers made through `Plan.make_offer`.
+- 2,500 plans saved by three earlier versions, each followed by 12 declines and updates. With a unit of 1, every report was that of the version before the unit. With other units, the offers matched an independent model of the rounding. Each command was repeated, and its report was compared with the plan that it saved.
+- 6,000 updates in which spare nights follow a raise. About 600 met NOTES.md's exception to rounding, and all kept to it.
+- 5,500 workshops built so that everyone just fits. Every search that finished brought everyone. On 120 others, with 30 to 120 applicants, student places and no beds, the places filled and the total priority were the best there are. Also up to 400 applicants who all tie.
+- 6,000 workshops with figures up to the largest that are allowed, some in the years 1 and 9999.
+- 300 declines killed at a drawn moment, a save that runs out of room, files given in the wrong order, and names that look like options.
+
+### Bugs
+Here and below, an applicant has A's figures from the review above, unless it says otherwise.
+
+**1. A bed of no nights is accepted, and then keeps its holder from getting spare nights.**
+
+Save a plan for A alone with `{"budget": 50000}`. In the file, add `"bed": {"arrives": "2027-03-11", "departs": "2027-03-11"}` to A's offer. Then update it with `{"budget": 100000, "beds": {"2027-03-07": 1, "2027-03-08": 1}}`.
+
+- Right answer: the file is refused, since a bed is for a run of its guest's nights (rules 8 and 9). Or else A, who holds no night, gets both spare nights and ¥68,000, as they do without the edit.
+- What it did: it gave A ¥86,000, printed their bed as "2027-03-11 to 2027-03-11", and left both nights empty.
+- In the library, `Plan.make_offer` accepted the same bed, and the next reallocation gave the same answer.
+
+### Known gaps, for the owner to decide
+No rule forbids these, but they could hurt a user.
+- **An update that forgets the hold spends the leftovers for good.** A and B have ¥50,000 each of ¥172,000, under the hold. An update with `{"budget": 172000}` raised both to ¥86,000, and had no line to say that it lifted the hold. A late applicant with priority 99 then waited.
+- **A CSV that's cut short in its last cell is read as whole.** With its last two bytes gone, A's minimum was read as ¥5,000 and not ¥50,000. With a budget of ¥20,000, A was offered ¥20,000.
+- **A small workshop can leave student places empty that its beds could fill.** There's no budget, 6 beds on each of 7 nights, and 14 reserved places. 14 students stay all week: in order, four have a minimum of ¥18,000, six of ¥27,000 and four of ¥36,000. All fit, with two beds split into 2, 2 and 3 nights and four into 4 and 3, and `show` accepts that plan. `allocate` brought 12, even with 100 times the steps. It did say that a better choice may exist.
+- **Listing nights on which nobody stays weakens the search.** On 60 week-long workshops of 20 to 300 applicants, giving the guesthouse's beds for the whole year lowered the total priority on 28, by under 1%, and raised it on one. On one of 60 applicants, 40 offers became 38.
+- **A Greek name in capitals is another person,** since capitals are written without their accents, and accents count. "Νίκος Παπάς" and "Νίκος ΠΑΠΑΣ" each got an offer.
