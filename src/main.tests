@@ -220,8 +220,7 @@ test "whatever fails, an update is saved whole or not at all" with scenarios {
 }
 
 fn write_applicants(names: [Text]) {
-  rows = names.map(name => "{name},no,1,2027-03-01,2027-03-02,50,10,0,")
-  write_file("a.csv", "{applicants.lines()[0]}\n{rows.join("\n")}")
+  write_rows(names.map(name => "{name},no,1,2027-03-01,2027-03-02,50,10,0,"))
 }
 
 test "decline takes names as they're read, and the plan keeps them as given" with scenarios {
@@ -230,7 +229,7 @@ test "decline takes names as they're read, and the plan keeps them as given" wit
     write_applicants(given)
     expect run_command("allocate w.json a.csv --save plan").exit_code == 0
     expect run_command(`decline plan "Dana Levi" "ann lee" "Bo Wu"`).stderr == ""
-    plan = plan_file.decode(read_file("plan") else "")
+    plan = saved_plan()
     expect plan.entries.all(entry => entry.status is :declined)
     expect plan.entries.map(entry => entry.applicant.name) == given
   })
@@ -254,5 +253,69 @@ test "a saved plan with a repeated or blank name says whom to rename" with scena
     write_file("plan", (read_file("plan") else "").replace("Bo", name))
     expect run_command(each("show plan", "decline plan Chen"))
       == failure(1, "in the plan: applicant 2, \"{name}\", {problem}, so rename that applicant")
+  })
+}
+
+// Unless it's told otherwise, this is someone who needs ¥50,000 of their costs of ¥86,000.
+fn row(name: Str, priority: Int = 50, travel: Int = 50_000) -> Text {
+  "{name},no,{priority},2027-03-07,2027-03-11,{travel},9000,0,50000"
+}
+
+fn write_rows(rows: [Text]) {
+  write_file("a.csv", "{applicants.lines()[0]}\n{rows.join("\n")}")
+}
+
+fn with_plan_for(workshop: Str, rows: [Text], scene: fn()) {
+  with_tool(() => {
+    write_file("w.json", workshop)
+    write_rows(rows)
+    expect run_command("allocate w.json a.csv --save plan").exit_code == 0
+    scene()
+  })
+}
+
+// Updates the plan, and returns the report, which has to be the one that the preview gave.
+fn update_with(workshop: Str) -> Text {
+  write_file("w.json", workshop)
+  preview = run_command("update plan w.json a.csv --preview")
+  expect preview.exit_code == 0 and run_command("update plan w.json a.csv") == preview
+  preview.stdout
+}
+
+fn saved_plan() -> Plan { plan_file.decode(read_file("plan") else "") }
+
+test "an update that leaves out the hold keeps the leftovers for a late applicant" with scenarios {
+  with_plan_for(`{"budget": 172000, "hold_top_ups": true}`, [row("A"), row("B")], () => {
+    expect update_with(`{"budget": 172000}`).contains("with ¥72,000 left\nTop-ups are on hold.\n")
+    expect saved_plan().cash_by_row() == [50_000, 50_000]
+
+    write_rows([row("A"), row("B"), row("L", priority: 99)])
+    expect update_with(`{"budget": 172000}`).contains("with ¥22,000 left")
+    expect saved_plan().cash_by_row() == [50_000, 50_000, 50_000]
+  })
+}
+
+test "an update that lifts the hold shares out the leftovers" with scenarios {
+  with_plan_for(`{"budget": 172000, "hold_top_ups": true}`, [row("A"), row("B")], () => {
+    _ = update_with(`{"budget": 172000, "hold_top_ups": false}`)
+    expect saved_plan().cash_by_row() == [86_000, 86_000]
+  })
+}
+
+test "the unit stays until an update gives another" with scenarios {
+  with_plan_for(`{"budget": 100000, "cash_unit": 1000}`, [row("A", travel: 50_640)], () => {
+    _ = update_with(`{"budget": 100000}`)
+    expect saved_plan().cash_by_row() == [86_000] and saved_plan().workshop.cash_unit == 1_000
+
+    _ = update_with(`{"budget": 100000, "cash_unit": 1}`)
+    expect saved_plan().cash_by_row() == [86_640]
+  })
+}
+
+test "an update that only lifts the hold rounds to the plan's unit" with scenarios {
+  workshop = `{"budget": 160500, "hold_top_ups": true, "cash_unit": 1000}`
+  with_plan_for(workshop, [row("A"), row("B"), row("C", priority: 60)], () => {
+    expect update_with(`{"budget": 160500, "hold_top_ups": false}`).contains("with ¥500 left")
+    expect saved_plan().cash_by_row() == [53_000, 53_000, 54_000]
   })
 }
