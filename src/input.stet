@@ -1,9 +1,20 @@
 // Reads the organizers' two files: the workshop in JSON, and the applicants in CSV.
 import csv
-import json
+import json { Json }
 import time { Date }
 import unicode
-import ./workshop { Applicant, Priority, Stay, Workshop, Yen }
+import ./workshop { Applicant, CashUnit, Count, Priority, Stay, Workshop, Yen }
+
+// A workshop as its file gives it. The hold and the unit are none if they're left out.
+pub data WorkshopFile {
+  budget: Yen,
+  beds: Map<Date, Count> = Map(),
+  student_places: Count = 0,
+  hold_top_ups: Bool?,
+  cash_unit: CashUnit?,
+}
+
+WorkshopFile is Json { null_is_none = false }
 
 data Row {
   name: Text,
@@ -20,7 +31,26 @@ data Row {
 Row is csv.Csv
 
 // This is strict, since a misspelled "student_places" would otherwise reserve none.
-pub fn read_workshop(text: Str) -> Workshop { json.decode_strict<Workshop>(text) }
+pub fn read_workshop(text: Str) -> WorkshopFile { json.decode_strict<WorkshopFile>(text) }
+
+pub fn WorkshopFile.for_new_plan(self) -> Workshop {
+  Workshop {
+    budget: @budget,
+    beds: @beds,
+    student_places: @student_places,
+    hold_top_ups: @hold_top_ups else false,
+    cash_unit: @cash_unit else 1,
+  }
+}
+
+// The later workshop has the file's figures, and the earlier hold and unit unless it gives others.
+pub spec fn follows_file(later: Workshop, earlier: Workshop, file: WorkshopFile) -> Bool {
+  later.budget == file.budget
+    and identical(later.beds, file.beds)
+    and later.student_places == file.student_places
+    and later.hold_top_ups == (file.hold_top_ups else earlier.hold_top_ups)
+    and later.cash_unit == (file.cash_unit else earlier.cash_unit)
+}
 
 pub fn read_applicants(text: Str) -> List<Applicant> {
   csv.decode<Row>(text, ',', csv.RecordOptions { trim_cells: true }).map(row => Applicant {

@@ -34,16 +34,18 @@ test "a misspelled column is refused" {
   }
 }
 
+fn new_workshop(text: Str) -> Workshop { read_workshop(text).for_new_plan() }
+
 test "a workshop needs only a budget" {
-  expect read_workshop(`{"budget": 5}`) == workshop_with(5)
-  expect read_workshop(`{"budget": 5, "student_places": 2, "beds": {"2027-03-01": 3}}`)
+  expect new_workshop(`{"budget": 5}`) == workshop_with(5)
+  expect new_workshop(`{"budget": 5, "student_places": 2, "beds": {"2027-03-01": 3}}`)
     == workshop_with(5, [3], student_places: 2)
-  expect read_workshop(`{"budget": 5, "hold_top_ups": true}`).hold_top_ups
+  expect new_workshop(`{"budget": 5, "hold_top_ups": true}`).hold_top_ups
 }
 
 test "the cash unit is 1 unless it's given" {
-  expect read_workshop(`{"budget": 5}`).cash_unit == 1
-  expect read_workshop(`{"budget": 5, "cash_unit": 1000}`).cash_unit == 1_000
+  expect new_workshop(`{"budget": 5}`).cash_unit == 1
+  expect new_workshop(`{"budget": 5, "cash_unit": 1000}`).cash_unit == 1_000
 }
 
 test "a bad workshop is refused" {
@@ -53,6 +55,7 @@ test "a bad workshop is refused" {
     `{"budget": 5.5}`,
     `{"budget": 5, "students": 2}`,
     `{"budget": 5, "hold_top_ups": "yes"}`,
+    `{"budget": 5, "hold_top_ups": null}`,
     `{"budget": 5, "beds": {"2027-03-01": -1}}`,
     `{"budget": 5, "beds": {"2027-03-01": 3, "2027-03-01": 4}}`,
   )

@@ -2,14 +2,14 @@
 import cli
 import io
 import system
-import ./input
+import ./input { WorkshopFile, follows_file }
 import ./mistakes { Mistake }
 import ./obstacles { BrokenPromises }
 import ./plan { Plan }
 import ./plan_file { is_file_of }
 import ./report
 import ./support { is_up_to_date, keeps_promises, only_these_declined }
-import ./workshop { Applicant, Count, Workshop }
+import ./workshop { Applicant, Count }
 
 // Shares a workshop's travel money and guesthouse beds among its applicants.
 type Command =
@@ -52,7 +52,7 @@ fn allocate(workshop_file: cli.File, applicants_file: cli.File, options: Allocat
   }
 
   (workshop, applicants) = read_inputs(workshop_file, applicants_file)
-  outcome = support.allocate(workshop, applicants, options.steps)
+  outcome = support.allocate(workshop.for_new_plan(), applicants, options.steps)
 
   // A plan that's already there may hold offers that have been sent, so it's never replaced.
   if options.save is some(file) { io.save_new(file.path(), plan_file.encode(outcome.plan)) }
@@ -84,30 +84,37 @@ fn decline(file: cli.File, names: Names, options: Decline) -> Text {
   output
 }
 
-fn update(file: cli.File, workshop: Workshop, applicants: [Applicant], options: Update) -> Text {
+fn update(
+  file: cli.File,
+  workshop: WorkshopFile,
+  applicants: [Applicant],
+  options: Update,
+) -> Text {
   claim never uses files except [files.read, io.update]
   claim io.update.calls.size <= 1
   claim if options.preview { io.update never called }
 
   if options.preview {
     earlier = read_plan(io.read(file.path()))
-    outcome = support.update(earlier, workshop, applicants, options.steps)
+    outcome = support.update(earlier, workshop.for_new_plan(), applicants, options.steps)
     return report.describe_reallocation(earlier, outcome)
   }
 
   var output = ""
   io.update(file.path(), contents => {
-    // What's saved has the new figures, and keeps every promise of the plan that was read.
+    // What's saved has the new figures, and keeps every promise of the plan that was read. It keeps
+    // that plan's hold and unit too, unless the workshop's file gives them.
     claim if succeeds {
       contents is some(saved) and plan_file.decode(saved) returns was and any now: Plan {
         is_file_of(result, now)
           and keeps_promises(now, was)
-          and is_up_to_date(now, workshop, applicants)
+          and follows_file(now.workshop, was.workshop, workshop)
+          and is_up_to_date(now, now.workshop, applicants)
       }
     }
 
     earlier = read_plan(contents else fail io.error(file.path(), :missing))
-    outcome = support.update(earlier, workshop, applicants, options.steps)
+    outcome = support.update(earlier, workshop.for_new_plan(), applicants, options.steps)
     output = report.describe_reallocation(earlier, outcome)
     plan_file.encode(outcome.plan).into_bytes()
   })
@@ -115,7 +122,10 @@ fn update(file: cli.File, workshop: Workshop, applicants: [Applicant], options: 
   output
 }
 
-fn read_inputs(workshop_file: cli.File, applicants_file: cli.File) -> (Workshop, List<Applicant>) {
+fn read_inputs(
+  workshop_file: cli.File,
+  applicants_file: cli.File,
+) -> (WorkshopFile, List<Applicant>) {
   workshop_text = io.read_text(workshop_file.path())
   applicants_text = io.read_text(applicants_file.path())
   workshop = input.read_workshop(workshop_text) catch e {

@@ -1,7 +1,10 @@
 // These tests run the real main on a simulated machine.
+import json
 import server/scenarios {
   CommandResult, check_all_or_nothing, check_concurrent, read_file, run_command, write_file,
 }
+import ./samples { workshop_with }
+import ./workshop { Workshop }
 
 const applicants = """
   name,student,priority,arrives,departs,travel_cost,hotel_per_night,own_funding,minimum
@@ -317,5 +320,38 @@ test "an update that only lifts the hold rounds to the plan's unit" with scenari
   with_plan_for(workshop, [row("A"), row("B"), row("C", priority: 60)], () => {
     expect update_with(`{"budget": 160500, "hold_top_ups": false}`).contains("with ¥500 left")
     expect saved_plan().cash_by_row() == [53_000, 53_000, 54_000]
+  })
+}
+
+test "of what its file leaves out, an update keeps just the hold and the unit" with scenarios {
+  (had_hold, had_unit) = (each(false, true), each(1, 500))
+  (hold, unit) = (each(none, some(false), some(true)), each(none, some(1), some(1_000)))
+  first = json.encode(Workshop {
+    ..workshop_with(60_000, [1], student_places: 1),
+    hold_top_ups: had_hold,
+    cash_unit: had_unit,
+  })
+
+  var later = json.object().put("budget", 70_000)
+  if hold is some(given) { later = later.put("hold_top_ups", given) }
+  if unit is some(given) { later = later.put("cash_unit", given) }
+  text = later.finish()
+
+  with_plan_for(first, [row("A")], () => {
+    _ = update_with(text)
+    expect saved_plan().workshop == Workshop {
+      budget: 70_000,
+      hold_top_ups: hold else had_hold,
+      cash_unit: unit else had_unit,
+    }
+  })
+}
+
+test "two updates at once take turns, even if only one gives the hold" with scenarios {
+  with_plan_for(`{"budget": 50000}`, [row("A")], () => {
+    write_file("hold.json", `{"budget": 50000, "hold_top_ups": true}`)
+    check_concurrent("update plan hold.json a.csv", "update plan w.json a.csv", reads: [
+      "show plan",
+    ])
   })
 }
