@@ -1,7 +1,7 @@
 # Notes
 
 ## Open questions about the spec
-- Should a minimum that isn't a multiple of the cash unit be rounded up? The ticket rounds every amount down, but rules 1, 5 and 13 outrank it, so some offers aren't round. Someone who needs ¥50,640 gets ¥50,640, unless a round of leftovers lifts it to ¥51,000. Always rounding up could overdraw the budget or change who's invited, and would break rule 14.
+None.
 
 ## Rules that must always hold
 1. Every offer is enough for the person to come: its cash and its bed together reach their minimum.
@@ -21,6 +21,7 @@
 15. A cash unit of 1 rounds nothing, and hands out nothing more.
 16. Starting from the same offers, a command invites the same people and gives the same nights, whatever the unit.
 17. Without the hold, cash is only left over when no offer could rise to its next multiple of the unit.
+18. An update from a workshop file only changes the hold or the unit if that file gives it.
 
 ## Other rules
 - The stated minimum is a figure that the applicant gives: the least support with which they can come. If they give none, it's all of their costs less their own funding.
@@ -39,7 +40,7 @@
 - A bed may be worth more than the applicant's gap, and then comes with no cash. Nobody whose hotel price is 0 gets one, though they keep one that they held before an update.
 - Unless top-ups are on hold, nights that no new offer takes go to those who hold offers, before cash is topped up, highest priority first and then the earlier row. Each gets the longest run available that includes every night that they hold and leaves their cash paying for nothing twice. Of equal runs, they get the earliest.
 - A new offer's bed is chosen in the same way with or without the hold. So someone who needs ¥10,000 may get four nights at ¥9,000, with no cash.
-- Rounding down stops at the cash that the person held before the command, and at the least that brings them with the bed that they end up with. Under the hold every offer is at one of those, so the unit changes nothing.
+- Rounding down stops at the cash that the person held before the command, and at the least that brings them with the bed that they end up with. Under the hold every offer is at one of those, so the unit changes nothing. A minimum that isn't a multiple isn't rounded up.
 - When spare nights follow a raise or a new offer, rounding may take its cash below what it was before the top-ups. If a repeat of the command would then invite someone or grow a bed, no offer in that command is rounded below its cash before the top-ups.
 - Every offer takes part in the rounds, including one with no cash, and one that isn't a multiple and wouldn't otherwise have changed.
 - Someone on the waiting list may decline too. Declining twice changes nothing, and a decline can't be undone.

@@ -43,6 +43,8 @@ When people apply late, or the fares, the budget or the beds change, give `updat
 
 The whole report follows, as it does for `decline`. Run it again without `--preview` to save it. It takes `--steps` too.
 
+If the workshop's file leaves out `hold_top_ups` or `cash_unit`, the plan keeps the one that it has. Beds or student places that are left out mean none.
+
 Rows are matched by name. Those in the plan keep their row numbers and their spelling, and take their other figures from the file. New names follow them. Whoever has declined stays declined, and may be left out. Every offer keeps its cash and its nights, and its cash is raised if it no longer reaches its holder's minimum. Then what's free is shared out.
 
 **An update can't lower an offer, even if its holder now needs less.** It's refused, and the plan is left as it was, if there's a mistake that `allocate` would refuse or any of these obstacles. The message lists every obstacle:
@@ -52,10 +54,10 @@ Rows are matched by name. Those in the plan keep their row numbers and their spe
 - The budget is below the offers' cash plus the raises. The message gives the least that would do.
 
 ## Holding top-ups
-A top-up can't be taken back, so it may spend what a later decline or update could have used to bring someone. Put `"hold_top_ups": true` in the workshop to keep the leftovers. New offers and raises are still made, but no spare night or leftover cash goes to anyone who holds an offer, and each report says "Top-ups are on hold." An update that lifts the hold shares them out, and one that sets it takes nothing back. The hold is off unless the workshop's file says so, in an update too.
+A top-up can't be taken back, so it may spend what a later decline or update could have used to bring someone. Put `"hold_top_ups": true` in the workshop to keep the leftovers. New offers and raises are still made, but no spare night or leftover cash goes to anyone who holds an offer, and each report says "Top-ups are on hold." An update that lifts the hold shares them out, and one that sets it takes nothing back. The plan keeps the hold until an update's workshop file says `"hold_top_ups": false`.
 
 ## Cash in round amounts
-Put `"cash_unit": 1000` in the workshop to offer cash that can be paid in banknotes. It's a whole number of yen, from 1. In the first example, Amara then has ¥232,000 and not ¥231,424. The plan keeps the unit, and an update may change it. It's 1 unless the workshop's file says so, in an update too.
+Put `"cash_unit": 1000` in the workshop to offer cash that can be paid in banknotes. It's a whole number of yen, from 1. In the first example, Amara then has ¥232,000 and not ¥231,424. A new plan's unit is 1 unless the workshop's file gives one. The plan keeps its unit until an update's file gives another, so to drop it, say `"cash_unit": 1`.
 
 `allocate`, `decline` and `update` invite the same people and give the same nights as they would with a unit of 1. Each amount that they set or change is rounded down to a multiple of the unit. Then, unless top-ups are on hold, the cash that's left is handed out in rounds, with the highest priority first and then the earlier row. Each offer rises to its next multiple, if the rise is no more than the cash that's left, and no more than its holder still pays from their own pocket. When no offer can rise, the rest stays in the budget.
 
@@ -90,7 +92,7 @@ To use it in another Stet project, run `stet add DIR/src travel/support` there, 
 
     for applicant in support.waiting_list(second) { Console.print("{applicant.name} is waiting") }
 
-`support.update(plan, workshop, applicants)` returns the updated plan in the same way. It fails with a `Mistake`, or with `obstacles.BrokenPromises`, which lists the obstacles.
+`support.update(plan, workshop, applicants)` returns the updated plan in the same way. It's given a whole workshop, so it takes the hold and the unit from that, and not from the plan. It fails with a `Mistake`, or with `obstacles.BrokenPromises`, which lists the obstacles.
 
 ## What's proved
 These rules hold of every answer that's given. That a call always reaches an answer is only tested. So is which names count as the same: to every rule here, someone whose two spellings don't match is two people.
@@ -124,7 +126,7 @@ Of the saved plan:
 - Every plan reads back from its file with the same workshop, applicants, offers and declines. A file that's accepted is read just as it stands.
 - What `allocate` saves is the plan that the library returned, and it never replaces a file.
 - What `decline` saves adds just the named people to those who have declined, and costs nobody else a yen or a night.
-- What `update` saves has the new figures, and costs nobody a yen or a night. A preview saves nothing.
+- What `update` saves has the new figures, and costs nobody a yen or a night. It has the plan's hold and unit, unless the workshop's file gives others. Reading what that file gives is only tested. A preview saves nothing.
 - Nothing else in the program writes a file.
 
 That a command does save, to the file that you named, and that it prints the same offers as it saved, is only tested.

@@ -96,7 +96,8 @@ fn update(
 
   if options.preview {
     earlier = read_plan(io.read(file.path()))
-    outcome = support.update(earlier, workshop.for_new_plan(), applicants, options.steps)
+    outcome =
+      support.update(earlier, workshop.replacing(earlier.workshop), applicants, options.steps)
     return report.describe_reallocation(earlier, outcome)
   }
 
@@ -114,7 +115,8 @@ fn update(
     }
 
     earlier = read_plan(contents else fail io.error(file.path(), :missing))
-    outcome = support.update(earlier, workshop.for_new_plan(), applicants, options.steps)
+    outcome =
+      support.update(earlier, workshop.replacing(earlier.workshop), applicants, options.steps)
     output = report.describe_reallocation(earlier, outcome)
     plan_file.encode(outcome.plan).into_bytes()
   })

@@ -195,7 +195,8 @@ test "the hold is saved with the plan, until an update lifts it" with scenarios 
       expect run_command(command).stdout.contains(" left\nTop-ups are on hold.\n")
     }
 
-    expect run_command("update plan w.json a.csv").stdout.contains(" left\nStudents:")
+    expect update_with(`{"budget": 100, "beds": {"2027-03-01": 1}, "hold_top_ups": false}`)
+      .contains(" left\nStudents:")
   })
 }
 
