@@ -356,3 +356,37 @@ test "two updates at once take turns, even if only one gives the hold" with scen
     ])
   })
 }
+
+test "a name that only differs in the dot of an i is refused as a repeat" with scenarios {
+  with_tool(() => {
+    (first, second) = each(
+      ("Ayşe Yılmaz", "Ayşe YILMAZ"),
+      ("Ayşe Yılmaz", "Ayşe Yilmaz"),
+      ("Ali Çelik", "Ali ÇELİK"),
+      ("Ali Çelik", "Ali ÇELI\u{307}K"),
+    )
+    write_applicants([first, second])
+    expect run_command("allocate w.json a.csv")
+      == failure(1, "applicant 2, \"{second}\", has the same name as an earlier applicant")
+  })
+}
+
+test "someone who declined stays declined when their Turkish name is in capitals" with scenarios {
+  with_plan_for(`{"budget": 100000}`, [row("Ayşe Yılmaz")], () => {
+    expect saved_plan().cash_by_row() == [86_000]
+    expect run_command(`decline plan "AYŞE YILMAZ"`).exit_code == 0
+
+    write_rows([row("Ayşe YILMAZ")])
+    expect update_with(`{"budget": 100000}`).contains("Declined: Ayşe Yılmaz\n")
+    expect saved_plan().entries is [only] and only.status is :declined
+  })
+}
+
+test "a plan that was saved with both spellings of a Turkish name is refused" with scenarios {
+  with_plan_for(`{"budget": 100000}`, [row("Yılmaz"), row("Other")], () => {
+    write_file("plan", (read_file("plan") else "").replace("Other", "YILMAZ"))
+    mistake = `applicant 2, "YILMAZ", has the same name as an earlier applicant`
+    expect run_command(each("show plan", "decline plan Yılmaz", "update plan w.json a.csv"))
+      == failure(1, "in the plan: {mistake}, so rename that applicant")
+  })
+}

@@ -20,6 +20,11 @@ test "a space or an accent makes another person" {
   check_applicants(names.map(name => person(name, 1)))
 }
 
+test "an accent counts even where capitals drop it" {
+  names = ["Ali Çelik", "Ali Celik", "Νίκος Παπάς", "Νίκος ΠΑΠΑΣ"]
+  check_applicants(names.map(name => person(name, 1)))
+}
+
 test "a minimum may be the whole gap, and no more" {
   check_applicants([person("Aiko", 100, hotel: 10, funding: 30, minimum: 90)])
   expect check_applicants([
