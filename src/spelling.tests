@@ -9,6 +9,11 @@ import ./support { UnknownName }
 const letters: List<List<Text>> = [
   ["e", "E", "ｅ", "Ｅ"],
   ["é", "É", "e\u{301}", "Ｅ\u{301}", "e\u{200d}\u{301}"],
+  ["i", "I", "ı", "İ", "I\u{307}", "i\u{307}", "İ\u{307}", "Ｉ\u{200d}\u{307}"],
+  ["î", "Î", "ı\u{302}", "İ\u{302}"],
+  ["ị", "Ị", "ı\u{323}", "İ\u{323}", "Ị\u{307}"],
+  ["î\u{307}"],
+  ["ė", "Ė", "e\u{307}"],
   ["コ", "ｺ"],
   ["ゴ", "コ\u{3099}", "ｺﾞ", "ｺ\u{200b}ﾞ"],
   ["こ"],
@@ -63,6 +68,17 @@ test "names match just when they read the same" {
     } else {
       expect support.allocate(plan.workshop, pair).plan.cash_left == 0
       expect support.decline(plan, [pair[1].name]) fails UnknownName { .. }
+    }
+  }
+}
+
+test "every letter of every script matches its capital and its small form" {
+  for code in u32(0)..=0x10ffff {
+    char = Char.of(code) else continue
+    if not unicode.is_letter(char) { continue }
+    letter = "{char}"
+    for other in [unicode.upper(letter), unicode.lower(letter), unicode.lower_simple(letter)] {
+      if other != letter { expect key(other) == key(letter) }
     }
   }
 }
