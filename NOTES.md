@@ -32,7 +32,7 @@ None.
 - A plan keeps no record of earlier offers. So an offer that's cut by hand to another allowed amount is accepted, and if the report of a decline or an update is lost, its list of new or larger offers can't be printed again.
 - Someone whose minimum is 0, or whose own funding covers their costs, gets no offer or top-up, isn't on the waiting list, and doesn't fill a student place.
 - A minimum above the applicant's costs less their own funding is taken for a mistake. Like a blank or repeated name, it stops the whole allocation.
-- Wherever names are compared, case, surrounding spaces and invisible characters are ignored, full-width and half-width forms are equal, and any run of spaces of any kind counts as one space. A name with nothing else in it is blank. The invisible characters are Unicode's default-ignorable ones, and control characters that aren't spaces.
+- Wherever names are compared, case, surrounding spaces and invisible characters are ignored, full-width and half-width forms are equal, I, i, İ and ı are one letter, and any run of spaces of any kind counts as one space. A name with nothing else in it is blank. The invisible characters are Unicode's default-ignorable ones, and control characters that aren't spaces.
 - Names are saved as given. The report prints a tab or a line break in one as a space, and leaves out other control characters and direction marks, so `decline` takes every name as it's printed.
 - A saved plan with a repeated or blank name is refused, with a message that says which applicant to rename.
 - Between choices that tie, "earlier rows" means the lowest sum of row numbers, so rows 2 and 3 beat rows 1 and 5. A tie that's left may go either way, but the same way each time.

@@ -29,7 +29,7 @@ The applicants are CSV in UTF-8, with all of these columns. Others are ignored. 
 | own_funding | What their grant or university pays |
 | minimum | The least support, in cash and lodging, with which they can come. If it's empty, it's their costs less their own funding |
 
-Names are compared as they're read, without regard to case, width, invisible characters, or the kind and number of spaces. So "佐藤 愛子" and "佐藤　愛子" are one person. But accents count, and so does whether there's a space at all: "佐藤愛子" is another person, and someone who applies both ways can get two offers.
+Names are compared as they're read, without regard to case, width, invisible characters, or the kind and number of spaces. So "佐藤 愛子" and "佐藤　愛子" are one person. I, i, İ and ı are one letter, so "Ayşe Yılmaz" and "Ayşe YILMAZ" are one person too. But other accents count, even where capitals drop them: "Παπάς" and "ΠΑΠΑΣ" are two people. So does whether there's a space at all: "佐藤愛子" is another person. Someone who applies both ways can get two offers.
 
 ## Updating a plan
 When people apply late, or the fares, the budget or the beds change, give `update` the plan and both files as they now stand. Here a second grant has come, Nguyen's fare has risen by ¥15,000, and Yuna has applied:
@@ -145,7 +145,7 @@ Sums and indexes that aren't proved safe are checked as they run, and so is each
 - Who gets the nights that no new offer takes, and that each share of a top-up is within a yen of its proportion. These are compared with a plain model on drawn workshops, with up to three people declining at once and the plan going through its file each time.
 - That the unit changes no invitation or night. Also exactly how far each offer is rounded down, and who rises in the rounds. These are compared with the plain model, and with the same command at a unit of 1. The rounds end, and are quick with 60,000 offers.
 - Repeating an update changes nothing, whatever the unit, and a preview prints what the update would. Updates are also compared with the plain model, with and without the hold.
-- Plans that earlier versions saved still open, with no hold and a unit of 1.
+- Plans that earlier versions saved still open, with no hold and a unit of 1 if they had neither. One whose names now count as the same is refused, and says whom to rename.
 - Ties on the waiting list stay in the order of their rows.
 - That a refusal for a mistake names the right applicant and the right mistake.
 - Which names count as the same or as blank, and that `decline` takes a name as it's printed.

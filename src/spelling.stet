@@ -1,6 +1,8 @@
 // How applicants' names are compared and printed. They're always saved as they were given.
 import unicode
 
+const dot_above: Char = '\u{307}'
+
 // Two names are one person's if they have the same key, and a name is blank if its key is empty.
 pub fn key(name: Str) -> Text {
   var plain = ""
@@ -9,8 +11,26 @@ pub fn key(name: Str) -> Text {
     if is_width_variant(char) { plain.add(unicode.nfkd("{char}")) } else { plain.push_char(char) }
   }
 
-  unicode.name_key(unicode.words(plain).join(" "))
+  with_plain_i(unicode.name_key(unicode.words(plain).join(" ")))
 }
+
+// Turkish pairs I with ı and İ with i, where other languages pair I with i, so all four are one
+// letter. In lower case, İ is an i with a second dot, which comes after any accents below it.
+fn with_plain_i(take lower_case: Text) -> Text {
+  if lower_case.is_ascii() { return lower_case }
+
+  var plain = "", is_on_i = false
+  for char in unicode.nfd(lower_case).replace("ı", "i").chars {
+    if is_on_i and char == dot_above { continue }
+    is_on_i = char == 'i' or (is_on_i and comes_before_dot(char))
+    plain.push_char(char)
+  }
+
+  plain
+}
+
+// Whether this is an accent that NFD puts before a dot above, as it does those below a letter.
+fn comes_before_dot(char: Char) -> Bool { unicode.nfd("{dot_above}{char}") == "{char}{dot_above}" }
 
 // The name without anything that a terminal would act on. Its key is the same.
 pub fn printable(name: Str) -> Text {
