@@ -390,3 +390,25 @@ test "a plan that was saved with both spellings of a Turkish name is refused" wi
       == failure(1, "in the plan: {mistake}, so rename that applicant")
   })
 }
+
+test "two extra columns may have the same heading" with scenarios {
+  with_tool(() => {
+    write_file("w.json", `{"budget": 100000}`)
+    write_file("a.csv", "{applicants.lines()[0]},note,note\n{row("A")},x,y")
+    expect run_command("allocate w.json a.csv --save plan").stderr == ""
+    expect saved_plan().cash_by_row() == [86_000]
+
+    before = read_file("plan")
+    expect run_command("update plan w.json a.csv").exit_code == 0 and read_file("plan") == before
+  })
+}
+
+test "a second column of minimums is refused by name, and nothing is saved" with scenarios {
+  with_plan_for(`{"budget": 100000}`, [row("A")], () => {
+    before = read_file("plan")
+    write_file("a.csv", "{applicants.lines()[0]},minimum\n{row("A")},60000")
+    expect run_command(each("allocate w.json a.csv --save other", "update plan w.json a.csv"))
+      == failure(1, "in the applicants: minimum: two columns have this name, on line 1")
+    expect read_file("plan") == before and read_file("other") is none
+  })
+}
