@@ -1,3 +1,4 @@
+import random
 import ./samples { person, workshop_with }
 
 const header =
@@ -32,6 +33,40 @@ test "a misspelled column is refused" {
     column: "minimum",
     ..,
   }
+}
+
+const good_row = "Bo,no,1,2027-03-01,2027-03-03,200,0,0,"
+
+// A file with Bo's row, and these further columns, all in a drawn order.
+fn with_columns(headings: [Text], seed: u32) -> Text {
+  cells = good_row.split(',').list()
+  all: List<Text> = header.split(',').map(heading => copy heading) + headings
+  var order = List.filled_by(all.size, at => at), rng = random.new(seed)
+  rng.shuffle(edit order)
+
+  var writer = csv.Writer.for_programs(',')
+  writer.write_row(order.map(at => all[at]))
+  writer.write_row(order.map(at => "{cells.get(at) else "1"}"))
+  writer.take_text()
+}
+
+test "whatever the other columns are called, they change nothing" (picks: List<u8>, seed: u32) {
+  others: List<Text> = ["note", " note", "", " ", "備考", "a, \"b\"\n", "Minimum", "names"]
+  text = with_columns(picks.map(pick => others[pick % others.size]), seed)
+  expect read_applicants(text) == [person("Bo", 200)]
+}
+
+test "any column that's needed is refused by name if it's repeated" (seed: u32) {
+  for heading in header.split(',') {
+    for again in ["{heading}", " {heading}\t"] {
+      text = "\u{feff}" + with_columns(["note", "note", again], seed)
+      expect read_applicants(text) fails csv.RecordError(e) and e.column == heading and e.line == 1
+    }
+  }
+}
+
+test "a cell of another column may be as long as it likes" {
+  expect read_applicants("{header},note\n{good_row},{"x".repeat(2_000_000)}") == [person("Bo", 200)]
 }
 
 fn new_workshop(text: Str) -> Workshop { read_workshop(text).for_new_plan() }
