@@ -16,7 +16,7 @@ The workshop is JSON, and only its budget is required:
 
     {"budget": 450000, "student_places": 2, "beds": {"2027-03-07": 2, "2027-03-08": 2}}
 
-The applicants are CSV in UTF-8, with all of these columns. Others are ignored. Money is in whole yen.
+The applicants are CSV in UTF-8, with each of these columns just once. Others are ignored, even if they share a heading. Money is in whole yen.
 
 | Column | Meaning |
 |-|-|

@@ -56,7 +56,14 @@ pub spec fn follows_file(later: Workshop, earlier: Workshop, file: WorkshopFile)
 }
 
 pub fn read_applicants(text: Str) -> List<Applicant> {
-  csv.decode<Row>(text, ',', csv.RecordOptions { trim_cells: true }).map(row => Applicant {
+  check_headings(text)
+  options = csv.Options {
+    header_rules: csv.HeaderRules { duplicate_names: :first },
+    max_row_bytes: text.size,  // A row may be of any length.
+  }
+
+  rows = csv.decode_with<Row>(text, options, records: csv.RecordOptions { trim_cells: true })
+  rows.map(row => Applicant {
     name: unicode.trim(row.name),
     priority: row.priority,
     stay: Stay { arrives: row.arrives, departs: row.departs },
@@ -66,4 +73,15 @@ pub fn read_applicants(text: Str) -> List<Applicant> {
     stated_minimum: row.minimum,
     is_student: row.student,
   })
+}
+
+// Only the columns that are ignored may share a heading.
+fn check_headings(text: Str) {
+  var header = csv.reader(text, ',')
+  if not header.next() { return }
+  for column in csv.column_names<Row>() {
+    if header.row.count(heading => heading.trim_chars(ascii_set(" \t")) == column) > 1 {
+      fail csv.RecordError { column, line: header.line, message: "two columns have this name" }
+    }
+  }
 }
