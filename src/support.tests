@@ -310,3 +310,22 @@ test "no mix of huge and tiny figures stops the search or the top-ups" (
   for applicant in applicants { plan = decline(plan, [applicant.name], 2_000).plan }
   expect plan.cash_left == workshop.budget
 }
+
+test "beds that are listed for the whole year bring the same people as those for the week" {
+  applicants = List
+    .filled_by(40, at => at + 1)
+    .map(n => visitor("P{n}", n * 5_000, priority: 50 + n, arrives: 7 + n % 3, departs: 11 + n % 4))
+
+  var workshop = from_the_7th(500_000, List.filled(7, Count(5)))
+  week = allocate(workshop, applicants).plan
+  offers = week.entries.filter(entry => entry.status is :offered(_))
+  expect offers.size == 11 and offers.sum(entry => entry.applicant.priority) == 618
+
+  new_year = Date { year: 2027, month: 1, day: 1 }
+  for night in new_year.through(Date { year: 2027, month: 12, day: 31 }) {
+    workshop.beds[night] = 5
+  }
+
+  year = allocate(workshop, applicants).plan
+  expect year.entries == week.entries and year.workshop == workshop
+}
