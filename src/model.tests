@@ -682,6 +682,59 @@ test "updates that change the unit round by the rules, and a repeat changes noth
   }
 }
 
+// Each stays in one of two later weeks, so there are empty nights before, between and after them.
+fn scattered_applicants(edit rng: Rng, size: Int) -> List<Applicant> {
+  random_applicants(edit rng, size).map(applicant => {
+    delay = if rng.chance(0.5) { 3 } else { 9 }
+    was = applicant.stay
+    Applicant { ..applicant, stay: stay(was.arrives.day + delay, was.departs.day + delay) }
+  })
+}
+
+// Draws the beds again for each night on which none of these people stays, and unlists some.
+fn with_other_empty_nights(edit rng: Rng, take workshop: Workshop, rows: [Applicant]) -> Workshop {
+  for day in 1..=31 {
+    if rows.any(row => row.stay.arrives.day <= day < row.stay.departs.day) { continue }
+    workshop.beds[march(day)] = rng.below(3)
+    if rng.chance(0.3) { _ = workshop.beds.swap_remove(march(day)) }
+  }
+
+  workshop
+}
+
+// If the efforts differed, some other number of steps could make the offers differ too.
+fn expect_same_offers(a: support.Outcome, b: support.Outcome) {
+  expect a.plan.entries == b.plan.entries and a.effort == b.effort
+}
+
+test "beds on a night when nobody stays change no offer, however few steps are given" {
+  for seed in u32(0)..400 {
+    var rng = random.new(seed)
+    size = 2 + seed % 20
+    steps = rng.below(1 << rng.below(14))
+    everyone = scattered_applicants(edit rng, size)
+    early = everyone[..1 + rng.below(size)]
+    beds = List.filled_by(31, _ => Count(rng.below(4)))
+    workshop = with_random_unit(edit rng, workshop_with(rng.below(8 * size), beds, rng.below(3)))
+
+    first = support.allocate(workshop, early, steps)
+    other = support.allocate(with_other_empty_nights(edit rng, workshop, early), early, steps)
+    expect_same_offers(first, other)
+
+    names = [early[rng.below(early.size)].name]
+    expect_same_offers(
+      support.decline(first.plan, names, steps),
+      support.decline(other.plan, names, steps),
+    )
+
+    later = with_other_empty_nights(edit rng, workshop, everyone)
+    expect_same_offers(
+      support.update(first.plan, workshop, everyone, steps),
+      support.update(other.plan, later, everyone, steps),
+    )
+  }
+}
+
 test "no reserved place is empty that cash alone could fill" (seed: u32, steps: u8) {
   var rng = random.new(seed)
   workshop = random_workshop(edit rng, 12)
