@@ -1,7 +1,7 @@
 # Notes
 
 ## Open questions about the spec
-None.
+- Does someone who has declined still "stay" on their nights, in rule 19? Here everyone in the plan does, so that a workshop which only lists its applicants' nights gets the same offers after a decline as it did before that rule. So listing a night that only they wanted may still change what an unfinished search finds.
 
 ## Rules that must always hold
 1. Every offer is enough for the person to come: its cash and its bed together reach their minimum.
@@ -22,6 +22,7 @@ None.
 16. Starting from the same offers, a command invites the same people and gives the same nights, whatever the unit.
 17. Without the hold, cash is only left over when no offer could rise to its next multiple of the unit.
 18. An update from a workshop file only changes the hold or the unit if that file gives it.
+19. Adding or removing beds on a night when no applicant stays changes no offer, however few steps are given.
 
 ## Other rules
 - The stated minimum is a figure that the applicant gives: the least support with which they can come. If they give none, it's all of their costs less their own funding.

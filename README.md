@@ -76,6 +76,8 @@ Under the hold, new offers and raises have the least cash that reaches the minim
 
 A bed is for any one unbroken run of its guest's nights, and they spend the others in a hotel. Their longest open run is the longest such run on which the guesthouse has any beds.
 
+You may list as many nights as you like. One on which no applicant stays changes no offer, and the plan keeps it for late applicants.
+
 The search makes two passes, and each may take the given number of steps. The first only gives people their longest open run, and the second improves on that with any run. The report says whether the search finished, as it usually does for up to 20 applicants who stay about a week. If it didn't, you get the best that it found. The same input always gives the same offers.
 
 ## The library
@@ -140,6 +142,7 @@ Sums and indexes that aren't proved safe are checked as they run, and so is each
 - No such check fails, even with huge figures or 10,000 applicants. The search ends, and keeps to its steps.
 - The search's choice is the best there is on small workshops, including the nights and how it breaks ties, and is within 0.5% of the best total priority on ten workshops of 100 applicants who share their dates, with no reserved places. A search that didn't finish may not have favored the earlier rows.
 - When both searches finish, one more bed never fills fewer student places, or as many with a lower total priority.
+- Beds on a night when no applicant stays change no offer in `allocate`, `decline` or `update`, however few steps are given.
 - On nine week-long workshops of 60 to 300 applicants, two with visitors who stay for six months, the total priority is at least what it was with whole beds only.
 - However few steps it's given, it fills at least the student places that cash alone could fill. If the students all have the same dates, it fills as many as cash and beds for whole runs could.
 - Who gets the nights that no new offer takes, and that each share of a top-up is within a yen of its proportion. These are compared with a plain model on drawn workshops, with up to three people declining at once and the plan going through its file each time.

@@ -6,7 +6,7 @@ fn invite(edit plan: Plan, max_steps: Count) -> Effort {
   claim only_adds_to(plan, old plan) and only_invites(plan, old plan)
   claim nobody_waits_needlessly(plan) and no_bed_is_passed_over(plan, old plan)
 
-  nights = plan.workshop.calendar()
+  nights = plan.workshop.calendar(plan.entries.map(entry => entry.applicant.stay))
   waiting = waiting_positions(plan)
   candidates =
     waiting.map(at => as_candidate(at, plan.entries[at].applicant, plan.workshop, nights))
@@ -176,17 +176,20 @@ spec fn has_left(
   }
 }
 
-// The calendar skips no date after an open night.
-proof fn dates_follow(workshop: Workshop, nights: [Date], first: Int, last: Int) {
-  require is_calendar(nights, workshop) and 0 <= first <= last < nights.size
-  require every at in first..last { capacity(workshop, nights[at]) > 0 }
+// The calendar skips no date after an open night of the stay.
+proof fn dates_follow(workshop: Workshop, stay: Stay, nights: [Date], first: Int, last: Int) {
+  require is_calendar(nights, workshop, stay) and 0 <= first <= last < nights.size
+  require every at in first..last {
+    covers(stay, nights[at]) and capacity(workshop, nights[at]) > 0
+  }
+
   decreases last - first
 
   claim every at in first..=last {
     nights[at].day_number() == nights[first].day_number() + at - first
   }
 
-  if first < last { dates_follow(workshop, nights, first, last - 1) }
+  if first < last { dates_follow(workshop, stay, nights, first, last - 1) }
 }
 
 // Whatever free run the search gives someone, its dates make a bed that the plan can give them.
@@ -198,7 +201,7 @@ proof fn free_run_is_a_bed(
   run: Run,
   bed: Stay,
 ) {
-  require is_calendar(nights, plan.workshop)
+  require is_calendar(nights, plan.workshop, applicant.stay)
   require stands_for(candidate, applicant, plan.workshop, nights) and may_use(candidate, run)
   require bed.arrives == nights[run.first_night]
   require bed.departs.day_number() == nights[run.end_night - 1].day_number() + 1
@@ -209,7 +212,7 @@ proof fn free_run_is_a_bed(
   claim is_same_bed(run, bed, nights)
   claim is_useful_bed(bed, applicant, plan.workshop) and plan.has_room(bed)
 
-  dates_follow(plan.workshop, nights, run.first_night, run.end_night - 1)
+  dates_follow(plan.workshop, applicant.stay, nights, run.first_night, run.end_night - 1)
   prove every night: Date {
     if covers(bed, night) {
       nights[run.first_night + night.day_number() - bed.arrives.day_number()] == night
@@ -225,7 +228,8 @@ proof fn bed_is_a_run(
   candidate: Candidate,
   bed: Stay,
 ) {
-  require is_calendar(nights, workshop) and stands_for(candidate, applicant, workshop, nights)
+  require is_calendar(nights, workshop, applicant.stay)
+    and stands_for(candidate, applicant, workshop, nights)
   require is_useful_bed(bed, applicant, workshop)
 
   claim any run: Run { may_use(candidate, run) and is_same_bed(run, bed, nights) }
@@ -233,7 +237,7 @@ proof fn bed_is_a_run(
   last_night = Date.from_day_number(bed.departs.day_number() - 1)
   prove covers(bed, bed.arrives) and covers(bed, last_night)
   if nights.find(bed.arrives) is some(first) and nights.find(last_night) is some(last) {
-    dates_follow(workshop, nights, first, last)
+    dates_follow(workshop, applicant.stay, nights, first, last)
     run = Run { first_night: first, end_night: last + 1 }
     prove may_use(candidate, run) and is_same_bed(run, bed, nights)
   }
@@ -249,7 +253,7 @@ proof fn nothing_more_fits(
   resources: Resources,
   index: Int,
 ) {
-  require is_calendar(nights, plan.workshop)
+  require is_calendar(nights, plan.workshop, applicant.stay)
   require selection.is_full(candidates, choices, resources)
   require has_left(plan, nights, candidates, choices, resources)
   require 0 <= index < candidates.size

@@ -12,7 +12,7 @@ pub data Lodging { stay: Run, longest_open_run: Run, hotel_per_night: Yen }
 // `cash` is what they need without a bed, which is more than they need with one.
 pub data Candidate { row: Size, priority: Priority, is_student: Bool, cash: Yen, lodging: Lodging? }
 
-// Two nights in a row of `beds` are two nights in a row of the calendar, unless the first has none.
+// Two nights in a row of `beds` are two dates in a row, unless no candidate can use the first.
 pub data Resources { cash: Yen, beds: List<Count>, student_places: Count }
 
 pub type Choice = wait | cash | bed(Run)

@@ -78,14 +78,26 @@ pub fn Workshop.open_nights(self) -> List<Date> {
   @beds.keys().filter(night => @beds_on(night) > 0).sorted_by(night => night.day_number())
 }
 
-// The open nights and the night after each, in order, so that a closed night stands in every gap.
-pub fn Workshop.calendar(self) -> List<Date> {
-  claim is_calendar(result, self)
+fn Workshop.open_nights_of(self, stays: [Stay]) -> List<Date> {
+  claim every night: Date {
+    result.has(night) == (capacity(self, night) > 0 and any stay in stays { covers(stay, night) })
+  }
 
-  open = @open_nights()
+  claim is_in_order(result)
+
+  @open_nights().filter(night => stays.any(stay => stay.has(night)))
+}
+
+// The open nights of these stays and the night after each, in order, so that a night that nobody
+// can use stands in every gap. Any other night would only cost the search steps.
+pub fn Workshop.calendar(self, stays: [Stay]) -> List<Date> {
+  claim every stay in stays { is_calendar(result, self, stay) }
+
+  open = @open_nights_of(stays)
   var nights = List<Date>()
   for at, night in open {
-    invariant is_in_order(nights) and skips_only_after_closed(nights, self)
+    invariant is_in_order(nights)
+    invariant every stay in stays { skips_only_after_closed(nights, self, stay) }
     invariant every done in 0..at { nights.has(open[done]) }
     invariant if nights.last() is some(last) {
       at > 0 and last == (open[at - 1].plus_days(1) else open[at - 1])
@@ -98,17 +110,17 @@ pub fn Workshop.calendar(self) -> List<Date> {
   nights
 }
 
-pub spec fn is_calendar(nights: [Date], workshop: Workshop) -> Bool {
+pub spec fn is_calendar(nights: [Date], workshop: Workshop, stay: Stay) -> Bool {
   is_in_order(nights)
     and (every night: Date {
-      if capacity(workshop, night) > 0 { nights.has(night) }
+      if covers(stay, night) and capacity(workshop, night) > 0 { nights.has(night) }
     })
-    and skips_only_after_closed(nights, workshop)
+    and skips_only_after_closed(nights, workshop, stay)
 }
 
-spec fn skips_only_after_closed(nights: [Date], workshop: Workshop) -> Bool {
+spec fn skips_only_after_closed(nights: [Date], workshop: Workshop, stay: Stay) -> Bool {
   every at in 1..nights.size {
-    if capacity(workshop, nights[at - 1]) > 0 {
+    if covers(stay, nights[at - 1]) and capacity(workshop, nights[at - 1]) > 0 {
       nights[at].day_number() == nights[at - 1].day_number() + 1
     }
   }
