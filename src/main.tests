@@ -3,7 +3,7 @@ import json
 import server/scenarios {
   CommandResult, check_all_or_nothing, check_concurrent, read_file, run_command, write_file,
 }
-import ./samples { workshop_with }
+import ./samples { offered, workshop_with }
 import ./workshop { Workshop }
 
 const applicants = """
@@ -410,5 +410,25 @@ test "a second column of minimums is refused by name, and nothing is saved" with
     expect run_command(each("allocate w.json a.csv --save other", "update plan w.json a.csv"))
       == failure(1, "in the applicants: minimum: two columns have this name, on line 1")
     expect read_file("plan") == before and read_file("other") is none
+  })
+}
+
+test "a saved bed of no nights is refused, and the file is left as it is" with scenarios {
+  with_plan_for(`{"budget": 50000}`, [row("A")], () => {
+    date = each("2027-03-11", "2027-03-08")
+    bed = json.object().put("arrives", date).put("departs", date).finish()
+    edited = (read_file("plan") else "").replace(`"cash": 50000`, `"cash": 50000, "bed": ` + bed)
+    write_file("plan", edited)
+    reason = "doesn't suit their minimum, their costs or their dates"
+    expect run_command(each("show plan", "decline plan A", "update plan w.json a.csv"))
+      == failure(1, "in the plan: the offer to \"A\" {reason}")
+    expect read_file("plan") == edited
+  })
+}
+
+test "someone who leaves on the day they arrive gets cash and no bed" with scenarios {
+  workshop = `{"budget": 50000, "beds": {"2027-03-07": 1}}`
+  with_plan_for(workshop, [row("A").replace("03-11", "03-07")], () => {
+    expect saved_plan().entries[0].status == offered(50_000)
   })
 }

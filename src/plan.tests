@@ -29,6 +29,12 @@ test "an offer that's too small or too large is refused" {
   expect plan.make_offer(0, Offer { cash: each(49, 121) }) fails :unsuitable
 }
 
+test "a bed of no nights is refused" {
+  var plan = sample_plan()
+  day = each(1, 2, 3)
+  expect plan.make_offer(0, Offer { cash: 50, bed: stay(day, day) }) fails :unsuitable
+}
+
 test "an offer can grow, but can't lose cash or nights" {
   var plan = sample_plan()
   plan.make_offer(0, Offer { cash: 50 })
