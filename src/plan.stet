@@ -35,6 +35,10 @@ pub type Plan {
   claim every entry in @entries {
     if entry.status is :offered(offer) { is_suitable(offer, entry.applicant) }
   }
+  // Every bed has at least one night.
+  claim every entry in @entries {
+    if promised_bed(entry) is some(bed) { covers(bed, bed.arrives) }
+  }
   // A Yen is never negative, so the offers are within the budget.
   claim @entries.sum(entry => promised_cash(entry)) + @cash_left == @workshop.budget
   claim every night: Date { guest_count(@entries, night) <= capacity(@workshop, night) }
