@@ -11,7 +11,7 @@
 5. When someone declines, nobody else loses a yen or a night that they were offered. In an update, nobody does.
 6. Someone who has declined is never made another offer.
 7. Nobody is left waiting whom the cash left before top-ups, with any unbroken run of free nights, could have brought, however few steps are given, and with or without the hold.
-8. A bed is for one unbroken run of its guest's nights. Once it's held it may grow, but never moves.
+8. A bed is for one unbroken run of its guest's nights, and has at least one. Once it's held it may grow, but never moves.
 9. A saved plan reads back with the same offers and declines. A file that breaks a rule is refused, and never mended as it's read.
 10. When both searches finish, adding a bed never gives fewer student places filled or, with as many filled, a lower total priority.
 11. After an update, these rules hold of the new figures, budget and beds. Everyone in the plan keeps their row and their saved spelling.

@@ -102,7 +102,7 @@ These rules hold of every answer that's given. That a call always reaches an ans
 Of every plan, including one that's read from a file:
 - Each offer's cash and bed together reach the applicant's minimum.
 - No offer is worth more than the applicant's costs. One that has cash isn't worth more than their costs less their own funding.
-- A bed is only for nights of its guest's stay.
+- A bed has at least one night, and is only for nights of its guest's stay.
 - The cash is within the budget, and each night's guests are within its beds.
 - Unless they've declined, those whose minimum is above 0, and only those, have an offer or are waiting.
 - `waiting_list` has just those who are waiting, with the highest priority first.

@@ -54,6 +54,7 @@ pub fn Offer.suits(self, applicant: Applicant) -> Bool {
 
   claim result == is_suitable(self, applicant)
 
+  if @bed?.night_count() == 0 { return false }
   if @bed is some(stay) and not stay.is_within(applicant.stay) { return false }
   least_cash(applicant, @bed) <= @cash <= most_cash(applicant, @bed)
 }

@@ -51,12 +51,16 @@ pub spec fn keeps_nights(bed: Stay?, held: Stay?) -> Bool {
 }
 
 // The offer is enough for them to come, its cash pays for nothing that's already covered, and its
-// bed is only for nights of their stay.
+// bed is for one or more nights, all of which are in their stay.
 pub spec fn is_suitable(offer: Offer, applicant: Applicant) -> Bool {
   worth = offer.cash + bed_worth(applicant, offer.bed)
   worth >= needed(applicant)
     and (offer.cash == 0 or worth <= unfunded(applicant))
-    and (if offer.bed is some(bed) { is_during_stay(bed, applicant) } else { true })
+    and (if offer.bed is some(bed) {
+      nights_in(bed) > 0 and is_during_stay(bed, applicant)
+    } else {
+      true
+    })
 }
 
 // One or more of the applicant's nights in a row, on each of which the guesthouse has beds.
