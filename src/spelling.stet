@@ -16,17 +16,17 @@ pub fn key(name: Str) -> Text {
 
 // Turkish pairs I with ı and İ with i, where other languages pair I with i, so all four are one
 // letter. In lower case, İ is an i with a second dot, which comes after any accents below it.
-fn with_plain_i(take lower_case: Text) -> Text {
-  if lower_case.is_ascii() { return lower_case }
+fn with_plain_i(take name_key: Text) -> Text {
+  if not name_key.chars.any(char => char == 'ı' or char == dot_above) { return name_key }
 
   var plain = "", is_on_i = false
-  for char in unicode.nfd(lower_case).replace("ı", "i").chars {
+  for char in unicode.nfd(name_key).replace("ı", "i").chars {
     if is_on_i and char == dot_above { continue }
     is_on_i = char == 'i' or (is_on_i and comes_before_dot(char))
     plain.push_char(char)
   }
 
-  plain
+  unicode.name_key(plain)
 }
 
 // Whether this is an accent that NFD puts before a dot above, as it does those below a letter.
