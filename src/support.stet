@@ -363,7 +363,11 @@ fn is_settled(plan: Plan) -> Bool {
 
   var repeated = copy plan
   _ = invite(edit repeated, max_steps: 0)
+  spec invited = repeated
   top_up.add_beds(edit repeated)
+
+  // Neither call takes anything back, so if nothing changed in the end, nothing did in between.
+  prove if repeated.entries == plan.entries { invited.entries == plan.entries }
   repeated.entries == plan.entries
 }
 
