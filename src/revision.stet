@@ -153,6 +153,6 @@ proof fn keeps_the_rules(
   prove every night: Date { guest_count(entries, night) <= capacity(workshop, night) } by {
     spec guests = guest_count(earlier.entries, night)
     prove guest_count(entries[..people.size], night) == guests
-    prove guest_count(entries[people.size..], night) == 0
+    prove guest_count(entries[people.size..], night) == 0  // Newcomers have no bed yet.
   }
 }

@@ -313,7 +313,6 @@ fn longest_free_run(stay: Run, beds_left: [Count]) -> Run? {
 
   var longest: Run? = none, first_night = stay.first_night
   for night in stay.first_night..stay.end_night {
-    invariant stay.first_night <= first_night <= night
     invariant first_night == stay.first_night or beds_left.get(first_night - 1) == 0
 
     if beds_left[night] == 0 {

@@ -83,6 +83,7 @@ pub proof fn has_enough_for_the_rest(some_of: Selection, whole: Selection, at: I
 
   claim some_of.has_enough_for(at, whole.choices[at])
 
+  // Even with this choice, it has only some of the whole selection's, and those all fit.
   fewer_choices_leave_more(
     whole.candidates,
     some_of.choices.with_item_at(at, whole.choices[at]),
