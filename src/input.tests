@@ -1,8 +1,5 @@
 import random
-import ./samples { person, workshop_with }
-
-const header =
-  "name,student,priority,arrives,departs,travel_cost,hotel_per_night,own_funding,minimum"
+import ./samples { header, person, workshop_with }
 
 test "each column goes to its field, and other columns are ignored" {
   text = """

@@ -1,15 +1,13 @@
 import ./plan { Status }
 import ./plan_file
 import ./report
-import ./samples { from_the_7th, march, offered, on_hold, person, stay, visitor, workshop_with }
+import ./samples {
+  from_the_7th, march, modest, offered, on_hold, person, stay, visitor, workshop_with,
+}
 import ./support { allocate, decline, update }
-import ./workshop { Applicant, Count, Priority, Workshop }
+import ./workshop { Applicant, Count, Workshop }
 
 fn in_units(budget: Yen, cash_unit: CashUnit = 1_000) -> Workshop { Workshop { budget, cash_unit } }
-
-fn modest(name: Str, travel: Yen = 50_000, priority: Priority = 50) -> Applicant {
-  visitor(name, travel, minimum: 50_000, priority: priority)
-}
 
 fn trio() -> List<Applicant> { [modest("A"), modest("B"), modest("C", priority: 60)] }
 

@@ -1,9 +1,12 @@
-// Short ways for tests to write their inputs. Every date is a day of March 2027.
+// Short ways for tests to write their inputs and answers. Every date is a day of March 2027.
 import time { Date }
 import ./offer { Offer }
-import ./plan { Status }
+import ./plan { Plan, Status }
 import ./selection { Candidate, Choice, Lodging, Run }
 import ./workshop { Applicant, Count, Priority, Stay, Workshop, Yen }
+
+pub const header =
+  "name,student,priority,arrives,departs,travel_cost,hotel_per_night,own_funding,minimum"
 
 pub fn march(day: Int) -> Date { Date.of(2027, 3, day) else panic("March has no such day") }
 
@@ -48,11 +51,24 @@ pub fn visitor(
   travel: Yen = 50_000,
   hotel: Yen = 9_000,
   minimum: Yen? = none,
-  priority: Count = 50,
+  priority: Priority = 50,
   arrives: Int = 7,
   departs: Int = 11,
 ) -> Applicant {
-  person(name, travel, hotel, 0, minimum, priority, false, arrives, departs)
+  person(
+    name,
+    travel,
+    hotel: hotel,
+    minimum: minimum,
+    priority: priority,
+    arrives: arrives,
+    departs: departs,
+  )
+}
+
+// A visitor who can come for ¥50,000. Unless it's told otherwise, their costs are ¥86,000.
+pub fn modest(name: Str, travel: Yen = 50_000, priority: Priority = 50) -> Applicant {
+  visitor(name, travel, minimum: 50_000, priority: priority)
 }
 
 // `beds` begins with the night of the 7th.
@@ -63,6 +79,8 @@ pub fn from_the_7th(budget: Yen, beds: List<Count>) -> Workshop {
 pub fn on_hold(workshop: Workshop) -> Workshop { Workshop { ..workshop, hold_top_ups: true } }
 
 pub fn offered(cash: Yen, bed: Stay? = none) -> Status { :offered(Offer { cash, bed }) }
+
+pub fn statuses(plan: Plan) -> List<Status> { plan.entries.map(entry => entry.status) }
 
 pub fn candidate(
   priority: Priority,

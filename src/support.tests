@@ -1,19 +1,19 @@
 import ./plan { Status }
 import ./report
-import ./samples { from_the_7th, march, offered, on_hold, person, stay, visitor, workshop_with }
+import ./samples {
+  from_the_7th, march, offered, on_hold, person, statuses, stay, visitor, workshop_with,
+}
 import ./workshop { Stay, Yen }
-
-fn statuses(outcome: Outcome) -> List<Status> { outcome.plan.entries.map(entry => entry.status) }
 
 test "nobody is offered half an airfare" {
   outcome = allocate(workshop_with(100), [person("Aiko", 101, priority: 9), person("Bo", 40)])
-  expect statuses(outcome) == [Status.waiting, offered(40)]
+  expect statuses(outcome.plan) == [Status.waiting, offered(40)]
   expect outcome.plan.cash_left == 60
 }
 
 test "a bed brings someone whom cash alone couldn't" {
   outcome = allocate(workshop_with(110, [0, 1, 1]), [person("Aiko", 100, hotel: 10, departs: 4)])
-  expect statuses(outcome) == [offered(110, stay(2, 4))]
+  expect statuses(outcome.plan) == [offered(110, stay(2, 4))]
 }
 
 test "a night with one bed doesn't keep people out of the beds on the other nights" {
@@ -25,8 +25,8 @@ test "a night with one bed doesn't keep people out of the beds on the other nigh
 
 test "a reserved place goes to a student, ahead of a higher priority" {
   applicants = [person("Aiko", 100, priority: 9), person("Bo", 100, is_student: true)]
-  expect statuses(allocate(workshop_with(100), applicants)) == [offered(100), Status.waiting]
-  expect statuses(allocate(workshop_with(100, student_places: 1), applicants))
+  expect statuses(allocate(workshop_with(100), applicants).plan) == [offered(100), Status.waiting]
+  expect statuses(allocate(workshop_with(100, student_places: 1), applicants).plan)
     == [Status.waiting, offered(100)]
 }
 
@@ -44,14 +44,14 @@ test "beds that save next to nothing don't cost a reserved place that cash alone
   guests = ["Aiko", "Bo"].map(name => Applicant { ..guest, name })
   locals = ["Chen", "Dev", "Eve"].map(name => person(name, 1, is_student: true))
   workshop = workshop_with(3, [1, 1, 1, 1], student_places: 3)
-  expect statuses(allocate(workshop, guests + locals, max_steps: 0))
+  expect statuses(allocate(workshop, guests + locals, max_steps: 0).plan)
     == [offered(0, stay(1, 5)), Status.waiting, offered(1), offered(1), offered(1)]
 }
 
 test "a tie goes to the lowest sum of row numbers, counting rows that aren't waiting" {
   // Rows 2 and 3 tie with rows 1 and 5 on all else. Row 4 needs nothing.
   applicants = [40, 45, 55, 0, 60].map(cost => person("{cost}", cost, priority: cost))
-  expect statuses(allocate(workshop_with(100), applicants))
+  expect statuses(allocate(workshop_with(100), applicants).plan)
     == [Status.waiting, offered(45), offered(55), Status.self_funded, Status.waiting]
 }
 
@@ -70,10 +70,10 @@ test "leftovers top up the offers, but only after everyone who can be brought ha
     person("Aiko", 100, minimum: 40, priority: 9),
     person("Bo", 80, funding: 10, minimum: 50),
   ]
-  expect statuses(allocate(workshop_with(89), applicants)) == [offered(89), Status.waiting]
-  expect statuses(allocate(workshop_with(90), applicants)) == [offered(40), offered(50)]
-  expect statuses(allocate(workshop_with(130), applicants)) == [offered(70), offered(60)]
-  expect statuses(allocate(workshop_with(999), applicants)) == [offered(100), offered(70)]
+  expect statuses(allocate(workshop_with(89), applicants).plan) == [offered(89), Status.waiting]
+  expect statuses(allocate(workshop_with(90), applicants).plan) == [offered(40), offered(50)]
+  expect statuses(allocate(workshop_with(130), applicants).plan) == [offered(70), offered(60)]
+  expect statuses(allocate(workshop_with(999), applicants).plan) == [offered(100), offered(70)]
 }
 
 test "a declined offer goes to the waiting list before it tops anyone up" {
@@ -82,8 +82,9 @@ test "a declined offer goes to the waiting list before it tops anyone up" {
     person("Bo", 100, minimum: 40, priority: 9),
     person("Chen", 50),
   ])
-  expect statuses(first) == [offered(60), offered(40), Status.waiting]
-  expect statuses(decline(first.plan, [" AIKO"])) == [Status.declined, offered(50), offered(50)]
+  expect statuses(first.plan) == [offered(60), offered(40), Status.waiting]
+  expect statuses(decline(first.plan, [" AIKO"]).plan)
+    == [Status.declined, offered(50), offered(50)]
 }
 
 test "a top-up isn't taken back, even to bring one more person" {
@@ -92,8 +93,9 @@ test "a top-up isn't taken back, even to bring one more person" {
     person("Bo", 100, minimum: 40, priority: 9),
     person("Chen", 50),
   ])
-  expect statuses(first) == [offered(30), offered(70), Status.waiting]
-  expect statuses(decline(first.plan, ["Aiko"])) == [Status.declined, offered(100), Status.waiting]
+  expect statuses(first.plan) == [offered(30), offered(70), Status.waiting]
+  expect statuses(decline(first.plan, ["Aiko"]).plan)
+    == [Status.declined, offered(100), Status.waiting]
 }
 
 test "two declines together can bring someone whom they wouldn't one at a time" {
@@ -103,8 +105,8 @@ test "two declines together can bring someone whom they wouldn't one at a time" 
     person("Chen", 100, minimum: 40, priority: 9),
     person("Dev", 60),
   ])
-  expect statuses(decline(first.plan, ["Aiko", "Bo"]))[2..] == [offered(40), offered(60)]
-  expect statuses(decline(decline(first.plan, ["Aiko"]).plan, ["Bo"]))[2..]
+  expect statuses(decline(first.plan, ["Aiko", "Bo"]).plan)[2..] == [offered(40), offered(60)]
+  expect statuses(decline(decline(first.plan, ["Aiko"]).plan, ["Bo"]).plan)[2..]
     == [offered(100), Status.waiting]
 }
 
@@ -114,21 +116,21 @@ test "a freed bed is added to a cash offer, but for no night that the cash pays 
     person("Aiko", 0, hotel: 90),
     person("Bo", 100, hotel: 10, minimum: bo_cash),
   ])
-  expect statuses(first) == [offered(0, stay(1, 3)), offered(bo_cash)]
-  expect statuses(decline(first.plan, ["Aiko"]))[1] == offered(bo_cash, bed)
+  expect statuses(first.plan) == [offered(0, stay(1, 3)), offered(bo_cash)]
+  expect statuses(decline(first.plan, ["Aiko"]).plan)[1] == offered(bo_cash, bed)
 }
 
 test "one person has the only bed on the first night, and nine more come for the rest" {
   applicants = List.filled_by(10, n => visitor("{n}"))
   outcome = allocate(from_the_7th(590_000, [1, 10, 10, 10]), applicants)
-  expect statuses(outcome)
+  expect statuses(outcome.plan)
     == [offered(50_000, stay(7, 11))] + List.filled(9, offered(59_000, stay(8, 11)))
   expect outcome.plan.cash_left == 9_000 and outcome.effort.is_best
 }
 
 test "for the same cash, one bed is shortened and not two" {
   (budget, second) = each((118_000, offered(68_000, stay(8, 10))), (117_999, Status.waiting))
-  expect statuses(allocate(from_the_7th(budget, [1, 2, 2, 1]), [visitor("A"), visitor("B")]))
+  expect statuses(allocate(from_the_7th(budget, [1, 2, 2, 1]), [visitor("A"), visitor("B")]).plan)
     == [offered(50_000, stay(7, 11)), second]
 }
 
@@ -142,17 +144,17 @@ fn overlapping(budget: Yen, minimum_of_b: Yen?) -> Outcome {
 
 test "a bed doesn't grow into a night that its guest's cash pays for" {
   first = overlapping(109_000, none)
-  expect statuses(first) == [offered(50_000, stay(7, 9)), offered(59_000, stay(9, 11))]
+  expect statuses(first.plan) == [offered(50_000, stay(7, 9)), offered(59_000, stay(9, 11))]
   second = decline(first.plan, ["A"])
-  expect statuses(second) == [Status.declined, offered(59_000, stay(9, 11))]
+  expect statuses(second.plan) == [Status.declined, offered(59_000, stay(9, 11))]
   expect second.plan.cash_left == 50_000
 }
 
 test "a bed grows into a freed night before its guest's cash is topped up" {
   first = overlapping(92_000, 60_000)
-  expect statuses(first) == [offered(50_000, stay(7, 9)), offered(42_000, stay(9, 11))]
+  expect statuses(first.plan) == [offered(50_000, stay(7, 9)), offered(42_000, stay(9, 11))]
   second = decline(first.plan, ["A"])
-  expect statuses(second) == [Status.declined, offered(50_000, stay(8, 11))]
+  expect statuses(second.plan) == [Status.declined, offered(50_000, stay(8, 11))]
   expect second.plan.cash_left == 42_000
   expect report.describe_changes(first.plan, second.plan)
     .contains("¥50,000  2027-03-08 to 2027-03-11")
@@ -165,9 +167,9 @@ test "nights that a decline frees bring someone who stays for longer" {
     visitor("C", travel: 30_000, priority: 10),
   ])
   held = offered(50_000, stay(9, 11))
-  expect statuses(first) == [offered(50_000, stay(7, 9)), held, Status.waiting]
+  expect statuses(first.plan) == [offered(50_000, stay(7, 9)), held, Status.waiting]
   second = decline(first.plan, ["A"])
-  expect statuses(second) == [Status.declined, held, offered(48_000, stay(7, 9))]
+  expect statuses(second.plan) == [Status.declined, held, offered(48_000, stay(7, 9))]
   expect second.plan.cash_left == 2_000
 }
 
@@ -180,15 +182,16 @@ fn three_and_one() -> List<Applicant> {
 test "with top-ups on hold, declines one at a time add up to a new offer" {
   least = offered(50_000)
   first = allocate(on_hold(workshop_with(150_000)), three_and_one())
-  expect statuses(first) == [least, least, least, Status.waiting]
+  expect statuses(first.plan) == [least, least, least, Status.waiting]
   second = decline(first.plan, ["A"])
-  expect statuses(second) == [Status.declined, least, least, Status.waiting]
+  expect statuses(second.plan) == [Status.declined, least, least, Status.waiting]
   expect second.plan.cash_left == 50_000
   third = decline(second.plan, ["B"])
-  expect statuses(third)[2..] == [least, offered(86_000)] and third.plan.cash_left == 14_000
+  expect statuses(third.plan)[2..] == [least, offered(86_000)] and third.plan.cash_left == 14_000
 
   lifted = update(third.plan, workshop_with(150_000), three_and_one())
-  expect statuses(lifted)[2..] == [offered(64_000), offered(86_000)] and lifted.plan.cash_left == 0
+  expect statuses(lifted.plan)[2..] == [offered(64_000), offered(86_000)]
+    and lifted.plan.cash_left == 0
   expect not report.describe(lifted.plan).contains("on hold")
   again = update(lifted.plan, workshop_with(150_000), three_and_one())
   expect report.describe_changes(lifted.plan, again.plan) == "New or larger offers: none\n"
@@ -196,7 +199,7 @@ test "with top-ups on hold, declines one at a time add up to a new offer" {
 
 test "without the hold, the same declines only top up an offer" {
   first = allocate(workshop_with(150_000), three_and_one())
-  expect statuses(decline(decline(first.plan, ["A"]).plan, ["B"]))[2..]
+  expect statuses(decline(decline(first.plan, ["A"]).plan, ["B"]).plan)[2..]
     == [offered(136_000), Status.waiting]
 }
 
@@ -205,12 +208,12 @@ test "with top-ups on hold, a bed doesn't grow until the hold is lifted" {
   applicants = [visitor("A", hotel: 12_000, departs: 9), visitor("B", minimum: 60_000, arrives: 8)]
   held = offered(42_000, stay(9, 11))
   first = allocate(on_hold(workshop), applicants)
-  expect statuses(first) == [offered(50_000, stay(7, 9)), held]
+  expect statuses(first.plan) == [offered(50_000, stay(7, 9)), held]
   second = decline(first.plan, ["A"])
-  expect statuses(second) == [Status.declined, held] and second.plan.cash_left == 50_000
+  expect statuses(second.plan) == [Status.declined, held] and second.plan.cash_left == 50_000
 
   lifted = update(second.plan, workshop, applicants)
-  expect statuses(lifted) == [Status.declined, offered(50_000, stay(8, 11))]
+  expect statuses(lifted.plan) == [Status.declined, offered(50_000, stay(8, 11))]
   expect lifted.plan.cash_left == 42_000
   held_again = update(lifted.plan, on_hold(workshop), applicants).plan
   expect held_again.workshop.hold_top_ups and held_again.entries == lifted.plan.entries
@@ -229,7 +232,7 @@ test "a reserved place passes to another student only if a student gave it up" {
 
 test "someone may leave the waiting list, or decline twice, but has to have applied" {
   first = allocate(workshop_with(50), [person("Aiko", 50), person("Bo", 60)])
-  expect statuses(decline(first.plan, ["Bo", "Bo"])) == [offered(50), Status.declined]
+  expect statuses(decline(first.plan, ["Bo", "Bo"]).plan) == [offered(50), Status.declined]
   expect decline(first.plan, ["Aiko", "Zed"]) fails UnknownName { name: "Zed" }
 }
 
@@ -252,7 +255,7 @@ test "the largest figures and the longest stay don't overflow" {
 
   first = allocate(workshop, applicants, most)
   expect first.plan.entries.map(entry => entry.bed()) == [none, some(stay(1, 2))]
-  expect statuses(decline(first.plan, ["Bo"])) == [offered(most / 4), Status.declined]
+  expect statuses(decline(first.plan, ["Bo"]).plan) == [offered(most / 4), Status.declined]
 }
 
 type Scale = nothing | tiny | modest | huge
