@@ -3,43 +3,70 @@ import json
 import server/scenarios {
   CommandResult, check_all_or_nothing, check_concurrent, read_file, run_command, write_file,
 }
-import ./samples { offered, workshop_with }
-import ./workshop { Workshop }
+import ./samples { header, modest, offered, person, stay, workshop_with }
+import ./workshop { Priority, Workshop, Yen }
 
-const applicants = """
-  name,student,priority,arrives,departs,travel_cost,hotel_per_night,own_funding,minimum
-  Aiko,no,9,2027-03-01,2027-03-02,50,10,0,
-  Bo,no,8,2027-03-01,2027-03-02,50,0,0,
-  Chen,no,7,2027-03-01,2027-03-02,50,10,0,
-  """
+const one_bed = `{"budget": 100, "beds": {"2027-03-01": 1}}`
 
-fn with_tool(scene: fn()) {
-  workshop = `{"budget": 100, "beds": {"2027-03-01": 1}}`
-  scenarios.run(
-    main,
-    autostart: false,
-    files: [("w.json", workshop), ("a.csv", applicants)],
-    () => {
-      write_file("more.json", workshop.replace("100", "160"))
-      write_file("late.csv", "{applicants}\nDev,no,99,2027-03-01,2027-03-02,50,10,0,")
-      scene()
-    },
-  )
+// With `one_bed`, Aiko gets ¥50 and the bed, Bo gets ¥50, and Chen waits.
+fn trio() -> List<Applicant> {
+  [overnight("Aiko", 9), overnight("Bo", 8, hotel: 0), overnight("Chen", 7)]
 }
 
-fn with_plan(scene: fn()) {
-  with_tool(() => {
+fn overnight(name: Str, priority: Priority = 1, hotel: Yen = 10) -> Applicant {
+  person(name, 50, hotel: hotel, priority: priority, departs: 2)
+}
+
+fn csv_row(applicant: Applicant) -> Text {
+  student: Text = if applicant.is_student { "yes" } else { "no" }
+  minimum = applicant.stated_minimum.map(yen => "{yen}") else ""
+  "{applicant.name},{student},{applicant.priority},"
+    + "{applicant.stay.arrives},{applicant.stay.departs},"
+    + "{applicant.travel_cost},{applicant.hotel_per_night},{applicant.own_funding},{minimum}"
+}
+
+fn csv_of(applicants: [Applicant]) -> Text { "{header}\n{applicants.map(csv_row).join("\n")}" }
+
+fn write_applicants(path: Str, applicants: [Applicant]) { write_file(path, csv_of(applicants)) }
+
+// The machine has the workshop in w.json, and the applicants in a.csv.
+fn with_files(workshop: Str, applicants: [Applicant], scene: fn()) {
+  rows = csv_of(applicants)
+  scenarios.run(main, autostart: false, files: [("w.json", workshop), ("a.csv", rows)], scene)
+}
+
+// The same, with their first offers saved in the file "plan".
+fn with_plan(workshop: Str, applicants: [Applicant], scene: fn()) {
+  with_files(workshop, applicants, () => {
     expect run_command("allocate w.json a.csv --save plan").exit_code == 0
     scene()
   })
 }
+
+// Adds Dev to the trio in late.csv, and has just enough more cash for them in more.json.
+fn write_late_application() {
+  write_file("more.json", one_bed.replace("100", "160"))
+  write_applicants("late.csv", trio() + [overnight("Dev", 99)])
+}
+
+// Updates the plan, and returns the report, which has to be the one that the preview gave.
+fn update_with(workshop: Str) -> Text {
+  write_file("w.json", workshop)
+  preview = run_command("update plan w.json a.csv --preview")
+  expect preview.exit_code == 0 and run_command("update plan w.json a.csv") == preview
+  preview.stdout
+}
+
+fn saved_plan() -> Plan { plan_file.decode(read_file("plan") else "") }
+
+fn saved_cash() -> List<Yen> { saved_plan().entries.map(entry => entry.cash()) }
 
 fn failure(exit_code: u8, message: Str) -> CommandResult {
   CommandResult { exit_code, stderr: "travel-support: {message}\n" }
 }
 
 test "show prints the plan that allocate saved" with scenarios {
-  with_tool(() => {
+  with_files(one_bed, trio(), () => {
     allocated = run_command("allocate w.json a.csv --save plan --steps 0").stdout
     expect allocated.contains("Cash: ¥100 offered of ¥100")
     expect allocated
@@ -49,7 +76,7 @@ test "show prints the plan that allocate saved" with scenarios {
 }
 
 test "allocate never replaces a file" with scenarios {
-  with_plan(() => {
+  with_plan(one_bed, trio(), () => {
     name = each("plan", "a.csv")
     before = read_file(name)
     write_file("w.json", `{"budget": 0}`)
@@ -60,8 +87,8 @@ test "allocate never replaces a file" with scenarios {
 }
 
 test "bad input is explained, and nothing is saved" with scenarios {
-  with_tool(() => {
-    write_file("twice.csv", applicants.replace("Bo", "Aiko"))
+  with_files(one_bed, trio(), () => {
+    write_file("twice.csv", csv_of(trio()).replace("Bo", "Aiko"))
     expect run_command("allocate w.json twice.csv --save plan")
       == failure(1, `applicant 2, "Aiko", has the same name as an earlier applicant`)
     expect run_command("allocate a.csv a.csv --save plan").exit_code == 1
@@ -73,7 +100,7 @@ test "bad input is explained, and nothing is saved" with scenarios {
 }
 
 test "a file that isn't UTF-8 is refused for its contents" with scenarios {
-  with_tool(() => {
+  with_files(one_bed, trio(), () => {
     shift_jis: List<u8> = [0x8d, 0xb2, 0x93, 0xa1]
     write_file("sjis", shift_jis)
     expect run_command(each("allocate w.json sjis", "allocate sjis a.csv"))
@@ -83,11 +110,13 @@ test "a file that isn't UTF-8 is refused for its contents" with scenarios {
 }
 
 test "whatever fails, allocate saves a whole plan or none" with scenarios {
-  with_tool(() => check_all_or_nothing("allocate w.json a.csv --save plan", reads: ["show plan"]))
+  with_files(one_bed, trio(), () => {
+    check_all_or_nothing("allocate w.json a.csv --save plan", reads: ["show plan"])
+  })
 }
 
 test "decline saves the new offers, and lists them first" with scenarios {
-  with_plan(() => {
+  with_plan(one_bed, trio(), () => {
     changes = """
       New or larger offers
       Name  Student  Priority  Minimum  Cash  Bed                       Own pocket
@@ -100,7 +129,8 @@ test "decline saves the new offers, and lists them first" with scenarios {
 }
 
 test "each command keeps to its steps, and says whether the search finished" with scenarios {
-  with_plan(() => {
+  with_plan(one_bed, trio(), () => {
+    write_late_application()
     command = each("allocate w.json a.csv", "decline plan Aiko", "update plan more.json late.csv")
     expect run_command("{command} --steps 1").stdout
       .ends_with("The search stopped after 1 step, so a better choice may exist.\n")
@@ -109,7 +139,7 @@ test "each command keeps to its steps, and says whether the search finished" wit
 }
 
 test "a decline that fails changes nothing" with scenarios {
-  with_plan(() => {
+  with_plan(one_bed, trio(), () => {
     before = read_file("plan")
     expect run_command("decline plan Aiko Zed") == failure(1, `no applicant is named "Zed"`)
     expect read_file("plan") == before
@@ -119,16 +149,19 @@ test "a decline that fails changes nothing" with scenarios {
 }
 
 test "two declines at once act as if one came after the other" with scenarios {
-  with_plan(() => check_concurrent("decline plan Aiko", "decline plan Bo", reads: ["show plan"]))
+  with_plan(one_bed, trio(), () => {
+    check_concurrent("decline plan Aiko", "decline plan Bo", reads: ["show plan"])
+  })
 }
 
 test "whatever fails, a decline is saved whole or not at all" with scenarios {
-  with_plan(() => check_all_or_nothing("decline plan Aiko", reads: ["show plan"]))
+  with_plan(one_bed, trio(), () => check_all_or_nothing("decline plan Aiko", reads: ["show plan"]))
 }
 
 test "update saves the new offers and lists them first, as its preview said it would"
     with scenarios {
-  with_plan(() => {
+  with_plan(one_bed, trio(), () => {
+    write_late_application()
     changes = """
       New or larger offers
       Name  Student  Priority  Minimum  Cash  Bed  Own pocket
@@ -147,17 +180,13 @@ test "update saves the new offers and lists them first, as its preview said it w
 }
 
 test "an update that would break promises lists them all, and saves nothing" with scenarios {
-  with_plan(() => {
+  with_plan(one_bed, trio(), () => {
     before = read_file("plan")
     write_file("w.json", `{"budget": 100}`)
-    write_file(
-      "a.csv",
-      """
-        {applicants.lines()[0]}
-        Bo,no,8,2027-03-01,2027-03-02,1000,0,0,
-        AIKO,no,9,2027-03-02,2027-03-03,50,10,60,
-        """,
-    )
+    write_applicants("a.csv", [
+      person("Bo", 1_000, priority: 8, departs: 2),
+      person("AIKO", 50, hotel: 10, funding: 60, priority: 9, arrives: 2, departs: 3),
+    ])
     message = """
       the update can't keep every promise:
         "Aiko" has a bed that's now outside their stay
@@ -173,10 +202,10 @@ test "an update that would break promises lists them all, and saves nothing" wit
 }
 
 test "update refuses what allocate refuses, and needs a plan" with scenarios {
-  with_plan(() => {
+  with_plan(one_bed, trio(), () => {
     before = read_file("plan")
     option = each("", "--preview")
-    write_file("twice.csv", applicants.replace("Bo", "Aiko"))
+    write_file("twice.csv", csv_of(trio()).replace("Bo", "Aiko"))
     for inputs in ["w.json twice.csv", "a.csv a.csv", "w.json w.json", "w.json other"] {
       refused = run_command("allocate {inputs}")
       expect refused.exit_code != 0 and run_command("update plan {inputs} {option}") == refused
@@ -189,7 +218,7 @@ test "update refuses what allocate refuses, and needs a plan" with scenarios {
 }
 
 test "the hold is saved with the plan, until an update lifts it" with scenarios {
-  with_plan(() => {
+  with_plan(one_bed, trio(), () => {
     write_file("hold.json", `{"budget": 100, "beds": {"2027-03-01": 1}, "hold_top_ups": true}`)
     for command in ["update plan hold.json a.csv", "decline plan Aiko", "show plan"] {
       expect run_command(command).stdout.contains(" left\nTop-ups are on hold.\n")
@@ -201,7 +230,7 @@ test "the hold is saved with the plan, until an update lifts it" with scenarios 
 }
 
 test "a bad cash unit is refused by name, and nothing is saved" with scenarios {
-  with_plan(() => {
+  with_plan(one_bed, trio(), () => {
     before = read_file("plan")
     unit = each("0", "-1000", "1000.5", `"a thousand"`, `"1000"`, "null", "true", "1e30")
     write_file("w.json", `{"budget": 100, "beds": {"2027-03-01": 1}, "cash_unit": ` + unit + "}")
@@ -216,22 +245,22 @@ test "a bad cash unit is refused by name, and nothing is saved" with scenarios {
 
 test "an update and another change at once act as if one came after the other" with scenarios {
   other = each("decline plan Aiko", "update plan more.json a.csv")
-  with_plan(() => check_concurrent("update plan more.json late.csv", other, reads: ["show plan"]))
+  with_plan(one_bed, trio(), () => {
+    write_late_application()
+    check_concurrent("update plan more.json late.csv", other, reads: ["show plan"])
+  })
 }
 
 test "whatever fails, an update is saved whole or not at all" with scenarios {
-  with_plan(() => check_all_or_nothing("update plan more.json late.csv", reads: ["show plan"]))
-}
-
-fn write_applicants(names: [Text]) {
-  write_rows(names.map(name => "{name},no,1,2027-03-01,2027-03-02,50,10,0,"))
+  with_plan(one_bed, trio(), () => {
+    write_late_application()
+    check_all_or_nothing("update plan more.json late.csv", reads: ["show plan"])
+  })
 }
 
 test "decline takes names as they're read, and the plan keeps them as given" with scenarios {
-  with_tool(() => {
-    given: List<Text> = ["Dana Levi\u{200e}", "Ann\u{a0}Lee", "Bo  Wu"]
-    write_applicants(given)
-    expect run_command("allocate w.json a.csv --save plan").exit_code == 0
+  given: List<Text> = ["Dana Levi\u{200e}", "Ann\u{a0}Lee", "Bo  Wu"]
+  with_plan(one_bed, given.map(name => overnight(name)), () => {
     expect run_command(`decline plan "Dana Levi" "ann lee" "Bo Wu"`).stderr == ""
     plan = saved_plan()
     expect plan.entries.all(entry => entry.status is :declined)
@@ -240,10 +269,9 @@ test "decline takes names as they're read, and the plan keeps them as given" wit
 }
 
 test "a name that only differs in width is refused as a repeat" with scenarios {
-  with_tool(() => {
-    (first, second) =
-      each(("佐藤 愛子", "佐藤\u{3000}愛子"), ("Ken Ito", "Ｋｅｎ Ｉｔｏ"), ("ゴトウ", "ｺﾞﾄｳ"))
-    write_applicants([first, second])
+  (first, second) =
+    each(("佐藤 愛子", "佐藤\u{3000}愛子"), ("Ken Ito", "Ｋｅｎ Ｉｔｏ"), ("ゴトウ", "ｺﾞﾄｳ"))
+  with_files(one_bed, [overnight(first), overnight(second)], () => {
     expect run_command("allocate w.json a.csv --save plan")
       == failure(1, "applicant 2, \"{second}\", has the same name as an earlier applicant")
     expect read_file("plan") is none
@@ -251,7 +279,7 @@ test "a name that only differs in width is refused as a repeat" with scenarios {
 }
 
 test "a saved plan with a repeated or blank name says whom to rename" with scenarios {
-  with_plan(() => {
+  with_plan(one_bed, trio(), () => {
     (name, problem) =
       each(("Ａｉｋｏ", "has the same name as an earlier applicant"), ("\u{200b}", "has no name"))
     write_file("plan", (read_file("plan") else "").replace("Bo", name))
@@ -260,67 +288,39 @@ test "a saved plan with a repeated or blank name says whom to rename" with scena
   })
 }
 
-// Unless it's told otherwise, this is someone who needs ¥50,000 of their costs of ¥86,000.
-fn row(name: Str, priority: Int = 50, travel: Int = 50_000) -> Text {
-  "{name},no,{priority},2027-03-07,2027-03-11,{travel},9000,0,50000"
-}
-
-fn write_rows(rows: [Text]) {
-  write_file("a.csv", "{applicants.lines()[0]}\n{rows.join("\n")}")
-}
-
-fn with_plan_for(workshop: Str, rows: [Text], scene: fn()) {
-  with_tool(() => {
-    write_file("w.json", workshop)
-    write_rows(rows)
-    expect run_command("allocate w.json a.csv --save plan").exit_code == 0
-    scene()
-  })
-}
-
-// Updates the plan, and returns the report, which has to be the one that the preview gave.
-fn update_with(workshop: Str) -> Text {
-  write_file("w.json", workshop)
-  preview = run_command("update plan w.json a.csv --preview")
-  expect preview.exit_code == 0 and run_command("update plan w.json a.csv") == preview
-  preview.stdout
-}
-
-fn saved_plan() -> Plan { plan_file.decode(read_file("plan") else "") }
-
 test "an update that leaves out the hold keeps the leftovers for a late applicant" with scenarios {
-  with_plan_for(`{"budget": 172000, "hold_top_ups": true}`, [row("A"), row("B")], () => {
+  with_plan(`{"budget": 172000, "hold_top_ups": true}`, [modest("A"), modest("B")], () => {
     expect update_with(`{"budget": 172000}`).contains("with ¥72,000 left\nTop-ups are on hold.\n")
-    expect saved_plan().cash_by_row() == [50_000, 50_000]
+    expect saved_cash() == [50_000, 50_000]
 
-    write_rows([row("A"), row("B"), row("L", priority: 99)])
+    write_applicants("a.csv", [modest("A"), modest("B"), modest("L", priority: 99)])
     expect update_with(`{"budget": 172000}`).contains("with ¥22,000 left")
-    expect saved_plan().cash_by_row() == [50_000, 50_000, 50_000]
+    expect saved_cash() == [50_000, 50_000, 50_000]
   })
 }
 
 test "an update that lifts the hold shares out the leftovers" with scenarios {
-  with_plan_for(`{"budget": 172000, "hold_top_ups": true}`, [row("A"), row("B")], () => {
+  with_plan(`{"budget": 172000, "hold_top_ups": true}`, [modest("A"), modest("B")], () => {
     _ = update_with(`{"budget": 172000, "hold_top_ups": false}`)
-    expect saved_plan().cash_by_row() == [86_000, 86_000]
+    expect saved_cash() == [86_000, 86_000]
   })
 }
 
 test "the unit stays until an update gives another" with scenarios {
-  with_plan_for(`{"budget": 100000, "cash_unit": 1000}`, [row("A", travel: 50_640)], () => {
+  with_plan(`{"budget": 100000, "cash_unit": 1000}`, [modest("A", travel: 50_640)], () => {
     _ = update_with(`{"budget": 100000}`)
-    expect saved_plan().cash_by_row() == [86_000] and saved_plan().workshop.cash_unit == 1_000
+    expect saved_cash() == [86_000] and saved_plan().workshop.cash_unit == 1_000
 
     _ = update_with(`{"budget": 100000, "cash_unit": 1}`)
-    expect saved_plan().cash_by_row() == [86_640]
+    expect saved_cash() == [86_640]
   })
 }
 
 test "an update that only lifts the hold rounds to the plan's unit" with scenarios {
   workshop = `{"budget": 160500, "hold_top_ups": true, "cash_unit": 1000}`
-  with_plan_for(workshop, [row("A"), row("B"), row("C", priority: 60)], () => {
+  with_plan(workshop, [modest("A"), modest("B"), modest("C", priority: 60)], () => {
     expect update_with(`{"budget": 160500, "hold_top_ups": false}`).contains("with ¥500 left")
-    expect saved_plan().cash_by_row() == [53_000, 53_000, 54_000]
+    expect saved_cash() == [53_000, 53_000, 54_000]
   })
 }
 
@@ -338,7 +338,7 @@ test "of what its file leaves out, an update keeps just the hold and the unit" w
   if unit is some(given) { later = later.put("cash_unit", given) }
   text = later.finish()
 
-  with_plan_for(first, [row("A")], () => {
+  with_plan(first, [modest("A")], () => {
     _ = update_with(text)
     expect saved_plan().workshop == Workshop {
       budget: 70_000,
@@ -349,7 +349,7 @@ test "of what its file leaves out, an update keeps just the hold and the unit" w
 }
 
 test "two updates at once take turns, even if only one gives the hold" with scenarios {
-  with_plan_for(`{"budget": 50000}`, [row("A")], () => {
+  with_plan(`{"budget": 50000}`, [modest("A")], () => {
     write_file("hold.json", `{"budget": 50000, "hold_top_ups": true}`)
     check_concurrent("update plan hold.json a.csv", "update plan w.json a.csv", reads: [
       "show plan",
@@ -358,32 +358,31 @@ test "two updates at once take turns, even if only one gives the hold" with scen
 }
 
 test "a name that only differs in the dot of an i is refused as a repeat" with scenarios {
-  with_tool(() => {
-    (first, second) = each(
-      ("Ayşe Yılmaz", "Ayşe YILMAZ"),
-      ("Ayşe Yılmaz", "Ayşe Yilmaz"),
-      ("Ali Çelik", "Ali ÇELİK"),
-      ("Ali Çelik", "Ali ÇELI\u{307}K"),
-    )
-    write_applicants([first, second])
+  (first, second) = each(
+    ("Ayşe Yılmaz", "Ayşe YILMAZ"),
+    ("Ayşe Yılmaz", "Ayşe Yilmaz"),
+    ("Ali Çelik", "Ali ÇELİK"),
+    ("Ali Çelik", "Ali ÇELI\u{307}K"),
+  )
+  with_files(one_bed, [overnight(first), overnight(second)], () => {
     expect run_command("allocate w.json a.csv")
       == failure(1, "applicant 2, \"{second}\", has the same name as an earlier applicant")
   })
 }
 
 test "someone who declined stays declined when their Turkish name is in capitals" with scenarios {
-  with_plan_for(`{"budget": 100000}`, [row("Ayşe Yılmaz")], () => {
-    expect saved_plan().cash_by_row() == [86_000]
+  with_plan(`{"budget": 100000}`, [modest("Ayşe Yılmaz")], () => {
+    expect saved_cash() == [86_000]
     expect run_command(`decline plan "AYŞE YILMAZ"`).exit_code == 0
 
-    write_rows([row("Ayşe YILMAZ")])
+    write_applicants("a.csv", [modest("Ayşe YILMAZ")])
     expect update_with(`{"budget": 100000}`).contains("Declined: Ayşe Yılmaz\n")
     expect saved_plan().entries is [only] and only.status is :declined
   })
 }
 
 test "a plan that was saved with both spellings of a Turkish name is refused" with scenarios {
-  with_plan_for(`{"budget": 100000}`, [row("Yılmaz"), row("Other")], () => {
+  with_plan(`{"budget": 100000}`, [modest("Yılmaz"), modest("Other")], () => {
     write_file("plan", (read_file("plan") else "").replace("Other", "YILMAZ"))
     mistake = `applicant 2, "YILMAZ", has the same name as an earlier applicant`
     expect run_command(each("show plan", "decline plan Yılmaz", "update plan w.json a.csv"))
@@ -392,11 +391,10 @@ test "a plan that was saved with both spellings of a Turkish name is refused" wi
 }
 
 test "two extra columns may have the same heading" with scenarios {
-  with_tool(() => {
-    write_file("w.json", `{"budget": 100000}`)
-    write_file("a.csv", "{applicants.lines()[0]},note,note\n{row("A")},x,y")
+  with_files(`{"budget": 100000}`, [], () => {
+    write_file("a.csv", "{header},note,note\n{csv_row(modest("A"))},x,y")
     expect run_command("allocate w.json a.csv --save plan").stderr == ""
-    expect saved_plan().cash_by_row() == [86_000]
+    expect saved_cash() == [86_000]
 
     before = read_file("plan")
     expect run_command("update plan w.json a.csv").exit_code == 0 and read_file("plan") == before
@@ -404,9 +402,9 @@ test "two extra columns may have the same heading" with scenarios {
 }
 
 test "a second column of minimums is refused by name, and nothing is saved" with scenarios {
-  with_plan_for(`{"budget": 100000}`, [row("A")], () => {
+  with_plan(`{"budget": 100000}`, [modest("A")], () => {
     before = read_file("plan")
-    write_file("a.csv", "{applicants.lines()[0]},minimum\n{row("A")},60000")
+    write_file("a.csv", "{header},minimum\n{csv_row(modest("A"))},60000")
     expect run_command(each("allocate w.json a.csv --save other", "update plan w.json a.csv"))
       == failure(1, "in the applicants: minimum: two columns have this name, on line 1")
     expect read_file("plan") == before and read_file("other") is none
@@ -414,7 +412,7 @@ test "a second column of minimums is refused by name, and nothing is saved" with
 }
 
 test "a saved bed of no nights is refused, and the file is left as it is" with scenarios {
-  with_plan_for(`{"budget": 50000}`, [row("A")], () => {
+  with_plan(`{"budget": 50000}`, [modest("A")], () => {
     date = each("2027-03-11", "2027-03-08")
     bed = json.object().put("arrives", date).put("departs", date).finish()
     edited = (read_file("plan") else "").replace(`"cash": 50000`, `"cash": 50000, "bed": ` + bed)
@@ -428,7 +426,7 @@ test "a saved bed of no nights is refused, and the file is left as it is" with s
 
 test "someone who leaves on the day they arrive gets cash and no bed" with scenarios {
   workshop = `{"budget": 50000, "beds": {"2027-03-07": 1}}`
-  with_plan_for(workshop, [row("A").replace("03-11", "03-07")], () => {
+  with_plan(workshop, [Applicant { ..modest("A"), stay: stay(7, 7) }], () => {
     expect saved_plan().entries[0].status == offered(50_000)
   })
 }
