@@ -1,4 +1,5 @@
-// These tests run the real main on a simulated machine.
+// These tests run the real main on a simulated machine. The fixtures come first, and then the tests
+// by subject.
 import json
 import server/scenarios {
   CommandResult, check_all_or_nothing, check_concurrent, read_file, run_command, write_file,
@@ -65,6 +66,8 @@ fn failure(exit_code: u8, message: Str) -> CommandResult {
   CommandResult { exit_code, stderr: "travel-support: {message}\n" }
 }
 
+// Allocating and showing
+
 test "show prints the plan that allocate saved" with scenarios {
   with_files(one_bed, trio(), () => {
     allocated = run_command("allocate w.json a.csv --save plan --steps 0").stdout
@@ -85,6 +88,25 @@ test "allocate never replaces a file" with scenarios {
     expect read_file(name) == before
   })
 }
+
+test "someone who leaves on the day they arrive gets cash and no bed" with scenarios {
+  workshop = `{"budget": 50000, "beds": {"2027-03-07": 1}}`
+  with_plan(workshop, [Applicant { ..modest("A"), stay: stay(7, 7) }], () => {
+    expect saved_plan().entries[0].status == offered(50_000)
+  })
+}
+
+test "each command keeps to its steps, and says whether the search finished" with scenarios {
+  with_plan(one_bed, trio(), () => {
+    write_late_application()
+    command = each("allocate w.json a.csv", "decline plan Aiko", "update plan more.json late.csv")
+    expect run_command("{command} --steps 1").stdout
+      .ends_with("The search stopped after 1 step, so a better choice may exist.\n")
+    expect run_command(command).stdout.ends_with("and no better choice exists.\n")
+  })
+}
+
+// Reading the files
 
 test "bad input is explained, and nothing is saved" with scenarios {
   with_files(one_bed, trio(), () => {
@@ -109,11 +131,41 @@ test "a file that isn't UTF-8 is refused for its contents" with scenarios {
   })
 }
 
-test "whatever fails, allocate saves a whole plan or none" with scenarios {
-  with_files(one_bed, trio(), () => {
-    check_all_or_nothing("allocate w.json a.csv --save plan", reads: ["show plan"])
+test "two extra columns may have the same heading" with scenarios {
+  with_files(`{"budget": 100000}`, [], () => {
+    write_file("a.csv", "{header},note,note\n{csv_row(modest("A"))},x,y")
+    expect run_command("allocate w.json a.csv --save plan").stderr == ""
+    expect saved_cash() == [86_000]
+
+    before = read_file("plan")
+    expect run_command("update plan w.json a.csv").exit_code == 0 and read_file("plan") == before
   })
 }
+
+test "a second column of minimums is refused by name, and nothing is saved" with scenarios {
+  with_plan(`{"budget": 100000}`, [modest("A")], () => {
+    before = read_file("plan")
+    write_file("a.csv", "{header},minimum\n{csv_row(modest("A"))},60000")
+    expect run_command(each("allocate w.json a.csv --save other", "update plan w.json a.csv"))
+      == failure(1, "in the applicants: minimum: two columns have this name, on line 1")
+    expect read_file("plan") == before and read_file("other") is none
+  })
+}
+
+test "a saved bed of no nights is refused, and the file is left as it is" with scenarios {
+  with_plan(`{"budget": 50000}`, [modest("A")], () => {
+    date = each("2027-03-11", "2027-03-08")
+    bed = json.object().put("arrives", date).put("departs", date).finish()
+    edited = (read_file("plan") else "").replace(`"cash": 50000`, `"cash": 50000, "bed": ` + bed)
+    write_file("plan", edited)
+    reason = "doesn't suit their minimum, their costs or their dates"
+    expect run_command(each("show plan", "decline plan A", "update plan w.json a.csv"))
+      == failure(1, "in the plan: the offer to \"A\" {reason}")
+    expect read_file("plan") == edited
+  })
+}
+
+// Declining
 
 test "decline saves the new offers, and lists them first" with scenarios {
   with_plan(one_bed, trio(), () => {
@@ -128,16 +180,6 @@ test "decline saves the new offers, and lists them first" with scenarios {
   })
 }
 
-test "each command keeps to its steps, and says whether the search finished" with scenarios {
-  with_plan(one_bed, trio(), () => {
-    write_late_application()
-    command = each("allocate w.json a.csv", "decline plan Aiko", "update plan more.json late.csv")
-    expect run_command("{command} --steps 1").stdout
-      .ends_with("The search stopped after 1 step, so a better choice may exist.\n")
-    expect run_command(command).stdout.ends_with("and no better choice exists.\n")
-  })
-}
-
 test "a decline that fails changes nothing" with scenarios {
   with_plan(one_bed, trio(), () => {
     before = read_file("plan")
@@ -148,15 +190,7 @@ test "a decline that fails changes nothing" with scenarios {
   })
 }
 
-test "two declines at once act as if one came after the other" with scenarios {
-  with_plan(one_bed, trio(), () => {
-    check_concurrent("decline plan Aiko", "decline plan Bo", reads: ["show plan"])
-  })
-}
-
-test "whatever fails, a decline is saved whole or not at all" with scenarios {
-  with_plan(one_bed, trio(), () => check_all_or_nothing("decline plan Aiko", reads: ["show plan"]))
-}
+// Updating
 
 test "update saves the new offers and lists them first, as its preview said it would"
     with scenarios {
@@ -217,6 +251,8 @@ test "update refuses what allocate refuses, and needs a plan" with scenarios {
   })
 }
 
+// The hold and the unit
+
 test "the hold is saved with the plan, until an update lifts it" with scenarios {
   with_plan(one_bed, trio(), () => {
     write_file("hold.json", `{"budget": 100, "beds": {"2027-03-01": 1}, "hold_top_ups": true}`)
@@ -226,65 +262,6 @@ test "the hold is saved with the plan, until an update lifts it" with scenarios 
 
     expect update_with(`{"budget": 100, "beds": {"2027-03-01": 1}, "hold_top_ups": false}`)
       .contains(" left\nStudents:")
-  })
-}
-
-test "a bad cash unit is refused by name, and nothing is saved" with scenarios {
-  with_plan(one_bed, trio(), () => {
-    before = read_file("plan")
-    unit = each("0", "-1000", "1000.5", `"a thousand"`, `"1000"`, "null", "true", "1e30")
-    write_file("w.json", `{"budget": 100, "beds": {"2027-03-01": 1}, "cash_unit": ` + unit + "}")
-    for command in ["allocate w.json a.csv --save other", "update plan w.json a.csv"] {
-      refused = run_command(command)
-      expect refused.exit_code == 1 and refused.stderr.contains("cash_unit")
-    }
-
-    expect read_file("plan") == before and read_file("other") is none
-  })
-}
-
-test "an update and another change at once act as if one came after the other" with scenarios {
-  other = each("decline plan Aiko", "update plan more.json a.csv")
-  with_plan(one_bed, trio(), () => {
-    write_late_application()
-    check_concurrent("update plan more.json late.csv", other, reads: ["show plan"])
-  })
-}
-
-test "whatever fails, an update is saved whole or not at all" with scenarios {
-  with_plan(one_bed, trio(), () => {
-    write_late_application()
-    check_all_or_nothing("update plan more.json late.csv", reads: ["show plan"])
-  })
-}
-
-test "decline takes names as they're read, and the plan keeps them as given" with scenarios {
-  given: List<Text> = ["Dana Levi\u{200e}", "Ann\u{a0}Lee", "Bo  Wu"]
-  with_plan(one_bed, given.map(name => overnight(name)), () => {
-    expect run_command(`decline plan "Dana Levi" "ann lee" "Bo Wu"`).stderr == ""
-    plan = saved_plan()
-    expect plan.entries.all(entry => entry.status is :declined)
-    expect plan.entries.map(entry => entry.applicant.name) == given
-  })
-}
-
-test "a name that only differs in width is refused as a repeat" with scenarios {
-  (first, second) =
-    each(("佐藤 愛子", "佐藤\u{3000}愛子"), ("Ken Ito", "Ｋｅｎ Ｉｔｏ"), ("ゴトウ", "ｺﾞﾄｳ"))
-  with_files(one_bed, [overnight(first), overnight(second)], () => {
-    expect run_command("allocate w.json a.csv --save plan")
-      == failure(1, "applicant 2, \"{second}\", has the same name as an earlier applicant")
-    expect read_file("plan") is none
-  })
-}
-
-test "a saved plan with a repeated or blank name says whom to rename" with scenarios {
-  with_plan(one_bed, trio(), () => {
-    (name, problem) =
-      each(("Ａｉｋｏ", "has the same name as an earlier applicant"), ("\u{200b}", "has no name"))
-    write_file("plan", (read_file("plan") else "").replace("Bo", name))
-    expect run_command(each("show plan", "decline plan Chen"))
-      == failure(1, "in the plan: applicant 2, \"{name}\", {problem}, so rename that applicant")
   })
 }
 
@@ -303,6 +280,20 @@ test "an update that lifts the hold shares out the leftovers" with scenarios {
   with_plan(`{"budget": 172000, "hold_top_ups": true}`, [modest("A"), modest("B")], () => {
     _ = update_with(`{"budget": 172000, "hold_top_ups": false}`)
     expect saved_cash() == [86_000, 86_000]
+  })
+}
+
+test "a bad cash unit is refused by name, and nothing is saved" with scenarios {
+  with_plan(one_bed, trio(), () => {
+    before = read_file("plan")
+    unit = each("0", "-1000", "1000.5", `"a thousand"`, `"1000"`, "null", "true", "1e30")
+    write_file("w.json", `{"budget": 100, "beds": {"2027-03-01": 1}, "cash_unit": ` + unit + "}")
+    for command in ["allocate w.json a.csv --save other", "update plan w.json a.csv"] {
+      refused = run_command(command)
+      expect refused.exit_code == 1 and refused.stderr.contains("cash_unit")
+    }
+
+    expect read_file("plan") == before and read_file("other") is none
   })
 }
 
@@ -348,12 +339,36 @@ test "of what its file leaves out, an update keeps just the hold and the unit" w
   })
 }
 
-test "two updates at once take turns, even if only one gives the hold" with scenarios {
-  with_plan(`{"budget": 50000}`, [modest("A")], () => {
-    write_file("hold.json", `{"budget": 50000, "hold_top_ups": true}`)
-    check_concurrent("update plan hold.json a.csv", "update plan w.json a.csv", reads: [
-      "show plan",
-    ])
+// Names
+
+test "decline takes names as they're read, and the plan keeps them as given" with scenarios {
+  given: List<Text> = ["Dana Levi\u{200e}", "Ann\u{a0}Lee", "Bo  Wu"]
+  with_plan(one_bed, given.map(name => overnight(name)), () => {
+    expect run_command(`decline plan "Dana Levi" "ann lee" "Bo Wu"`).stderr == ""
+    plan = saved_plan()
+    expect plan.entries.all(entry => entry.status is :declined)
+    expect plan.entries.map(entry => entry.applicant.name) == given
+  })
+}
+
+test "someone who declined stays declined when their Turkish name is in capitals" with scenarios {
+  with_plan(`{"budget": 100000}`, [modest("Ayşe Yılmaz")], () => {
+    expect saved_cash() == [86_000]
+    expect run_command(`decline plan "AYŞE YILMAZ"`).exit_code == 0
+
+    write_applicants("a.csv", [modest("Ayşe YILMAZ")])
+    expect update_with(`{"budget": 100000}`).contains("Declined: Ayşe Yılmaz\n")
+    expect saved_plan().entries is [only] and only.status is :declined
+  })
+}
+
+test "a name that only differs in width is refused as a repeat" with scenarios {
+  (first, second) =
+    each(("佐藤 愛子", "佐藤\u{3000}愛子"), ("Ken Ito", "Ｋｅｎ Ｉｔｏ"), ("ゴトウ", "ｺﾞﾄｳ"))
+  with_files(one_bed, [overnight(first), overnight(second)], () => {
+    expect run_command("allocate w.json a.csv --save plan")
+      == failure(1, "applicant 2, \"{second}\", has the same name as an earlier applicant")
+    expect read_file("plan") is none
   })
 }
 
@@ -370,14 +385,13 @@ test "a name that only differs in the dot of an i is refused as a repeat" with s
   })
 }
 
-test "someone who declined stays declined when their Turkish name is in capitals" with scenarios {
-  with_plan(`{"budget": 100000}`, [modest("Ayşe Yılmaz")], () => {
-    expect saved_cash() == [86_000]
-    expect run_command(`decline plan "AYŞE YILMAZ"`).exit_code == 0
-
-    write_applicants("a.csv", [modest("Ayşe YILMAZ")])
-    expect update_with(`{"budget": 100000}`).contains("Declined: Ayşe Yılmaz\n")
-    expect saved_plan().entries is [only] and only.status is :declined
+test "a saved plan with a repeated or blank name says whom to rename" with scenarios {
+  with_plan(one_bed, trio(), () => {
+    (name, problem) =
+      each(("Ａｉｋｏ", "has the same name as an earlier applicant"), ("\u{200b}", "has no name"))
+    write_file("plan", (read_file("plan") else "").replace("Bo", name))
+    expect run_command(each("show plan", "decline plan Chen"))
+      == failure(1, "in the plan: applicant 2, \"{name}\", {problem}, so rename that applicant")
   })
 }
 
@@ -390,43 +404,44 @@ test "a plan that was saved with both spellings of a Turkish name is refused" wi
   })
 }
 
-test "two extra columns may have the same heading" with scenarios {
-  with_files(`{"budget": 100000}`, [], () => {
-    write_file("a.csv", "{header},note,note\n{csv_row(modest("A"))},x,y")
-    expect run_command("allocate w.json a.csv --save plan").stderr == ""
-    expect saved_cash() == [86_000]
+// Failures, and commands that run at once
 
-    before = read_file("plan")
-    expect run_command("update plan w.json a.csv").exit_code == 0 and read_file("plan") == before
+test "whatever fails, allocate saves a whole plan or none" with scenarios {
+  with_files(one_bed, trio(), () => {
+    check_all_or_nothing("allocate w.json a.csv --save plan", reads: ["show plan"])
   })
 }
 
-test "a second column of minimums is refused by name, and nothing is saved" with scenarios {
-  with_plan(`{"budget": 100000}`, [modest("A")], () => {
-    before = read_file("plan")
-    write_file("a.csv", "{header},minimum\n{csv_row(modest("A"))},60000")
-    expect run_command(each("allocate w.json a.csv --save other", "update plan w.json a.csv"))
-      == failure(1, "in the applicants: minimum: two columns have this name, on line 1")
-    expect read_file("plan") == before and read_file("other") is none
+test "whatever fails, a decline is saved whole or not at all" with scenarios {
+  with_plan(one_bed, trio(), () => check_all_or_nothing("decline plan Aiko", reads: ["show plan"]))
+}
+
+test "whatever fails, an update is saved whole or not at all" with scenarios {
+  with_plan(one_bed, trio(), () => {
+    write_late_application()
+    check_all_or_nothing("update plan more.json late.csv", reads: ["show plan"])
   })
 }
 
-test "a saved bed of no nights is refused, and the file is left as it is" with scenarios {
+test "two declines at once act as if one came after the other" with scenarios {
+  with_plan(one_bed, trio(), () => {
+    check_concurrent("decline plan Aiko", "decline plan Bo", reads: ["show plan"])
+  })
+}
+
+test "an update and another change at once act as if one came after the other" with scenarios {
+  other = each("decline plan Aiko", "update plan more.json a.csv")
+  with_plan(one_bed, trio(), () => {
+    write_late_application()
+    check_concurrent("update plan more.json late.csv", other, reads: ["show plan"])
+  })
+}
+
+test "two updates at once take turns, even if only one gives the hold" with scenarios {
   with_plan(`{"budget": 50000}`, [modest("A")], () => {
-    date = each("2027-03-11", "2027-03-08")
-    bed = json.object().put("arrives", date).put("departs", date).finish()
-    edited = (read_file("plan") else "").replace(`"cash": 50000`, `"cash": 50000, "bed": ` + bed)
-    write_file("plan", edited)
-    reason = "doesn't suit their minimum, their costs or their dates"
-    expect run_command(each("show plan", "decline plan A", "update plan w.json a.csv"))
-      == failure(1, "in the plan: the offer to \"A\" {reason}")
-    expect read_file("plan") == edited
-  })
-}
-
-test "someone who leaves on the day they arrive gets cash and no bed" with scenarios {
-  workshop = `{"budget": 50000, "beds": {"2027-03-07": 1}}`
-  with_plan(workshop, [Applicant { ..modest("A"), stay: stay(7, 7) }], () => {
-    expect saved_plan().entries[0].status == offered(50_000)
+    write_file("hold.json", `{"budget": 50000, "hold_top_ups": true}`)
+    check_concurrent("update plan hold.json a.csv", "update plan w.json a.csv", reads: [
+      "show plan",
+    ])
   })
 }
