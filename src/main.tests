@@ -2,9 +2,13 @@
 // by subject.
 import json
 import server/scenarios {
-  CommandResult, check_all_or_nothing, check_concurrent, read_file, run_command, write_file,
+  CommandResult, check_all_or_nothing, check_concurrent, read_file, run_command, start_command,
+  write_file,
 }
-import ./samples { header, modest, offered, person, stay, workshop_with }
+import ./plan { Status }
+import ./samples {
+  from_the_7th, header, modest, offered, person, statuses, stay, visitor, workshop_with,
+}
 import ./workshop { Priority, Workshop, Yen }
 
 const one_bed = `{"budget": 100, "beds": {"2027-03-01": 1}}`
@@ -17,6 +21,8 @@ fn trio() -> List<Applicant> {
 fn overnight(name: Str, priority: Priority = 1, hotel: Yen = 10) -> Applicant {
   person(name, 50, hotel: hotel, priority: priority, departs: 2)
 }
+
+fn as_student(applicant: Applicant) -> Applicant { Applicant { ..applicant, is_student: true } }
 
 fn csv_row(applicant: Applicant) -> Text {
   student: Text = if applicant.is_student { "yes" } else { "no" }
@@ -96,6 +102,19 @@ test "someone who leaves on the day they arrive gets cash and no bed" with scena
   })
 }
 
+test "a plan may be saved before anyone has applied" with scenarios {
+  with_files(`{"budget": 100000}`, [], () => {
+    allocated = run_command("allocate w.json a.csv --save plan")
+    expect allocated.exit_code == 0
+    expect allocated.stdout.starts_with("Offers: none\n\nWaiting list: none\n")
+    expect allocated.stdout.contains("with ¥100,000 left")
+
+    write_applicants("a.csv", [modest("A")])
+    _ = update_with(`{"budget": 100000}`)
+    expect saved_cash() == [86_000]
+  })
+}
+
 test "each command keeps to its steps, and says whether the search finished" with scenarios {
   with_plan(one_bed, trio(), () => {
     write_late_application()
@@ -128,6 +147,15 @@ test "a file that isn't UTF-8 is refused for its contents" with scenarios {
     expect run_command(each("allocate w.json sjis", "allocate sjis a.csv"))
       == failure(1, `"sjis": it isn't UTF-8 text`)
     expect run_command(each("show sjis", "decline sjis Aiko")).exit_code == 1
+  })
+}
+
+test "a spreadsheet's byte order mark and line ends change nothing" with scenarios {
+  with_plan(`{"budget": 100000}`, [modest("A")], () => {
+    write_file("sheet.csv", "\u{feff}{header}\r\n{csv_row(modest("A"))}\r\n")
+    allocated = run_command("allocate w.json sheet.csv --save other")
+    expect allocated.exit_code == 0 and allocated.stdout.contains("with ¥14,000 left")
+    expect saved_cash() == [86_000] and read_file("other") == read_file("plan")
   })
 }
 
@@ -180,6 +208,31 @@ test "decline saves the new offers, and lists them first" with scenarios {
   })
 }
 
+test "a student who needs nothing fills no place, and frees none by declining" with scenarios {
+  funded = as_student(Applicant { ..visitor("S"), own_funding: 86_000 })
+  applicants = [funded, modest("A"), as_student(modest("T", priority: 10))]
+  with_files(`{"budget": 50000, "student_places": 1}`, applicants, () => {
+    allocated = run_command("allocate w.json a.csv --save plan").stdout
+    expect statuses(saved_plan()) == [Status.self_funded, Status.waiting, offered(50_000)]
+    expect allocated.contains("\nCan come without support: S\n")
+    expect allocated.contains("\nStudents: 1 offer, with 1 place reserved\n")
+
+    shown = run_command("show plan").stdout
+    expect run_command("decline plan S").stdout.starts_with(
+      "New or larger offers: none\n\n" + shown.replace("Can come without support: S", "Declined: S")
+    )
+    expect statuses(saved_plan()) == [Status.declined, Status.waiting, offered(50_000)]
+  })
+}
+
+test "decline needs a name, and has no preview" with scenarios {
+  with_plan(`{"budget": 100000}`, [modest("A")], () => {
+    before = read_file("plan")
+    expect run_command(each("decline plan", "decline plan A --preview")).exit_code == 2
+    expect read_file("plan") == before and saved_cash() == [86_000]
+  })
+}
+
 test "a decline that fails changes nothing" with scenarios {
   with_plan(one_bed, trio(), () => {
     before = read_file("plan")
@@ -210,6 +263,32 @@ test "update saves the new offers and lists them first, as its preview said it w
     after = read_file("plan")
     again = run_command("update plan more.json late.csv")
     expect again.stdout.starts_with("New or larger offers: none\n") and read_file("plan") == after
+  })
+}
+
+test "a guest whose hotel becomes free keeps their cash and their bed" with scenarios {
+  workshop = json.encode(from_the_7th(50_000, [1, 1, 1, 1]))
+  with_plan(workshop, [visitor("A")], () => {
+    held = offered(50_000, stay(7, 11))
+    expect statuses(saved_plan()) == [held]
+
+    write_applicants("a.csv", [visitor("A", hotel: 0)])
+    expect update_with(workshop).starts_with("New or larger offers: none\n")
+    expect statuses(saved_plan()) == [held]
+  })
+}
+
+test "a new student place goes to a student, unless a holder has become one" with scenarios {
+  others = [modest("B", priority: 40), as_student(modest("T", priority: 10))]
+  least = offered(50_000)
+  (a, b, t) =
+    each((modest("A"), Status.waiting, least), (as_student(modest("A")), least, Status.waiting))
+  with_plan(`{"budget": 50000}`, [modest("A")] + others, () => {
+    expect statuses(saved_plan()) == [least, Status.waiting, Status.waiting]
+
+    write_applicants("a.csv", [a] + others)
+    _ = update_with(`{"budget": 100000, "student_places": 1}`)
+    expect statuses(saved_plan()) == [least, b, t]
   })
 }
 
@@ -405,6 +484,21 @@ test "a plan that was saved with both spellings of a Turkish name is refused" wi
 }
 
 // Failures, and commands that run at once
+
+test "if nobody reads the report, allocate and update still save, and say so" with scenarios {
+  with_files(`{"budget": 50000}`, [modest("A")], () => {
+    write_file("more.json", `{"budget": 100000}`)
+    for (command, cash) in [
+      ("allocate w.json a.csv --save plan", 50_000),
+      ("update plan more.json a.csv", 86_000),
+    ] {
+      process = start_command(command, has_piped_output: true)
+      process.close_output()
+      expect process.wait_for_exit(10s) == 3 and process.stderr().contains("the report was lost")
+      expect saved_cash() == [cash]
+    }
+  })
+}
 
 test "whatever fails, allocate saves a whole plan or none" with scenarios {
   with_files(one_bed, trio(), () => {
