@@ -1,8 +1,19 @@
 // Puts a plan's waiting list to the search as numbers, and turns its choices into offers.
-part of support
+import time { Date }
+import ./offer { Offer }
+import ./plan { Plan, guest_count, honors, only_adds_to, promised_bed }
+import ./search { Effort }
+import ./selection {
+  Candidate, Choice, Lodging, Resources, Run, beds_after, beds_used, cash_after, cash_beside,
+  cash_used, is_free_after, may_use,
+}
+import ./terms {
+  capacity, cash_needed, covers, is_bed_for, is_during_stay, is_useful_bed, needed, nights_in,
+}
+import ./workshop { Applicant, Count, Stay, Workshop, is_calendar, is_in_order }
 
 // Chooses among those who are waiting, and offers each the least that lets them come.
-fn invite(edit plan: Plan, max_steps: Count) -> Effort {
+pub fn invite(edit plan: Plan, max_steps: Count) -> Effort {
   claim only_adds_to(plan, old plan) and only_invites(plan, old plan)
   claim nobody_waits_needlessly(plan) and no_bed_is_passed_over(plan, old plan)
 
@@ -13,7 +24,7 @@ fn invite(edit plan: Plan, max_steps: Count) -> Effort {
   resources = Resources {
     cash: plan.cash_left,
     beds: nights.map(night => plan.free_beds_on(night)),
-    student_places: max(plan.workshop.student_places - student_offer_count(plan), 0),
+    student_places: max(plan.workshop.student_places - plan.student_offer_count(), 0),
   }
 
   // This is what ties the search's claims to the plan's.
@@ -74,6 +85,53 @@ fn invite(edit plan: Plan, max_steps: Count) -> Effort {
   }
 
   effort
+}
+
+// Apart from declines, all that has changed is that some who were waiting have their least offer.
+pub spec fn only_invites(later: Plan, earlier: Plan) -> Bool {
+  honors(later, earlier) and every at, was in earlier.entries {
+    later.entries[at].status == was.status
+      or later.entries[at].status is :declined
+      or (was.status is :waiting
+        and later.entries[at].status is :offered(offer)
+        and is_least_offer(offer, was.applicant, earlier.workshop))
+  }
+}
+
+spec fn is_least_offer(offer: Offer, applicant: Applicant, workshop: Workshop) -> Bool {
+  offer.cash == cash_needed(applicant, offer.bed)
+    and if offer.bed is some(bed) { is_useful_bed(bed, applicant, workshop) } else { true }
+}
+
+pub spec fn nobody_waits_needlessly(plan: Plan) -> Bool {
+  every entry in plan.entries {
+    if entry.status is :waiting { not leftovers_could_bring(plan, entry.applicant) }
+  }
+}
+
+// Everyone who was invited without a bed found no night free, so no cash went where a bed would do.
+pub spec fn no_bed_is_passed_over(later: Plan, earlier: Plan) -> Bool {
+  later.entries.size == earlier.entries.size and every at, was in earlier.entries {
+    if was.status is :waiting
+        and later.entries[at].status is :offered(offer)
+        and offer.bed is none {
+      not has_bed_free(later, was.applicant)
+    }
+  }
+}
+
+spec fn has_bed_free(plan: Plan, applicant: Applicant) -> Bool {
+  any bed: Stay {
+    is_useful_bed(bed, applicant, plan.workshop) and plan.has_room(bed)
+  }
+}
+
+spec fn leftovers_could_bring(plan: Plan, applicant: Applicant) -> Bool {
+  needed(applicant) <= plan.cash_left or any bed: Stay {
+    is_during_stay(bed, applicant)
+      and plan.has_room(bed)
+      and cash_needed(applicant, bed) <= plan.cash_left
+  }
 }
 
 fn waiting_positions(plan: Plan) -> List<Size> {

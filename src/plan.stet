@@ -238,6 +238,10 @@ pub fn Plan.positions(self) -> List<Size> { List.filled_by(@entries.size, at => 
 
 internal fn Plan.cash_by_row(self) -> List<Yen> { @entries.map(entry => entry.cash()) }
 
+pub fn Plan.student_offer_count(self) -> Count {
+  @entries.count(entry => entry.applicant.is_student and entry.status is :offered(_))
+}
+
 pub fn Plan.guests_on(self, night: Date) -> Count {
   @entries.count(entry => entry.has_bed_on(night))
 }

@@ -85,7 +85,7 @@ fn totals(plan: Plan) -> Text {
   hold = if plan.workshop.hold_top_ups { "Top-ups are on hold.\n" } else { "" }
   "Cash: {yen(budget - plan.cash_left)} offered of {yen(budget)}, with {yen(plan.cash_left)} left\n"
     + hold
-    + "Students: {support.student_offer_count(plan).with_noun("offer")}, with {places} reserved\n"
+    + "Students: {plan.student_offer_count().with_noun("offer")}, with {places} reserved\n"
 }
 
 const who_columns: List<(Text, Align)> = [

@@ -1,30 +1,19 @@
 // The library's entry point. It shares a workshop's travel money and beds among its applicants.
 pub module
 
-part invitation
-
-import time { Date }
+import ./invitation { invite, no_bed_is_passed_over, nobody_waits_needlessly, only_invites }
 import ./mistakes { Mistake, has_no_mistakes }
 import ./obstacles { BrokenPromises }
-import ./offer { Offer }
 import ./plan {
-  Entry, Plan, guest_count, honors, only_adds_to, only_cash_differs, only_tops_up, promised_bed,
-  promised_cash,
+  Entry, Plan, honors, only_adds_to, only_cash_differs, only_tops_up, promised_bed, promised_cash,
 }
 import ./revision { can_carry_over, gives_every_obstacle, is_carried_over }
 import ./rounding { has_at_least, is_rounding_of }
 import ./search
-import ./selection {
-  Candidate, Choice, Lodging, Resources, Run, beds_after, beds_used, cash_after, cash_beside,
-  cash_used, is_free_after, may_use,
-}
 import ./spelling
-import ./terms {
-  capacity, cash_needed, covers, is_bed_for, is_during_stay, is_same_name, is_useful_bed, needed,
-  keeps_nights, nights_in,
-}
+import ./terms { cash_needed, is_same_name, keeps_nights, needed }
 import ./top_up
-import ./workshop { Applicant, Count, Stay, Workshop, Yen, is_calendar, is_in_order }
+import ./workshop { Applicant, Count, Workshop, Yen }
 
 pub type Effort = search.Effort
 
@@ -182,53 +171,6 @@ pub spec fn is_topped_up_and_rounded(later: Plan, invited: Plan) -> Bool {
     }
 }
 
-// Apart from declines, all that has changed is that some who were waiting have their least offer.
-pub spec fn only_invites(later: Plan, earlier: Plan) -> Bool {
-  honors(later, earlier) and every at, was in earlier.entries {
-    later.entries[at].status == was.status
-      or later.entries[at].status is :declined
-      or (was.status is :waiting
-        and later.entries[at].status is :offered(offer)
-        and is_least_offer(offer, was.applicant, earlier.workshop))
-  }
-}
-
-pub spec fn is_least_offer(offer: Offer, applicant: Applicant, workshop: Workshop) -> Bool {
-  offer.cash == cash_needed(applicant, offer.bed)
-    and if offer.bed is some(bed) { is_useful_bed(bed, applicant, workshop) } else { true }
-}
-
-pub spec fn nobody_waits_needlessly(plan: Plan) -> Bool {
-  every entry in plan.entries {
-    if entry.status is :waiting { not leftovers_could_bring(plan, entry.applicant) }
-  }
-}
-
-// Everyone who was invited without a bed found no night free, so no cash went where a bed would do.
-pub spec fn no_bed_is_passed_over(later: Plan, earlier: Plan) -> Bool {
-  later.entries.size == earlier.entries.size and every at, was in earlier.entries {
-    if was.status is :waiting
-        and later.entries[at].status is :offered(offer)
-        and offer.bed is none {
-      not has_bed_free(later, was.applicant)
-    }
-  }
-}
-
-pub spec fn has_bed_free(plan: Plan, applicant: Applicant) -> Bool {
-  any bed: Stay {
-    is_useful_bed(bed, applicant, plan.workshop) and plan.has_room(bed)
-  }
-}
-
-pub spec fn leftovers_could_bring(plan: Plan, applicant: Applicant) -> Bool {
-  needed(applicant) <= plan.cash_left or any bed: Stay {
-    is_during_stay(bed, applicant)
-      and plan.has_room(bed)
-      and cash_needed(applicant, bed) <= plan.cash_left
-  }
-}
-
 // Those who still hope for an offer, with the highest priority first and ties in their first order.
 pub fn waiting_list(plan: Plan) -> List<Applicant> {
   spec waiting =
@@ -261,10 +203,6 @@ pub proof fn no_cash_is_withheld(later: Plan, earlier: Plan) {
   prove every invited: Plan {
     if only_tops_up(later, invited) { later.cash_left <= invited.cash_left }
   }
-}
-
-pub fn student_offer_count(plan: Plan) -> Count {
-  plan.entries.count(entry => entry.applicant.is_student and entry.status is :offered(_))
 }
 
 fn position_of(plan: Plan, name: Str) -> Size {

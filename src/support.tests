@@ -1,3 +1,4 @@
+import time { Date }
 import ./plan { Status }
 import ./report
 import ./samples {
@@ -36,7 +37,7 @@ test "reserved places are filled when that takes the right beds for the right st
   near = List.filled_by(10, n => person("near {n}", 50_000, hotel: 15_000, is_student: true))
   others = List.filled_by(10, n => person("other {n}", 20_000, hotel: 20_000, priority: 9))
   workshop = workshop_with(1_400_000, [10, 10], student_places: 15)
-  expect student_offer_count(allocate(workshop, far + near + others).plan) == 15
+  expect allocate(workshop, far + near + others).plan.student_offer_count() == 15
 }
 
 test "beds that save next to nothing don't cost a reserved place that cash alone could fill" {
