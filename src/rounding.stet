@@ -1,13 +1,50 @@
 // Turns the offers' cash into multiples of the workshop's unit, as far as the other rules allow.
+import ./invitation { invite, nobody_waits_needlessly }
 import ./offer { Offer }
 import ./plan { Entry, Plan, only_cash_differs, promised_bed, promised_cash }
 import ./terms { cash_needed }
 import ./top_up { still_to_pay }
 import ./workshop { CashUnit, Yen }
 
+// Spare nights may cover part of a raise or a new offer, so rounding can take back cash that the
+// invitations and the beds were worked out with. It mustn't, if a repeat would then change those.
+pub fn in_round_amounts(exact: Plan, promised: [Yen], before_top_ups: [Yen]) -> Plan {
+  proved require has_at_least(exact, promised) and has_at_least(exact, before_top_ups)
+  proved require before_top_ups.size == exact.entries.size and every at, entry in exact.entries {
+    entry.status is :declined or before_top_ups[at] >= (promised.get(at) else 0)
+  }
+
+  claim is_rounding_of(result, exact) and has_at_least(result, promised)
+  claim has_at_least(result, before_top_ups) or nobody_waits_needlessly(result)
+  claim every at, entry in result.entries {
+    promised_cash(entry) % exact.workshop.cash_unit == 0
+      or promised_cash(entry)
+        <= max(before_top_ups[at], cash_needed(entry.applicant, promised_bed(entry)))
+  }
+
+  plan = round_cash(exact, promised)
+  takes_nothing_back = plan.positions().all(at => plan.entries[at].cash() >= before_top_ups[at])
+  if takes_nothing_back or is_settled(plan) { return plan }
+  round_cash(exact, before_top_ups)
+}
+
+// Whether sharing out what's left would invite nobody and grow no bed.
+fn is_settled(plan: Plan) -> Bool {
+  claim if result { nobody_waits_needlessly(plan) }
+
+  var repeated = copy plan
+  _ = invite(edit repeated, max_steps: 0)
+  spec invited = repeated
+  top_up.add_beds(edit repeated)
+
+  // Neither call takes anything back, so if nothing changed in the end, nothing did in between.
+  prove if repeated.entries == plan.entries { invited.entries == plan.entries }
+  repeated.entries == plan.entries
+}
+
 // Rounds each offer down, though not below its floor, and then hands out the cash that's left.
 // A row past the end of `floors` has none.
-pub fn round_cash(exact: Plan, floors: [Yen]) -> Plan {
+fn round_cash(exact: Plan, floors: [Yen]) -> Plan {
   proved require has_at_least(exact, floors)
   claim is_rounding_of(result, exact) and has_at_least(result, floors)
   claim every at, entry in result.entries {

@@ -251,7 +251,7 @@ fn share_what_is_left(edit plan: Plan, promised: [Yen], max_steps: Count) -> Eff
     top_up.add_cash(edit plan)
     if plan.workshop.cash_unit > 1 {
       spec exact = plan
-      plan = in_round_amounts(plan, promised, before_top_ups)
+      plan = rounding.in_round_amounts(plan, promised, before_top_ups)
       prove is_topped_up(exact, invited)
       proof larger_offers_leave_less(plan, invited)
       prove every at, entry in plan.entries {
@@ -271,42 +271,6 @@ spec fn keeps_all_but_cash(later: Plan, earlier: Plan) -> Bool {
   any exact: Plan {
     only_adds_to(exact, earlier) and only_cash_differs(later, exact)
   }
-}
-
-// Spare nights may cover part of a raise or a new offer, so rounding can take back cash that the
-// invitations and the beds were worked out with. It mustn't, if a repeat would then change those.
-fn in_round_amounts(exact: Plan, promised: [Yen], before_top_ups: [Yen]) -> Plan {
-  proved require has_at_least(exact, promised) and has_at_least(exact, before_top_ups)
-  proved require before_top_ups.size == exact.entries.size and every at, entry in exact.entries {
-    entry.status is :declined or before_top_ups[at] >= (promised.get(at) else 0)
-  }
-
-  claim is_rounding_of(result, exact) and has_at_least(result, promised)
-  claim has_at_least(result, before_top_ups) or nobody_waits_needlessly(result)
-  claim every at, entry in result.entries {
-    promised_cash(entry) % exact.workshop.cash_unit == 0
-      or promised_cash(entry)
-        <= max(before_top_ups[at], cash_needed(entry.applicant, promised_bed(entry)))
-  }
-
-  plan = rounding.round_cash(exact, promised)
-  takes_nothing_back = plan.positions().all(at => plan.entries[at].cash() >= before_top_ups[at])
-  if takes_nothing_back or is_settled(plan) { return plan }
-  rounding.round_cash(exact, before_top_ups)
-}
-
-// Whether sharing out what's left would invite nobody and grow no bed.
-fn is_settled(plan: Plan) -> Bool {
-  claim if result { nobody_waits_needlessly(plan) }
-
-  var repeated = copy plan
-  _ = invite(edit repeated, max_steps: 0)
-  spec invited = repeated
-  top_up.add_beds(edit repeated)
-
-  // Neither call takes anything back, so if nothing changed in the end, nothing did in between.
-  prove if repeated.entries == plan.entries { invited.entries == plan.entries }
-  repeated.entries == plan.entries
 }
 
 proof fn larger_offers_leave_less(later: Plan, earlier: Plan) {
