@@ -2,13 +2,14 @@
 import cli
 import io
 import system
+import ./guarantees { is_up_to_date, keeps_promises, only_these_declined }
 import ./input { WorkshopFile, follows_file }
 import ./mistakes { Mistake }
 import ./obstacles { BrokenPromises }
 import ./plan { Plan }
 import ./plan_file { is_file_of }
 import ./report
-import ./support { is_up_to_date, keeps_promises, only_these_declined }
+import ./support
 import ./workshop { Applicant, Count }
 
 // Shares a workshop's travel money and guesthouse beds among its applicants.
