@@ -236,8 +236,6 @@ pub spec fn Plan.is_for(self, workshop: Workshop, applicants: [Applicant]) -> Bo
 
 pub fn Plan.positions(self) -> List<Size> { List.filled_by(@entries.size, at => at) }
 
-internal fn Plan.cash_by_row(self) -> List<Yen> { @entries.map(entry => entry.cash()) }
-
 pub fn Plan.student_offer_count(self) -> Count {
   @entries.count(entry => entry.applicant.is_student and entry.status is :offered(_))
 }

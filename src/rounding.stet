@@ -1,4 +1,5 @@
 // Turns the offers' cash into multiples of the workshop's unit, as far as the other rules allow.
+import ./floors { Floors, floor_at, has_at_least }
 import ./invitation { invite, nobody_waits_needlessly }
 import ./offer { Offer }
 import ./plan { Entry, Plan, only_cash_differs, promised_bed, promised_cash }
@@ -6,26 +7,29 @@ import ./terms { cash_needed }
 import ./top_up { still_to_pay }
 import ./workshop { CashUnit, Yen }
 
+// Rounds the offers, and takes none below its floor.
+//
 // Spare nights may cover part of a raise or a new offer, so rounding can take back cash that the
-// invitations and the beds were worked out with. It mustn't, if a repeat would then change those.
-pub fn in_round_amounts(exact: Plan, promised: [Yen], before_top_ups: [Yen]) -> Plan {
-  proved require has_at_least(exact, promised) and has_at_least(exact, before_top_ups)
-  proved require before_top_ups.size == exact.entries.size and every at, entry in exact.entries {
-    entry.status is :declined or before_top_ups[at] >= (promised.get(at) else 0)
+// invitations and the beds were worked out with. If a repeat would then change those, it starts
+// again with the safe floors, which are that cash.
+pub fn in_round_amounts(exact: Plan, floors: Floors, safe_floors: Floors) -> Plan {
+  proved require has_at_least(exact, floors) and has_at_least(exact, safe_floors)
+  proved require every at, entry in exact.entries {
+    entry.status is :declined or floor_at(safe_floors, at) >= floor_at(floors, at)
   }
 
-  claim is_rounding_of(result, exact) and has_at_least(result, promised)
-  claim has_at_least(result, before_top_ups) or nobody_waits_needlessly(result)
+  claim is_rounding_of(result, exact) and has_at_least(result, floors)
+  claim has_at_least(result, safe_floors) or nobody_waits_needlessly(result)
   claim every at, entry in result.entries {
     promised_cash(entry) % exact.workshop.cash_unit == 0
       or promised_cash(entry)
-        <= max(before_top_ups[at], cash_needed(entry.applicant, promised_bed(entry)))
+        <= max(floor_at(safe_floors, at), cash_needed(entry.applicant, promised_bed(entry)))
   }
 
-  plan = round_cash(exact, promised)
-  takes_nothing_back = plan.positions().all(at => plan.entries[at].cash() >= before_top_ups[at])
+  plan = round_cash(exact, floors)
+  takes_nothing_back = plan.positions().all(at => plan.entries[at].cash() >= safe_floors.at(at))
   if takes_nothing_back or is_settled(plan) { return plan }
-  round_cash(exact, before_top_ups)
+  round_cash(exact, safe_floors)
 }
 
 // Whether sharing out what's left would invite nobody and grow no bed.
@@ -43,17 +47,15 @@ fn is_settled(plan: Plan) -> Bool {
 }
 
 // Rounds each offer down, though not below its floor, and then hands out the cash that's left.
-// A row past the end of `floors` has none.
-fn round_cash(exact: Plan, floors: [Yen]) -> Plan {
+fn round_cash(exact: Plan, floors: Floors) -> Plan {
   proved require has_at_least(exact, floors)
   claim is_rounding_of(result, exact) and has_at_least(result, floors)
   claim every at, entry in result.entries {
-    is_round_or_least(entry, floors.get(at) else 0, exact.workshop.cash_unit)
+    is_round_or_least(entry, floor_at(floors, at), exact.workshop.cash_unit)
   }
 
   unit = exact.workshop.cash_unit
-  amounts =
-    exact.positions().map(at => rounded_down(exact.entries[at], floors.get(at) else 0, unit))
+  amounts = exact.positions().map(at => rounded_down(exact.entries[at], floors.at(at), unit))
   var plan = exact.with_less_cash(amounts)
   raise_in_rounds(edit plan)
   plan
@@ -64,12 +66,6 @@ pub spec fn is_rounding_of(plan: Plan, exact: Plan) -> Bool {
   only_cash_differs(plan, exact) and no_offer_can_rise(plan) and every at, was in exact.entries {
     promised_cash(plan.entries[at])
       >= promised_cash(was) - promised_cash(was) % exact.workshop.cash_unit
-  }
-}
-
-pub spec fn has_at_least(plan: Plan, floors: [Yen]) -> Bool {
-  every at, entry in plan.entries {
-    entry.status is :declined or promised_cash(entry) >= (floors.get(at) else 0)
   }
 }
 

@@ -1,31 +1,32 @@
 // Shares out a plan's free cash and beds. It invites people, tops up the offers, and rounds them.
+import ./floors { Floors, floor_at, has_at_least }
 import ./invitation { invite, no_bed_is_passed_over, nobody_waits_needlessly, only_invites }
 import ./plan { Plan, only_adds_to, only_cash_differs, only_tops_up, promised_bed, promised_cash }
-import ./rounding { has_at_least, is_rounding_of }
+import ./rounding { is_rounding_of }
 import ./search { Effort }
 import ./terms { cash_needed, needed }
 import ./top_up
-import ./workshop { Count, Yen }
+import ./workshop { Count }
 
-// `promised` is the cash that each row held before this command, and leaves out any new rows.
-pub fn share_what_is_left(edit plan: Plan, promised: [Yen], max_steps: Count) -> Effort {
-  proved require has_at_least(plan, promised)
-  claim keeps_all_but_cash(plan, old plan) and has_at_least(plan, promised)
+// The floors are the cash that people held before this command.
+pub fn share_what_is_left(edit plan: Plan, floors: Floors, max_steps: Count) -> Effort {
+  proved require has_at_least(plan, floors)
+  claim keeps_all_but_cash(plan, old plan) and has_at_least(plan, floors)
   claim is_shared_out(plan, old plan)
 
   effort = invite(edit plan, max_steps)
   if not plan.workshop.hold_top_ups {
     spec invited = plan
-    before_top_ups = plan.cash_by_row()
+    safe_floors = Floors.held_in(plan)
     top_up.add_beds(edit plan)
     top_up.add_cash(edit plan)
     if plan.workshop.cash_unit > 1 {
       spec exact = plan
-      plan = rounding.in_round_amounts(plan, promised, before_top_ups)
+      plan = rounding.in_round_amounts(plan, floors, safe_floors)
       prove is_topped_up(exact, invited)
       proof larger_offers_leave_less(plan, invited)
       prove every at, entry in plan.entries {
-        cash_needed(entry.applicant, promised_bed(entry)) <= before_top_ups[at]
+        cash_needed(entry.applicant, promised_bed(entry)) <= floor_at(safe_floors, at)
           or promised_cash(entry) == 0
       }
 

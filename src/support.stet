@@ -1,6 +1,7 @@
 // The library's entry point. It shares a workshop's travel money and beds among its applicants.
 pub module
 
+import ./floors { Floors }
 import ./guarantees { is_up_to_date, keeps_promises, only_these_declined }
 import ./mistakes { Mistake, has_no_mistakes }
 import ./obstacles { BrokenPromises }
@@ -45,7 +46,7 @@ pub fn allocate(
 
   var plan = Plan(workshop, applicants)
   spec empty = plan
-  effort = share_what_is_left(edit plan, [], max_steps)
+  effort = share_what_is_left(edit plan, Floors.zero(), max_steps)
   proof no_cash_is_withheld(plan, empty)
 
   Outcome { plan, effort }
@@ -90,7 +91,7 @@ pub fn update(
   var plan = revision.carry_over(earlier, workshop, applicants)
   spec carried = plan
   prove is_up_to_date(carried, workshop, applicants)
-  effort = share_what_is_left(edit plan, earlier.cash_by_row(), max_steps)
+  effort = share_what_is_left(edit plan, Floors.held_in(earlier), max_steps)
   prove every at, was in carried.entries { plan.entries[at].applicant == was.applicant }
   Outcome { plan, effort }
 }
@@ -136,6 +137,6 @@ fn reallocate(earlier: Plan, leaving: [Size], max_steps: Count) -> Outcome {
     entry.status is :declined or entry.status == earlier.entries[at].status
   }
 
-  effort = share_what_is_left(edit plan, earlier.cash_by_row(), max_steps)
+  effort = share_what_is_left(edit plan, Floors.held_in(earlier), max_steps)
   Outcome { plan, effort }
 }
