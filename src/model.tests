@@ -252,6 +252,11 @@ fn expect_rules(before: Plan, after: Plan) {
   }
 }
 
+fn expect_rules_and_best(before: Plan, outcome: support.Outcome) {
+  expect_rules(before, outcome.plan)
+  expect_best(before, outcome)
+}
+
 // Allocates a workshop, and then has up to three people decline at once, three times over. As in
 // the command, the plan goes through its file each time. Calls `check` after each allocation.
 fn play_with(
@@ -282,12 +287,7 @@ fn play(seed: u32, size: Int, steps: Count, check: fn(Plan, support.Outcome)) {
 }
 
 test "a small workshop gets the best offers that exist" {
-  for seed in u32(0)..400 {
-    play(seed, 1 + seed % 9, 100_000, (before, outcome) => {
-      expect_rules(before, outcome.plan)
-      expect_best(before, outcome)
-    })
-  }
+  for seed in u32(0)..400 { play(seed, 1 + seed % 9, 100_000, expect_rules_and_best) }
 }
 
 test "with top-ups on hold, the best offers are made, and none of them grows" {
@@ -296,10 +296,7 @@ test "with top-ups on hold, the best offers are made, and none of them grows" {
     size = 1 + seed % 8
     workshop = Workshop { ..random_workshop(edit rng, size), hold_top_ups: true }
     applicants = random_applicants(edit rng, size)
-    play_with(edit rng, workshop, applicants, 100_000, (before, outcome) => {
-      expect_rules(before, outcome.plan)
-      expect_best(before, outcome)
-    })
+    play_with(edit rng, workshop, applicants, 100_000, expect_rules_and_best)
   }
 }
 
@@ -317,10 +314,7 @@ test "among applicants who are nearly alike, ties favor earlier rows" {
         is_student: rng.chance(0.3),
       ),
     )
-    play_with(edit rng, workshop, applicants, 100_000, (before, outcome) => {
-      expect_rules(before, outcome.plan)
-      expect_best(before, outcome)
-    })
+    play_with(edit rng, workshop, applicants, 100_000, expect_rules_and_best)
   }
 }
 
@@ -348,10 +342,7 @@ test "a crowded guesthouse is split in the best way" {
   for seed in u32(0)..400 {
     var rng = random.new(seed)
     (workshop, applicants) = crowded_workshop(edit rng, 2 + seed % 4)
-    play_with(edit rng, workshop, applicants, 100_000, (before, outcome) => {
-      expect_rules(before, outcome.plan)
-      expect_best(before, outcome)
-    })
+    play_with(edit rng, workshop, applicants, 100_000, expect_rules_and_best)
   }
 }
 
@@ -549,10 +540,7 @@ fn play_updates(seed: u32, size: Int, steps: Count, check: fn(Plan, support.Outc
 test "an update is refused for just its obstacles, or else makes the best offers that are left" {
   var accepted = 0
   for seed in u32(0)..500 {
-    accepted += play_updates(seed, 1 + seed % 7, 100_000, (before, outcome) => {
-      expect_rules(before, outcome.plan)
-      expect_best(before, outcome)
-    })
+    accepted += play_updates(seed, 1 + seed % 7, 100_000, expect_rules_and_best)
   }
 
   // Of the 2,000, plenty go each way.
