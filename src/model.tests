@@ -1,15 +1,20 @@
 // Compares the library with slow, plain versions of the rules, which call none of its helpers.
 import random { Rng }
+import ./generators {
+  crowded_workshop, later_applicants, later_workshop, random_applicants, random_workshop,
+  scattered_applicants, with_other_empty_nights, with_random_unit,
+}
 import ./obstacles { BrokenPromises, Obstacle }
 import ./offer { Offer }
 import ./plan { Entry, Plan }
 import ./plan_file
 import ./samples { march, person, stay, workshop_with }
+import ./solvers { best_priority, least_cash_for }
 import ./support
 import ./workshop { Applicant, Count, Workshop, Yen }
 
-const last_day = 6
-const top_priority = 5
+pub const last_day = 6
+pub const top_priority = 5
 
 // An offer in days of March. With no bed, `from` and `to` are equal.
 data Award { cash: Int, from: Int = 0, to: Int = 0 }
@@ -19,40 +24,14 @@ data Invitation { row: Size, award: Award }
 // Reserved places filled, total priority and people, and then cash, short beds and rows, negated.
 type Score = (Int, Int, Int, Int, Int, Int)
 
-fn random_workshop(edit rng: Rng, size: Int) -> Workshop {
-  beds = List.filled_by(last_day - 1, _ => Count(rng.below(size / 4 + 3)))
-  workshop_with(rng.below(12 * size + 1), beds, student_places: rng.below(size / 2 + 2))
-}
-
-fn random_applicants(edit rng: Rng, size: Int) -> List<Applicant> {
-  List.filled_by(size, number => {
-    arrives = 1 + rng.below(3)
-    var applicant = person(
-      "{number}",
-      rng.below(30),
-      hotel: rng.below(8),
-      funding: rng.below(15),
-      priority: rng.below(top_priority + 1),
-      is_student: rng.chance(0.4),
-      arrives: arrives,
-      departs: arrives + rng.below(last_day - arrives + 1),
-    )
-    if rng.chance(0.7) {
-      applicant.stated_minimum = rng.below(unfunded(applicant) + 1)
-    }
-
-    applicant
-  })
-}
-
 fn costs(applicant: Applicant) -> Int {
   nights = applicant.stay.departs.day - applicant.stay.arrives.day
   applicant.travel_cost + applicant.hotel_per_night * nights
 }
 
-fn unfunded(applicant: Applicant) -> Int { max(costs(applicant) - applicant.own_funding, 0) }
+pub fn unfunded(applicant: Applicant) -> Int { max(costs(applicant) - applicant.own_funding, 0) }
 
-fn needed(applicant: Applicant) -> Int { applicant.stated_minimum else unfunded(applicant) }
+pub fn needed(applicant: Applicant) -> Int { applicant.stated_minimum else unfunded(applicant) }
 
 fn award_of(entry: Entry) -> Award? {
   :offered(offer) = entry.status else return none
@@ -61,7 +40,7 @@ fn award_of(entry: Entry) -> Award? {
 }
 
 // Indexed by the day of March.
-fn beds_by_day(workshop: Workshop) -> List<Int> {
+pub fn beds_by_day(workshop: Workshop) -> List<Int> {
   List.filled_by(last_day + 1, day => if day == 0 {
     0
   } else {
@@ -318,26 +297,6 @@ test "among applicants who are nearly alike, ties favor earlier rows" {
   }
 }
 
-// Most of them can come, and they compete for the beds. Few prices make for many ties.
-fn crowded_workshop(edit rng: Rng, size: Int) -> (Workshop, List<Applicant>) {
-  applicants = List.filled_by(
-    size,
-    number => person(
-      "{number}",
-      3 * rng.below(3),
-      hotel: 3 + rng.below(2),
-      funding: rng.below(2) * rng.below(12),
-      priority: rng.below(top_priority + 1),
-      is_student: rng.chance(0.4),
-      arrives: 1 + rng.below(2),
-      departs: last_day - rng.below(2),
-    ),
-  )
-
-  beds = List.filled_by(last_day - 1, _ => Count(rng.below(3) + rng.below(2)))
-  (workshop_with(rng.below(8 * size), beds, student_places: rng.below(3)), applicants)
-}
-
 test "a crowded guesthouse is split in the best way" {
   for seed in u32(0)..400 {
     var rng = random.new(seed)
@@ -404,44 +363,6 @@ test "whatever offers are held, a decline grows their beds by the rules" {
     plan.withdraw(0)
     expect_rules(plan, after)
   }
-}
-
-// One of their figures is drawn again.
-fn with_new_figure(edit rng: Rng, take applicant: Applicant) -> Applicant {
-  drawn = random_applicants(edit rng, 1)[0]
-  match rng.below(8) {
-    0 => applicant.travel_cost += drawn.travel_cost
-    1 => applicant.travel_cost = drawn.travel_cost
-    2 => applicant.hotel_per_night = drawn.hotel_per_night
-    3 => applicant.own_funding = drawn.own_funding
-    4 => applicant.stay = drawn.stay
-    5 => applicant.stated_minimum = drawn.stated_minimum
-    6 => applicant.priority = drawn.priority
-    else => applicant.is_student = not applicant.is_student
-  }
-
-  if needed(applicant) > unfunded(applicant) { applicant.stated_minimum = none }
-  applicant
-}
-
-// Some rows change, a few are left out or added, and all are shuffled.
-fn later_applicants(edit rng: Rng, plan: Plan) -> List<Applicant> {
-  var rows = random_applicants(edit rng, rng.below(2))
-  for edit row in rows { row.name = "{plan.entries.size}" }
-  for entry in plan.entries {
-    if rng.chance(if entry.status is :declined { 0.5 } else { 0.01 }) { continue }
-    is_changed = rng.below(plan.entries.size) < 2
-    rows.push(if is_changed { with_new_figure(edit rng, entry.applicant) } else { entry.applicant })
-  }
-
-  rng.shuffle(edit rows)
-  rows
-}
-
-fn later_workshop(edit rng: Rng, was: Workshop) -> Workshop {
-  beds = beds_by_day(was)[1..].map(count => Count(max(count + rng.below(2) - rng.below(6) / 5, 0)))
-  budget = max(was.budget + rng.below(30) - 5, 0)
-  Workshop { ..workshop_with(budget, beds, rng.below(4)), hold_top_ups: rng.chance(0.5) }
 }
 
 fn row_for(entry: Entry, rows: [Applicant]) -> Applicant? {
@@ -619,10 +540,6 @@ fn run_rounded(earlier: Plan, workshop: Workshop, command: fn(Workshop) -> Plan)
   plan
 }
 
-fn with_random_unit(edit rng: Rng, workshop: Workshop) -> Workshop {
-  Workshop { ..workshop, cash_unit: 1 + rng.below(10), hold_top_ups: rng.chance(0.2) }
-}
-
 test "allocate and decline round by the rules, and the unit changes no invitation or night" {
   for seed in u32(0)..500 {
     var rng = random.new(seed)
@@ -668,26 +585,6 @@ test "updates that change the unit round by the rules, and a repeat changes noth
       expect support.update(plan, workshop, rows).plan.entries == plan.entries
     }
   }
-}
-
-// Each stays in one of two later weeks, so there are empty nights before, between and after them.
-fn scattered_applicants(edit rng: Rng, size: Int) -> List<Applicant> {
-  random_applicants(edit rng, size).map(applicant => {
-    delay = if rng.chance(0.5) { 3 } else { 9 }
-    was = applicant.stay
-    Applicant { ..applicant, stay: stay(was.arrives.day + delay, was.departs.day + delay) }
-  })
-}
-
-// Draws the beds again for each night on which none of these people stays, and unlists some.
-fn with_other_empty_nights(edit rng: Rng, take workshop: Workshop, rows: [Applicant]) -> Workshop {
-  for day in 1..=31 {
-    if rows.any(row => row.stay.arrives.day <= day < row.stay.departs.day) { continue }
-    workshop.beds[march(day)] = rng.below(3)
-    if rng.chance(0.3) { _ = workshop.beds.swap_remove(march(day)) }
-  }
-
-  workshop
 }
 
 // If the efforts differed, some other number of steps could make the offers differ too.
@@ -760,27 +657,6 @@ fn students_invited(workshop: Workshop, applicants: [Applicant], steps: Count) -
   entries.count(entry => entry.applicant.is_student and award_of(entry) is not none)
 }
 
-// The least cash that brings this many people who all stay for the same five nights, by dynamic
-// programming.
-fn least_cash_for(count: Size, applicants: [Applicant], beds: Size) -> Int {
-  // The least cash for each number of people, with at most each number of beds.
-  too_much = applicants.sum(needed) + 1
-  var cheapest = List.filled(beds + 1, [0] + List.filled(count, too_much))
-  for applicant in applicants {
-    alone = needed(applicant)
-    lodged = max(alone - 5 * applicant.hotel_per_night, 0)
-    for used in reverse 0..=beds {
-      for people in reverse 1..=count {
-        var least = min(cheapest[used][people], cheapest[used][people - 1] + alone)
-        if used > 0 { least = min(least, cheapest[used - 1][people - 1] + lodged) }
-        cheapest[used][people] = least
-      }
-    }
-  }
-
-  cheapest[beds][count]
-}
-
 test "on shared dates, every place is filled that cash and beds could fill" (seed: u32, steps: u8) {
   var rng = random.new(seed)
   applicants = List.filled_by(60, number => {
@@ -801,28 +677,6 @@ test "on shared dates, every place is filled that cash and beds could fill" (see
   budget = least_cash_for(affordable, applicants.filter(each => each.is_student), beds)
   workshop = workshop_with(budget, List.filled(5, beds), affordable + rng.below(3))
   expect students_invited(workshop, applicants, steps) >= affordable
-}
-
-// The highest total priority when everyone stays for the same five nights, by dynamic programming.
-fn best_priority(applicants: [Applicant], budget: Int, beds: Int) -> Int {
-  total = applicants.sum(applicant => applicant.priority)
-
-  // The least cash that reaches each total priority, with at most each number of beds.
-  var cheapest = List.filled(beds + 1, [0] + List.filled(total, budget + 1))
-  for applicant in applicants {
-    alone = needed(applicant)
-    lodged = max(alone - 5 * applicant.hotel_per_night, 0)
-    for used in reverse 0..=beds {
-      for priority in reverse applicant.priority..=total {
-        rest = priority - applicant.priority
-        var least = min(cheapest[used][priority], cheapest[used][rest] + alone)
-        if used > 0 { least = min(least, cheapest[used - 1][rest] + lodged) }
-        cheapest[used][priority] = least
-      }
-    }
-  }
-
-  cheapest[beds].find_last_where(cash => cash <= budget) else panic("bringing nobody is free")
 }
 
 test "with 100 applicants, a short search is within half a percent of the best" {
