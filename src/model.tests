@@ -1,13 +1,16 @@
 // Compares the library with slow, plain versions of the rules, which call none of its helpers.
-import random { Rng }
+import random
+import ./drivers {
+  expect_best, expect_rules_and_best, expect_same_offers, play, play_updates, play_with,
+  run_rounded, strength, students_invited,
+}
 import ./generators {
   crowded_workshop, later_applicants, later_workshop, random_applicants, random_workshop,
   scattered_applicants, with_other_empty_nights, with_random_unit,
 }
-import ./obstacles { BrokenPromises, Obstacle }
+import ./obstacles { Obstacle }
 import ./offer { Offer }
 import ./plan { Entry, Plan }
-import ./plan_file
 import ./samples { march, person, stay, workshop_with }
 import ./solvers { best_priority, least_cash_for }
 import ./support
@@ -17,12 +20,12 @@ pub const last_day = 6
 pub const top_priority = 5
 
 // An offer in days of March. With no bed, `from` and `to` are equal.
-data Award { cash: Int, from: Int = 0, to: Int = 0 }
+pub data Award { cash: Int, from: Int = 0, to: Int = 0 }
 
-data Invitation { row: Size, award: Award }
+pub data Invitation { row: Size, award: Award }
 
 // Reserved places filled, total priority and people, and then cash, short beds and rows, negated.
-type Score = (Int, Int, Int, Int, Int, Int)
+pub type Score = (Int, Int, Int, Int, Int, Int)
 
 fn costs(applicant: Applicant) -> Int {
   nights = applicant.stay.departs.day - applicant.stay.arrives.day
@@ -33,7 +36,7 @@ pub fn unfunded(applicant: Applicant) -> Int { max(costs(applicant) - applicant.
 
 pub fn needed(applicant: Applicant) -> Int { applicant.stated_minimum else unfunded(applicant) }
 
-fn award_of(entry: Entry) -> Award? {
+pub fn award_of(entry: Entry) -> Award? {
   :offered(offer) = entry.status else return none
   bed = offer.bed else return Award { cash: offer.cash }
   Award { cash: offer.cash, from: bed.arrives.day, to: bed.departs.day }
@@ -86,7 +89,7 @@ fn fits(awards: [Award], workshop: Workshop) -> Bool {
   awards.sum(award => award.cash) <= workshop.budget
 }
 
-fn score(before: Plan, invited: [Invitation]) -> Score {
+pub fn score(before: Plan, invited: [Invitation]) -> Score {
   students = before.entries.count(
     entry => entry.applicant.is_student and award_of(entry) is not none
   ) + invited.count(each => before.entries[each.row].applicant.is_student)
@@ -103,7 +106,7 @@ fn score(before: Plan, invited: [Invitation]) -> Score {
 }
 
 // Every way to invite those who are waiting that the cash and the beds allow.
-fn possible_invitations(before: Plan) -> List<List<Invitation>> {
+pub fn possible_invitations(before: Plan) -> List<List<Invitation>> {
   held = before.entries.filter_map(award_of)
   var ways: List<List<Invitation>> = [[]]
   for row, entry in before.entries {
@@ -118,7 +121,7 @@ fn possible_invitations(before: Plan) -> List<List<Invitation>> {
 }
 
 // The new offers, without their top-ups.
-fn invitations(before: Plan, after: Plan) -> List<Invitation> {
+pub fn invitations(before: Plan, after: Plan) -> List<Invitation> {
   var invited = List<Invitation>()
   for row, least in without_top_ups(before, after) {
     if before.entries[row].status is :waiting and least is some(award) {
@@ -127,13 +130,6 @@ fn invitations(before: Plan, after: Plan) -> List<Invitation> {
   }
 
   invited
-}
-
-// No way to invite people scores higher.
-fn expect_best(before: Plan, outcome: support.Outcome) {
-  expect outcome.effort.is_best
-  expect score(before, invitations(before, outcome.plan))
-    == possible_invitations(before).map(way => score(before, way)).max()
 }
 
 // Each row's offer before any top-up: the one that was held, or the least that brings its holder.
@@ -195,7 +191,7 @@ fn expect_top_ups(before: Plan, after: Plan) {
 }
 
 // The rules of NOTES.md. In `before`, the declines are recorded but nothing is reallocated.
-fn expect_rules(before: Plan, after: Plan) {
+pub fn expect_rules(before: Plan, after: Plan) {
   awards = after.entries.filter_map(award_of)
   expect fits(awards, before.workshop)
   is_on_hold = before.workshop.hold_top_ups
@@ -229,40 +225,6 @@ fn expect_rules(before: Plan, after: Plan) {
       expect award_of(entry) is some(now) and now.cash >= held.cash and has_nights_of(now, held)
     }
   }
-}
-
-fn expect_rules_and_best(before: Plan, outcome: support.Outcome) {
-  expect_rules(before, outcome.plan)
-  expect_best(before, outcome)
-}
-
-// Allocates a workshop, and then has up to three people decline at once, three times over. As in
-// the command, the plan goes through its file each time. Calls `check` after each allocation.
-fn play_with(
-  edit rng: Rng,
-  workshop: Workshop,
-  applicants: [Applicant],
-  steps: Count,
-  check: fn(Plan, support.Outcome),
-) {
-  var outcome = support.allocate(workshop, applicants, steps)
-  check(Plan(workshop, applicants), outcome)
-
-  for _ in 0..3 {
-    leavers = List.filled_by(1 + rng.below(3), _ => rng.below(applicants.size))
-    var before = copy outcome.plan
-    for leaver in leavers { before.withdraw(leaver) }
-    saved = plan_file.decode(plan_file.encode(outcome.plan))
-    outcome = support.decline(saved, leavers.map(leaver => applicants[leaver].name), steps)
-    check(before, outcome)
-  }
-}
-
-fn play(seed: u32, size: Int, steps: Count, check: fn(Plan, support.Outcome)) {
-  var rng = random.new(seed)
-  workshop = random_workshop(edit rng, size)
-  applicants = random_applicants(edit rng, size)
-  play_with(edit rng, workshop, applicants, steps, check)
 }
 
 test "a small workshop gets the best offers that exist" {
@@ -303,15 +265,6 @@ test "a crowded guesthouse is split in the best way" {
     (workshop, applicants) = crowded_workshop(edit rng, 2 + seed % 4)
     play_with(edit rng, workshop, applicants, 100_000, expect_rules_and_best)
   }
-}
-
-// The student places that a finished search fills, and its total priority.
-fn strength(workshop: Workshop, applicants: [Applicant]) -> (Int, Int) {
-  outcome = support.allocate(workshop, applicants)
-  expect outcome.effort.is_best
-  before = Plan(workshop, applicants)
-  found = score(before, invitations(before, outcome.plan))
-  (found.0, found.1)
 }
 
 test "one more bed never fills fewer places, or as many with a lower priority" {
@@ -376,7 +329,7 @@ fn raised_award(entry: Entry, rows: [Applicant]) -> Award? {
   award
 }
 
-fn obstacles_to(plan: Plan, workshop: Workshop, rows: [Applicant]) -> List<Obstacle> {
+pub fn obstacles_to(plan: Plan, workshop: Workshop, rows: [Applicant]) -> List<Obstacle> {
   var found = List<Obstacle>()
   for entry in plan.entries {
     name = entry.applicant.name
@@ -409,7 +362,7 @@ fn obstacles_to(plan: Plan, workshop: Workshop, rows: [Applicant]) -> List<Obsta
 }
 
 // The plan with its new figures and its raises, before anything is shared out.
-fn with_raises(plan: Plan, workshop: Workshop, rows: [Applicant]) -> Plan {
+pub fn with_raises(plan: Plan, workshop: Workshop, rows: [Applicant]) -> Plan {
   known = plan.entries.map(entry => row_for(entry, rows) else entry.applicant)
   var raised = Plan(workshop, known + rows.filter(row => not known.has(row)))
   for at, entry in plan.entries {
@@ -420,42 +373,6 @@ fn with_raises(plan: Plan, workshop: Workshop, rows: [Applicant]) -> Plan {
   }
 
   raised
-}
-
-// Tries four updates of a drawn workshop, with declines in between, and the plan going through its
-// file. Checks the refusals, and that a repeat changes nothing. Calls `check` after each update
-// that's accepted, and returns how many were.
-fn play_updates(seed: u32, size: Int, steps: Count, check: fn(Plan, support.Outcome)) -> Int {
-  var rng = random.new(seed), accepted = 0
-  first = Workshop { ..random_workshop(edit rng, size), hold_top_ups: rng.chance(0.5) }
-  var plan = support.allocate(first, random_applicants(edit rng, size), steps).plan
-  for _ in 0..4 {
-    if rng.chance(0.3) {
-      plan = support.decline(plan, ["{rng.below(size)}"], steps).plan
-    }
-
-    workshop = later_workshop(edit rng, plan.workshop)
-    rows = later_applicants(edit rng, plan)
-    expected = obstacles_to(plan, workshop, rows)
-    outcome = support.update(plan, workshop, rows, steps) catch BrokenPromises(broken) {
-      expect broken.obstacles == expected and not expected.is_empty()
-      continue
-    }
-
-    expect expected.is_empty()
-    before = with_raises(plan, workshop, rows)
-    check(before, outcome)
-
-    saved = plan_file.encode(outcome.plan)
-    plan = plan_file.decode(saved)
-    expect plan.workshop == workshop
-    expect plan.entries.map(entry => entry.applicant)
-      == before.entries.map(entry => entry.applicant)
-    expect plan_file.encode(support.update(plan, workshop, rows, 1_000).plan) == saved
-    accepted += 1
-  }
-
-  accepted
 }
 
 test "an update is refused for just its obstacles, or else makes the best offers that are left" {
@@ -477,7 +394,7 @@ test "an update keeps the rules however early the search stops" (seed: u32, size
 
 // Takes each award down a yen at a time to a multiple, its floor or its holder's minimum, and then
 // goes through everyone in rounds until nobody rises.
-fn rounded_awards(exact: Plan, floors: Plan, unit: Int) -> List<Award?> {
+pub fn rounded_awards(exact: Plan, floors: Plan, unit: Int) -> List<Award?> {
   var awards = exact.entries.map(award_of)
   for at, entry in exact.entries {
     var award = awards[at] else continue
@@ -515,29 +432,12 @@ fn after_a_round(plan: Plan, take awards: List<Award?>, unit: Int) -> List<Award
   awards
 }
 
-fn a_repeat_would_change(plan: Plan, awards: List<Award?>) -> Bool {
+pub fn a_repeat_would_change(plan: Plan, awards: List<Award?>) -> Bool {
   held = awards.filter_map(award => award)
   with_spare_beds(plan, awards) != awards or plan.entries.any(entry => {
     entry.status is :waiting
       and least_awards(entry.applicant, plan.workshop).any(new => fits(held + [new], plan.workshop))
   })
-}
-
-// Runs a command on the earlier plan's offers, and compares it with the same at a unit of 1.
-fn run_rounded(earlier: Plan, workshop: Workshop, command: fn(Workshop) -> Plan) -> Plan {
-  exact = command(Workshop { ..workshop, cash_unit: 1 })
-  var expected = exact.entries.map(award_of)
-  if not workshop.hold_top_ups {
-    expected = rounded_awards(exact, earlier, workshop.cash_unit)
-    if a_repeat_would_change(exact, expected) {
-      before_top_ups = command(Workshop { ..workshop, cash_unit: 1, hold_top_ups: true })
-      expected = rounded_awards(exact, before_top_ups, workshop.cash_unit)
-    }
-  }
-
-  plan = command(workshop)
-  expect plan.entries.map(award_of) == expected
-  plan
 }
 
 test "allocate and decline round by the rules, and the unit changes no invitation or night" {
@@ -585,11 +485,6 @@ test "updates that change the unit round by the rules, and a repeat changes noth
       expect support.update(plan, workshop, rows).plan.entries == plan.entries
     }
   }
-}
-
-// If the efforts differed, some other number of steps could make the offers differ too.
-fn expect_same_offers(a: support.Outcome, b: support.Outcome) {
-  expect a.plan.entries == b.plan.entries and a.effort == b.effort
 }
 
 test "beds on a night when nobody stays change no offer, however few steps are given" {
@@ -650,11 +545,6 @@ test "a budget that's just enough for the cheapest students fills their places" 
   budget = students.map(needed).sorted()[..places].sum()
   workshop = workshop_with(budget, List.filled(5, rng.below(3)), places)
   expect students_invited(workshop, students, 0) >= places
-}
-
-fn students_invited(workshop: Workshop, applicants: [Applicant], steps: Count) -> Int {
-  entries = support.allocate(workshop, applicants, steps).plan.entries
-  entries.count(entry => entry.applicant.is_student and award_of(entry) is not none)
 }
 
 test "on shared dates, every place is filled that cash and beds could fill" (seed: u32, steps: u8) {
