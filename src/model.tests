@@ -17,6 +17,8 @@ pub data Invitation { row: Size, award: Award }
 // Reserved places filled, total priority and people, and then cash, short beds and rows, negated.
 pub type Score = (Int, Int, Int, Int, Int, Int)
 
+// Figures and offers
+
 fn costs(applicant: Applicant) -> Int {
   nights = applicant.stay.departs.day - applicant.stay.arrives.day
   applicant.travel_cost + applicant.hotel_per_night * nights
@@ -79,6 +81,17 @@ fn fits(awards: [Award], workshop: Workshop) -> Bool {
   awards.sum(award => award.cash) <= workshop.budget
 }
 
+// Each row's offer before any top-up: the one that was held, or the least that brings its holder.
+fn without_top_ups(before: Plan, after: Plan) -> List<Award?> {
+  List.filled_by(after.entries.size, at => {
+    if award_of(before.entries[at]) is some(held) { return some(held) }
+    award = try award_of(after.entries[at])
+    least_award(after.entries[at].applicant, award.from, award.to)
+  })
+}
+
+// Whom to invite
+
 pub fn score(before: Plan, invited: [Invitation]) -> Score {
   students = before.entries.count(
     entry => entry.applicant.is_student and award_of(entry) is not none
@@ -122,14 +135,7 @@ pub fn invitations(before: Plan, after: Plan) -> List<Invitation> {
   invited
 }
 
-// Each row's offer before any top-up: the one that was held, or the least that brings its holder.
-fn without_top_ups(before: Plan, after: Plan) -> List<Award?> {
-  List.filled_by(after.entries.size, at => {
-    if award_of(before.entries[at]) is some(held) { return some(held) }
-    award = try award_of(after.entries[at])
-    least_award(after.entries[at].applicant, award.from, award.to)
-  })
-}
+// Top-ups
 
 // Hands the spare nights to those who hold offers, from the highest priority down.
 fn with_spare_beds(before: Plan, take awards: List<Award?>) -> List<Award?> {
@@ -180,42 +186,57 @@ fn expect_top_ups(before: Plan, after: Plan) {
   }
 }
 
-// The rules of NOTES.md. In `before`, the declines are recorded but nothing is reallocated.
-pub fn expect_rules(before: Plan, after: Plan) {
-  awards = after.entries.filter_map(award_of)
-  expect fits(awards, before.workshop)
-  is_on_hold = before.workshop.hold_top_ups
-  if is_on_hold {
-    expect after.entries.map(award_of) == without_top_ups(before, after)
-  } else {
-    expect_top_ups(before, after)
+// Rounding
+
+// Takes each award down a yen at a time to a multiple, its floor or its holder's minimum, and then
+// goes through everyone in rounds until nobody rises.
+pub fn rounded_awards(exact: Plan, floors: Plan, unit: Int) -> List<Award?> {
+  var awards = exact.entries.map(award_of)
+  for at, entry in exact.entries {
+    var award = awards[at] else continue
+    floor = if floors.entries.get(at) is some(was) { award_of(was)?.cash else 0 } else { 0 }
+    while award.cash % unit != 0
+        and award.cash > floor
+        and worth(award, entry.applicant) > needed(entry.applicant) {
+      award.cash -= 1
+    }
+
+    awards[at] = award
   }
 
-  is_spent = awards.sum(award => award.cash) == before.workshop.budget
-  committed = without_top_ups(before, after).filter_map(award => award)
-
-  for at, entry in after.entries {
-    applicant = entry.applicant
-    expect (entry.status is :declined) == (before.entries[at].status is :declined)
-    if entry.status is :self_funded { expect needed(applicant) == 0 }
-    if entry.status is :waiting {
-      for least in least_awards(applicant, before.workshop) {
-        expect not fits(committed + [least], before.workshop)
-      }
-    }
-
-    if award_of(entry) is some(award) {
-      value = worth(award, applicant)
-      expect 0 < needed(applicant) <= value <= costs(applicant)
-      expect award.cash == 0 or value <= unfunded(applicant)
-      expect is_on_hold or is_spent or value >= unfunded(applicant)
-    }
-
-    if award_of(before.entries[at]) is some(held) {
-      expect award_of(entry) is some(now) and now.cash >= held.cash and has_nights_of(now, held)
-    }
+  loop {
+    next = after_a_round(exact, awards, unit)
+    if next == awards { return awards }
+    awards = next
   }
 }
+
+fn after_a_round(plan: Plan, take awards: List<Award?>, unit: Int) -> List<Award?> {
+  for priority in reverse 0..=top_priority {
+    for at, entry in plan.entries {
+      held = awards[at] else continue
+      risen = Award { ..held, cash: (held.cash / unit + 1) * unit }
+      left = plan.workshop.budget - awards.sum(award => award?.cash else 0)
+      if entry.applicant.priority == priority
+          and risen.cash - held.cash <= left
+          and worth(risen, entry.applicant) <= unfunded(entry.applicant) {
+        awards[at] = risen
+      }
+    }
+  }
+
+  awards
+}
+
+pub fn a_repeat_would_change(plan: Plan, awards: List<Award?>) -> Bool {
+  held = awards.filter_map(award => award)
+  with_spare_beds(plan, awards) != awards or plan.entries.any(entry => {
+    entry.status is :waiting
+      and least_awards(entry.applicant, plan.workshop).any(new => fits(held + [new], plan.workshop))
+  })
+}
+
+// Updates
 
 fn row_for(entry: Entry, rows: [Applicant]) -> Applicant? {
   rows.first_where(row => row.name == entry.applicant.name)
@@ -274,50 +295,41 @@ pub fn with_raises(plan: Plan, workshop: Workshop, rows: [Applicant]) -> Plan {
   raised
 }
 
-// Takes each award down a yen at a time to a multiple, its floor or its holder's minimum, and then
-// goes through everyone in rounds until nobody rises.
-pub fn rounded_awards(exact: Plan, floors: Plan, unit: Int) -> List<Award?> {
-  var awards = exact.entries.map(award_of)
-  for at, entry in exact.entries {
-    var award = awards[at] else continue
-    floor = if floors.entries.get(at) is some(was) { award_of(was)?.cash else 0 } else { 0 }
-    while award.cash % unit != 0
-        and award.cash > floor
-        and worth(award, entry.applicant) > needed(entry.applicant) {
-      award.cash -= 1
-    }
+// What holds after every call
 
-    awards[at] = award
+// The rules of NOTES.md. In `before`, the declines are recorded but nothing is reallocated.
+pub fn expect_rules(before: Plan, after: Plan) {
+  awards = after.entries.filter_map(award_of)
+  expect fits(awards, before.workshop)
+  is_on_hold = before.workshop.hold_top_ups
+  if is_on_hold {
+    expect after.entries.map(award_of) == without_top_ups(before, after)
+  } else {
+    expect_top_ups(before, after)
   }
 
-  loop {
-    next = after_a_round(exact, awards, unit)
-    if next == awards { return awards }
-    awards = next
-  }
-}
+  is_spent = awards.sum(award => award.cash) == before.workshop.budget
+  committed = without_top_ups(before, after).filter_map(award => award)
 
-fn after_a_round(plan: Plan, take awards: List<Award?>, unit: Int) -> List<Award?> {
-  for priority in reverse 0..=top_priority {
-    for at, entry in plan.entries {
-      held = awards[at] else continue
-      risen = Award { ..held, cash: (held.cash / unit + 1) * unit }
-      left = plan.workshop.budget - awards.sum(award => award?.cash else 0)
-      if entry.applicant.priority == priority
-          and risen.cash - held.cash <= left
-          and worth(risen, entry.applicant) <= unfunded(entry.applicant) {
-        awards[at] = risen
+  for at, entry in after.entries {
+    applicant = entry.applicant
+    expect (entry.status is :declined) == (before.entries[at].status is :declined)
+    if entry.status is :self_funded { expect needed(applicant) == 0 }
+    if entry.status is :waiting {
+      for least in least_awards(applicant, before.workshop) {
+        expect not fits(committed + [least], before.workshop)
       }
     }
+
+    if award_of(entry) is some(award) {
+      value = worth(award, applicant)
+      expect 0 < needed(applicant) <= value <= costs(applicant)
+      expect award.cash == 0 or value <= unfunded(applicant)
+      expect is_on_hold or is_spent or value >= unfunded(applicant)
+    }
+
+    if award_of(before.entries[at]) is some(held) {
+      expect award_of(entry) is some(now) and now.cash >= held.cash and has_nights_of(now, held)
+    }
   }
-
-  awards
-}
-
-pub fn a_repeat_would_change(plan: Plan, awards: List<Award?>) -> Bool {
-  held = awards.filter_map(award => award)
-  with_spare_beds(plan, awards) != awards or plan.entries.any(entry => {
-    entry.status is :waiting
-      and least_awards(entry.applicant, plan.workshop).any(new => fits(held + [new], plan.workshop))
-  })
 }
