@@ -1,23 +1,26 @@
 // Puts a plan's waiting list to the search as numbers, and turns its choices into offers.
 import time { Date }
+import ./calendar { is_calendar }
 import ./offer { Offer }
 import ./plan { Plan, guest_count, honors, only_adds_to, promised_bed }
+import ./runs { bed_for }
 import ./search { Effort }
 import ./selection {
   Candidate, Choice, Lodging, Resources, Run, beds_after, beds_used, cash_after, cash_beside,
   cash_used, is_free_after, may_use,
 }
 import ./terms {
-  capacity, cash_needed, covers, is_bed_for, is_during_stay, is_useful_bed, needed, nights_in,
+  capacity, cash_needed, covers, is_bed_for, is_during_stay, is_in_order, is_useful_bed, needed,
+  nights_in,
 }
-import ./workshop { Applicant, Count, Stay, Workshop, is_calendar, is_in_order }
+import ./workshop { Applicant, Count, Stay, Workshop }
 
 // Chooses among those who are waiting, and offers each the least that lets them come.
 pub fn invite(edit plan: Plan, max_steps: Count) -> Effort {
   claim only_adds_to(plan, old plan) and only_invites(plan, old plan)
   claim nobody_waits_needlessly(plan) and no_bed_is_passed_over(plan, old plan)
 
-  nights = plan.workshop.calendar(plan.entries.map(entry => entry.applicant.stay))
+  nights = calendar.for_stays(plan.workshop, plan.entries.map(entry => entry.applicant.stay))
   waiting = waiting_positions(plan)
   candidates =
     waiting.map(at => as_candidate(at, plan.entries[at].applicant, plan.workshop, nights))
@@ -150,7 +153,7 @@ fn as_candidate(row: Size, applicant: Applicant, workshop: Workshop, nights: [Da
   claim result.row == row
   claim if is_in_order(nights) { stands_for(result, applicant, workshop, nights) }
 
-  lodging = workshop.bed_for(applicant).map(bed => Lodging {
+  lodging = bed_for(workshop, applicant).map(bed => Lodging {
     stay: as_run(applicant.stay, nights),
     longest_open_run: as_run(bed, nights),
     hotel_per_night: applicant.hotel_per_night,

@@ -2,6 +2,7 @@
 import unicode { Align }
 import ./offer
 import ./plan { Entry, Plan, Status }
+import ./runs { bed_for }
 import ./search { Effort }
 import ./spelling
 import ./support
@@ -57,7 +58,7 @@ fn offers(title: Str, entries: [Entry]) -> Text {
 
 fn waiting_list(plan: Plan) -> Text {
   rows = support.waiting_list(plan).map(applicant => {
-    with_bed = plan.workshop.bed_for(applicant).map(stay => yen(offer.least_cash(applicant, stay)))
+    with_bed = bed_for(plan.workshop, applicant).map(stay => yen(offer.least_cash(applicant, stay)))
     who(applicant) + [with_bed else "-"]
   })
 

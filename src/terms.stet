@@ -13,6 +13,12 @@ pub spec fn covers(stay: Stay, night: Date) -> Bool {
   stay.arrives.day_number() <= night.day_number() < stay.departs.day_number()
 }
 
+pub spec fn is_in_order(nights: [Date]) -> Bool {
+  every later in 0..nights.size {
+    every earlier in 0..later { nights[earlier].day_number() < nights[later].day_number() }
+  }
+}
+
 pub spec fn capacity(workshop: Workshop, night: Date) -> Int { workshop.beds.get(night) else 0 }
 
 pub spec fn real_costs(applicant: Applicant) -> Int {

@@ -2,6 +2,7 @@
 import time { Date }
 import ./offer { Offer }
 import ./plan { Entry, Plan, only_tops_up }
+import ./runs { runs_within }
 import ./terms { bed_worth, unfunded }
 import ./workshop { Applicant, Stay, Yen }
 
@@ -16,7 +17,7 @@ pub fn add_beds(edit plan: Plan) {
     :offered(held) = plan.entries[at].status else continue
     applicant = plan.entries[at].applicant
     available = nights.filter(night => held.has_bed_on(night) or free.has(night))
-    beds = applicant.stay.runs_of(available).filter_map(run => grown_bed(applicant, held, run))
+    beds = runs_within(applicant.stay, available).filter_map(run => grown_bed(applicant, held, run))
     bed = beds.min_by(each => -each.night_count()) else continue
     if held.bed == bed { continue }
 

@@ -3,7 +3,7 @@ pub module
 
 import json { Json }
 import time { Date }
-import ./terms { capacity, covers, is_bed_for, is_useful_bed }
+import ./terms { capacity, is_in_order }
 
 pub type Yen = Int where it >= 0
 pub type Count = Int where it >= 0
@@ -76,139 +76,4 @@ pub fn Workshop.open_nights(self) -> List<Date> {
   claim is_in_order(result)
 
   @beds.keys().filter(night => @beds_on(night) > 0).sorted_by(night => night.day_number())
-}
-
-fn Workshop.open_nights_of(self, stays: [Stay]) -> List<Date> {
-  claim every night: Date {
-    result.has(night) == (capacity(self, night) > 0 and any stay in stays { covers(stay, night) })
-  }
-
-  claim is_in_order(result)
-
-  @open_nights().filter(night => stays.any(stay => stay.has(night)))
-}
-
-// The open nights of these stays and the night after each, in order, so that a night that nobody
-// can use stands in every gap. Any other night would only cost the search steps.
-pub fn Workshop.calendar(self, stays: [Stay]) -> List<Date> {
-  claim every stay in stays { is_calendar(result, self, stay) }
-
-  open = @open_nights_of(stays)
-  var nights = List<Date>()
-  for at, night in open {
-    invariant is_in_order(nights)
-    invariant every stay in stays { skips_only_after_closed(nights, self, stay) }
-    invariant every done in 0..at { nights.has(open[done]) }
-    invariant if nights.last() is some(last) {
-      at > 0 and last == (open[at - 1].plus_days(1) else open[at - 1])
-    }
-
-    if nights.last() != night { nights.push(night) }
-    if night.plus_days(1) is some(next) { nights.push(next) }
-  }
-
-  nights
-}
-
-pub spec fn is_calendar(nights: [Date], workshop: Workshop, stay: Stay) -> Bool {
-  is_in_order(nights)
-    and (every night: Date {
-      if covers(stay, night) and capacity(workshop, night) > 0 { nights.has(night) }
-    })
-    and skips_only_after_closed(nights, workshop, stay)
-}
-
-spec fn skips_only_after_closed(nights: [Date], workshop: Workshop, stay: Stay) -> Bool {
-  every at in 1..nights.size {
-    if covers(stay, nights[at - 1]) and capacity(workshop, nights[at - 1]) > 0 {
-      nights[at].day_number() == nights[at - 1].day_number() + 1
-    }
-  }
-}
-
-pub spec fn is_in_order(nights: [Date]) -> Bool {
-  every later in 0..nights.size {
-    every earlier in 0..later { nights[earlier].day_number() < nights[later].day_number() }
-  }
-}
-
-// The longest bed that this applicant could be given: the longest unbroken run of open nights in
-// their stay, and the earliest if there's a tie. It's none if a bed would save them nothing.
-pub fn Workshop.bed_for(self, applicant: Applicant) -> Stay? {
-  claim every bed: Stay { (result == bed) == is_bed_for(bed, applicant, self) }
-  claim every bed: Stay {
-    if is_useful_bed(bed, applicant, self) { result is not none }
-  }
-
-  if applicant.hotel_per_night == 0 { return none }
-
-  runs = applicant.stay.runs_of(@open_nights())
-  runs.min_by(run => -run.night_count())
-}
-
-// The unbroken runs that these nights make within this stay, in order.
-internal fn Stay.runs_of(self, nights: [Date]) -> List<Stay> {
-  proved require is_in_order(nights)
-  claim every run in result { is_run_of(run, nights, self) }
-  claim are_apart(result)
-  claim every other: Stay {
-    if is_run_of(other, nights, self) {
-      any run in result {
-        run.arrives.day_number() <= other.arrives.day_number()
-          and other.departs.day_number() <= run.departs.day_number()
-      }
-    }
-  }
-
-  var runs = List<Stay>()
-  for at, night in nights {
-    invariant every run in runs { is_run_of(run, nights, self) }
-    invariant are_apart(runs)
-    invariant every run in runs {
-      at > 0 and run.departs.day_number() <= nights[at - 1].day_number() + 1
-    }
-
-    if not @has(night) { continue }
-    morning = night.plus_days(1) else panic("a stay ends after each of its nights")
-    if runs.last() is some(run) and run.departs == night {
-      runs[runs.size - 1] = Stay { arrives: run.arrives, departs: morning }
-    } else {
-      runs.push(Stay { arrives: night, departs: morning })
-    }
-  }
-
-  prove every night: Date {
-    if covers(self, night) and nights.has(night) {
-      any run in runs { covers(run, night) }
-    }
-  }
-
-  // No run reaches past the one that it begins in, since that one's next night isn't listed.
-  prove every other: Stay {
-    every run in runs {
-      if is_run_of(other, nights, self) and covers(run, other.arrives) {
-        not covers(other, run.departs)
-      }
-    }
-  }
-
-  runs
-}
-
-spec fn is_run_of(run: Stay, nights: [Date], stay: Stay) -> Bool {
-  stay.arrives.day_number()
-      <= run.arrives.day_number()
-      < run.departs.day_number()
-      <= stay.departs.day_number()
-    and every night: Date {
-      if covers(run, night) { nights.has(night) }
-    }
-}
-
-spec fn are_apart(runs: [Stay]) -> Bool {
-  every later in 0..runs.size {
-    every earlier in 0..later {
-      runs[earlier].departs.day_number() < runs[later].arrives.day_number()
-    }
-  }
 }
