@@ -30,9 +30,9 @@ pub fn best_start(candidates: [Candidate], resources: Resources) -> Selection {
   if best.totals.students < min(students.size, resources.student_places) {
     var selection = Selection(candidates, resources)
     take_cheapest_students(edit selection, students)
-    fill_with_whole_beds(
+    fill_with_longest_runs(
       edit selection,
-      by_priority_per_yen(candidates, candidate => candidate.least_cash()),
+      by_priority_per_yen(candidates, candidate => candidate.cash_with_longest_run()),
     )
     if selection.merit() > best.merit() { best = selection }
   }
@@ -66,18 +66,18 @@ fn take_in_order(edit selection: Selection, student_order: [Size], order: [Size]
     selection.bring(at, bed_at(price, selection.candidates[at]))
   }
 
-  fill_with_whole_beds(edit selection, order)
+  fill_with_longest_runs(edit selection, order)
 }
 
-// Like `Selection.fill`, but with whole beds only, as in the search's first pass.
-fn fill_with_whole_beds(edit selection: Selection, order: [Size]) {
+// Like `Selection.fill`, but a bed is for its guest's longest open run, as in the first pass.
+fn fill_with_longest_runs(edit selection: Selection, order: [Size]) {
   proved require every at in order { at < selection.candidates.size }
   claim is_same_problem(selection, old selection)
 
   for choice in [Choice.cash, Choice.wait] {
     for at in order {
       if selection.choices[at] == choice {
-        selection.bring(at, selection.candidates[at].whole_bed())
+        selection.bring(at, selection.candidates[at].longest_open_run())
       }
     }
   }
@@ -108,11 +108,13 @@ fn bring_cheapest(edit selection: Selection, students: [Size]) {
 
   cheapest = students.filter(at => selection.choices[at] is :wait).min_by(at => {
     candidate = selection.candidates[at]
-    has_bed = candidate.whole_bed() is some(run) and selection.can_afford(at, :bed(run))
-    if has_bed { candidate.least_cash() } else { candidate.cash }
+    has_bed = candidate.longest_open_run() is some(run) and selection.can_afford(at, :bed(run))
+    if has_bed { candidate.cash_with_longest_run() } else { candidate.cash }
   })
 
-  if cheapest is some(at) { selection.bring(at, selection.candidates[at].whole_bed()) }
+  if cheapest is some(at) {
+    selection.bring(at, selection.candidates[at].longest_open_run())
+  }
 }
 
 // More students are better, and then more cash left over.
@@ -135,22 +137,22 @@ fn night_prices(candidates: [Candidate]) -> List<Yen> {
 }
 
 // The cash that a bed would save.
-fn saving(candidate: Candidate) -> Yen { candidate.cash - candidate.least_cash() }
+fn saving(candidate: Candidate) -> Yen { candidate.cash - candidate.cash_with_longest_run() }
 
 // The cash that a bed would save for each night that it takes up.
 fn nightly_saving(candidate: Candidate) -> Yen {
-  bed = candidate.whole_bed() else return 0
+  bed = candidate.longest_open_run() else return 0
   saving(candidate) / bed.night_count()
 }
 
-// Their whole bed, if it's worth this price.
+// Their longest open run, if it's worth this price.
 fn bed_at(price: Yen, candidate: Candidate) -> Run? {
-  if nightly_saving(candidate) >= price { candidate.whole_bed() } else { none }
+  if nightly_saving(candidate) >= price { candidate.longest_open_run() } else { none }
 }
 
 fn cost(candidate: Candidate, price: Yen) -> Yen {
   if bed_at(price, candidate) is some(bed) {
-    candidate.least_cash() + price * bed.night_count()
+    candidate.cash_with_longest_run() + price * bed.night_count()
   } else {
     candidate.cash
   }

@@ -3,15 +3,15 @@ import time { Date }
 import ./calendar { is_calendar }
 import ./offer { Offer }
 import ./plan { Plan, guest_count, honors, only_adds_to, promised_bed }
-import ./runs { bed_for }
+import ./runs { longest_open_run }
 import ./search { Effort }
 import ./selection {
   Candidate, Choice, Lodging, Resources, Run, beds_after, beds_used, cash_after, cash_beside,
   cash_used, is_free_after, may_use,
 }
 import ./terms {
-  capacity, cash_needed, covers, is_bed_for, is_during_stay, is_in_order, is_useful_bed, needed,
-  nights_in,
+  capacity, cash_needed, covers, is_during_stay, is_in_order, is_longest_open_run, is_useful_bed,
+  needed, nights_in,
 }
 import ./workshop { Applicant, Count, Stay, Workshop }
 
@@ -153,7 +153,7 @@ fn as_candidate(row: Size, applicant: Applicant, workshop: Workshop, nights: [Da
   claim result.row == row
   claim if is_in_order(nights) { stands_for(result, applicant, workshop, nights) }
 
-  lodging = bed_for(workshop, applicant).map(bed => Lodging {
+  lodging = longest_open_run(workshop, applicant).map(bed => Lodging {
     stay: as_run(applicant.stay, nights),
     longest_open_run: as_run(bed, nights),
     hotel_per_night: applicant.hotel_per_night,
@@ -205,7 +205,7 @@ spec fn stands_for(
         and applicant.hotel_per_night > 0
         and has_same_nights(lodging.stay, applicant.stay, nights)
         and any bed: Stay {
-          is_bed_for(bed, applicant, workshop)
+          is_longest_open_run(bed, applicant, workshop)
             and has_same_nights(lodging.longest_open_run, bed, nights)
         }
     } else {

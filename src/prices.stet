@@ -110,7 +110,7 @@ pub type Outlook {
   // The least that the others cost, less the worth of the beds.
   others: Cost,
   // The party's cost if there were beds for all, which says more if the prices are too high.
-  with_whole_beds: Cost,
+  with_longest_runs: Cost,
 }
 
 pub fn Outlook.new(selection: Selection, party: [Size]) -> Outlook {
@@ -124,21 +124,21 @@ pub fn Outlook.new(selection: Selection, party: [Size]) -> Outlook {
 
   first = selection.candidates[party[0]]
   cheapest = prices.cheapest(first, selection.totals.beds_left)
-  least_cash = party.sum(at => selection.candidates[at].least_cash())
+  cash = party.sum(at => selection.candidates[at].cash_with_longest_run())
   Outlook {
     prices,
     cheapest,
     first,
     merit_at_no_cost: selection.merit_with(party),
     others,
-    with_whole_beds: Cost { yen: least_cash, short_beds: 0 },
+    with_longest_runs: Cost { yen: cash, short_beds: 0 },
   }
 }
 
 // Returns false only if this choice can't lead to a better merit. Giving beds to earlier rows
 // doesn't count as better here, since there are too many ways to split beds that tie on all else.
 pub fn Outlook.could_beat(self, merit: Merit, choice: Choice) -> Bool {
-  least = max(@others.plus(@prices.cost(@first, choice)), @with_whole_beds)
+  least = max(@others.plus(@prices.cost(@first, choice)), @with_longest_runs)
   var hope = Merit { ..@merit_at_no_cost, guest_earliness: merit.guest_earliness }
   hope.cash_left -= least.yen
   hope.wholeness -= least.short_beds

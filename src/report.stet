@@ -2,7 +2,7 @@
 import unicode { Align }
 import ./offer
 import ./plan { Entry, Plan, Status }
-import ./runs { bed_for }
+import ./runs { longest_open_run }
 import ./search { Effort }
 import ./spelling
 import ./support
@@ -58,7 +58,8 @@ fn offers(title: Str, entries: [Entry]) -> Text {
 
 fn waiting_list(plan: Plan) -> Text {
   rows = support.waiting_list(plan).map(applicant => {
-    with_bed = bed_for(plan.workshop, applicant).map(stay => yen(offer.least_cash(applicant, stay)))
+    longest = longest_open_run(plan.workshop, applicant)
+    with_bed = longest.map(bed => yen(offer.least_cash(applicant, bed)))
     who(applicant) + [with_bed else "-"]
   })
 

@@ -1,12 +1,15 @@
 // Unbroken runs of nights, which are what a bed can be for.
 import time { Date }
-import ./terms { covers, is_bed_for, is_in_order, is_useful_bed }
+import ./terms { covers, is_in_order, is_longest_open_run, is_useful_bed }
 import ./workshop { Applicant, Stay, Workshop }
 
 // The longest bed that this applicant could be given: the longest unbroken run of open nights in
 // their stay, and the earliest if there's a tie. It's none if a bed would save them nothing.
-pub fn bed_for(workshop: Workshop, applicant: Applicant) -> Stay? {
-  claim every bed: Stay { (result == bed) == is_bed_for(bed, applicant, workshop) }
+pub fn longest_open_run(workshop: Workshop, applicant: Applicant) -> Stay? {
+  claim every bed: Stay {
+    (result == bed) == is_longest_open_run(bed, applicant, workshop)
+  }
+
   claim every bed: Stay {
     if is_useful_bed(bed, applicant, workshop) { result is not none }
   }

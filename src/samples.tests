@@ -100,6 +100,6 @@ pub fn run(first_night: Size, end_night: Size) -> Run { Run { first_night, end_n
 pub fn bed(first_night: Size, end_night: Size) -> Choice { :bed(run(first_night, end_night)) }
 
 pub fn nights(first_night: Size, end_night: Size, hotel: Yen) -> Lodging {
-  whole = run(first_night, end_night)
-  Lodging { stay: whole, longest_open_run: whole, hotel_per_night: hotel }
+  all_nights = run(first_night, end_night)
+  Lodging { stay: all_nights, longest_open_run: all_nights, hotel_per_night: hotel }
 }

@@ -4,8 +4,8 @@
 // else's stay fixed. When rounds stop helping, the groups grow. If a round ever finishes with
 // everyone in its group, no better selection exists.
 //
-// It makes two passes. The first only gives whole beds, which is quick, and keeps long runs free
-// for those who need them. The second starts from there, and may give any run of nights.
+// It makes two passes. The first only gives people their longest open run, which is quick, and
+// keeps long runs free for those who need them. The second starts from there, and may give any run.
 part split_search
 
 import random { Rng }
@@ -30,7 +30,7 @@ const seed = 1
 // A step lets each pass look at one partial selection, or do about as much work in pricing nights.
 pub data Effort { steps: Count, is_best: Bool }
 
-type Pass = whole_beds | split_beds
+type Pass = longest_runs | split_beds
 
 pub fn search(
   candidates: [Candidate],
@@ -43,12 +43,12 @@ pub fn search(
 
   var selection = greedy.best_start(candidates, resources)
   ranking = greedy.by_priority_per_yen(candidates, candidate => candidate.cash)
-  whole = run_pass(edit selection, :whole_beds, ranking, max_steps)
-  split = run_pass(edit selection, :split_beds, ranking, max_steps)
+  first = run_pass(edit selection, :longest_runs, ranking, max_steps)
+  second = run_pass(edit selection, :split_beds, ranking, max_steps)
 
   // The last rounds may have freed enough for someone who wasn't in their groups.
   selection.fill(ranking)
-  (selection.choices, Effort { steps: max(whole.steps, split.steps), is_best: split.is_best })
+  (selection.choices, Effort { steps: max(first.steps, second.steps), is_best: second.is_best })
 }
 
 fn run_pass(edit selection: Selection, pass: Pass, ranking: [Size], max_steps: Count) -> Effort {
@@ -163,7 +163,7 @@ fn improve(
   for at in group { selection.choose(at, :wait) }
 
   match pass {
-    :whole_beds => round.try_whole_beds(edit selection)
+    :longest_runs => round.try_longest_runs(edit selection)
     :split_beds => round.try_split_beds(edit selection)
   }
 
@@ -198,11 +198,11 @@ fn Round.keep_if_best(edit self, selection: Selection) {
   }
 }
 
-fn Round.try_whole_beds(edit self, edit selection: Selection) {
+fn Round.try_longest_runs(edit self, edit selection: Selection) {
   proved require @can_decide(@group, selection)
   claim only_looked(self, selection, old self, old selection)
 
-  members = by_value(@group, selection.candidates, candidate => candidate.least_cash())
+  members = by_value(@group, selection.candidates, candidate => candidate.cash_with_longest_run())
   @explore(edit selection, members)
 }
 
@@ -217,7 +217,7 @@ fn Round.explore(edit self, edit selection: Selection, undecided: [Member]) {
 
   next = undecided.first()?.at else return
   if not could_match(selection, Sums {}, undecided, @best_merit) { return }
-  with_bed = selection.candidates[next].whole_bed().map(run => Choice.bed(run))
+  with_bed = selection.candidates[next].longest_open_run().map(run => Choice.bed(run))
   for option in [with_bed, some(Choice.cash), some(Choice.wait)] {
     invariant only_looked(self, selection, old self, old selection)
 

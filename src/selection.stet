@@ -191,13 +191,15 @@ pub fn Candidate.cash_with(self, night_count: Size) -> Yen {
   if saved < @cash { @cash - Int(saved) } else { 0 }
 }
 
-pub fn Candidate.whole_bed(self) -> Run? { @lodging?.longest_open_run }
+pub fn Candidate.longest_open_run(self) -> Run? { @lodging?.longest_open_run }
 
 pub fn Candidate.is_short(self, bed: Run) -> Bool {
-  @whole_bed() is some(whole) and bed.night_count() < whole.night_count()
+  @longest_open_run() is some(longest) and bed.night_count() < longest.night_count()
 }
 
-pub fn Candidate.least_cash(self) -> Yen { @cash_with(@whole_bed()?.night_count() else 0) }
+pub fn Candidate.cash_with_longest_run(self) -> Yen {
+  @cash_with(@longest_open_run()?.night_count() else 0)
+}
 
 // Everyone begins by waiting.
 pub fn Selection.new(candidates: [Candidate], resources: Resources) -> Selection {

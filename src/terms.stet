@@ -82,7 +82,7 @@ pub spec fn is_useful_bed(bed: Stay, applicant: Applicant, workshop: Workshop) -
 }
 
 // The most that this applicant may be offered: their longest open run, or the first of several.
-pub spec fn is_bed_for(bed: Stay, applicant: Applicant, workshop: Workshop) -> Bool {
+pub spec fn is_longest_open_run(bed: Stay, applicant: Applicant, workshop: Workshop) -> Bool {
   is_useful_bed(bed, applicant, workshop) and every other: Stay {
     if is_open_run(other, applicant, workshop) {
       nights_in(other) < nights_in(bed)
