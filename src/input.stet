@@ -33,14 +33,18 @@ Row is csv.Csv
 // This is strict, since a misspelled "student_places" would otherwise reserve none.
 pub fn read_workshop(text: Str) -> WorkshopFile { json.decode_strict<WorkshopFile>(text) }
 
-pub fn WorkshopFile.for_new_plan(self) -> Workshop { @replacing(Workshop { budget: 0 }) }
+// Whatever the file leaves out has `Workshop`'s default.
+pub fn WorkshopFile.for_new_plan(self) -> Workshop {
+  var workshop = Workshop { budget: @budget, beds: @beds, student_places: @student_places }
+  if @hold_top_ups is some(hold) { workshop.hold_top_ups = hold }
+  if @cash_unit is some(unit) { workshop.cash_unit = unit }
+  workshop
+}
 
 // Top-ups can't be taken back, so a file that forgets the hold or the unit mustn't drop it.
 pub fn WorkshopFile.replacing(self, earlier: Workshop) -> Workshop {
   Workshop {
-    budget: @budget,
-    beds: @beds,
-    student_places: @student_places,
+    ..@for_new_plan(),
     hold_top_ups: @hold_top_ups else earlier.hold_top_ups,
     cash_unit: @cash_unit else earlier.cash_unit,
   }
