@@ -46,26 +46,26 @@ data Refused { reason: Text }
 // Only these three commands write anything.
 claim never uses files except [files.read, allocate, decline, update]
 
-fn allocate(workshop_file: cli.File, applicants_file: cli.File, options: Allocate) -> Text {
+fn allocate(workshop_path: Path, applicants_path: Path, options: Allocate) -> Text {
   claim never uses files except [files.read, io.save_new]
   claim before io.save_new(_, saved, _) {
     last support.allocate returned outcome and is_file_of(saved, outcome.plan)
   }
 
-  (workshop, applicants) = read_inputs(workshop_file, applicants_file)
-  outcome = support.allocate(workshop.for_new_plan(), applicants, options.steps)
+  (workshop_file, applicants) = read_inputs(workshop_path, applicants_path)
+  outcome = support.allocate(workshop_file.for_new_plan(), applicants, options.steps)
 
   // A plan that's already there may hold offers that have been sent, so it's never replaced.
   if options.save is some(file) { io.save_new(file.path(), plan_file.encode(outcome.plan)) }
   report.describe(outcome.plan) + report.describe_effort(outcome.effort)
 }
 
-fn decline(file: cli.File, names: Names, options: Decline) -> Text {
+fn decline(plan_path: Path, names: Names, options: Decline) -> Text {
   claim never uses files except [io.update]
   claim io.update.calls.size <= 1
 
   var output = ""
-  io.update(file.path(), contents => {
+  io.update(plan_path, contents => {
     // What's saved differs from what was read only as a decline by these people allows.
     claim if succeeds {
       contents is some(saved) and plan_file.decode(saved) returns was and any now: Plan {
@@ -73,7 +73,7 @@ fn decline(file: cli.File, names: Names, options: Decline) -> Text {
       }
     }
 
-    earlier = read_plan(contents else fail io.error(file.path(), :missing))
+    earlier = read_plan(contents else fail io.error(plan_path, :missing))
     outcome = support.decline(earlier, names, options.steps) catch e {
       fail Refused { reason: "{e}" }
     }
@@ -85,53 +85,57 @@ fn decline(file: cli.File, names: Names, options: Decline) -> Text {
   output
 }
 
-fn update(
-  file: cli.File,
-  workshop: WorkshopFile,
-  applicants: [Applicant],
-  options: Update,
-) -> Text {
+fn update(plan_path: Path, workshop_path: Path, applicants_path: Path, options: Update) -> Text {
   claim never uses files except [files.read, io.update]
   claim io.update.calls.size <= 1
   claim if options.preview { io.update never called }
 
+  (workshop_file, applicants) = read_inputs(workshop_path, applicants_path)
   if options.preview {
-    earlier = read_plan(io.read(file.path()))
-    outcome =
-      support.update(earlier, workshop.replacing(earlier.workshop), applicants, options.steps)
-    return report.describe_reallocation(earlier, outcome)
+    return work_out_update(io.read(plan_path), workshop_file, applicants, options.steps).report
   }
 
   var output = ""
-  io.update(file.path(), contents => {
+  io.update(plan_path, contents => {
     // What's saved has the new figures, and keeps every promise of the plan that was read. It keeps
     // that plan's hold and unit too, unless the workshop's file gives them.
     claim if succeeds {
       contents is some(saved) and plan_file.decode(saved) returns was and any now: Plan {
         is_file_of(result, now)
           and keeps_promises(now, was)
-          and follows_file(now.workshop, was.workshop, workshop)
+          and follows_file(now.workshop, was.workshop, workshop_file)
           and is_up_to_date(now, now.workshop, applicants)
       }
     }
 
-    earlier = read_plan(contents else fail io.error(file.path(), :missing))
-    outcome =
-      support.update(earlier, workshop.replacing(earlier.workshop), applicants, options.steps)
-    output = report.describe_reallocation(earlier, outcome)
-    plan_file.encode(outcome.plan).into_bytes()
+    saved_plan = contents else fail io.error(plan_path, :missing)
+    updated = work_out_update(saved_plan, workshop_file, applicants, options.steps)
+    output = updated.report
+    plan_file.encode(updated.plan).into_bytes()
   })
 
   output
 }
 
-fn read_inputs(
-  workshop_file: cli.File,
-  applicants_file: cli.File,
-) -> (WorkshopFile, List<Applicant>) {
-  workshop_text = io.read_text(workshop_file.path())
-  applicants_text = io.read_text(applicants_file.path())
-  workshop = input.read_workshop(workshop_text) catch e {
+data Updated { plan: Plan, report: Text }
+
+// A preview and a save both come through here, so they have the same report.
+fn work_out_update(
+  saved_plan: [u8],
+  workshop_file: WorkshopFile,
+  applicants: [Applicant],
+  max_steps: Count,
+) -> Updated {
+  earlier = read_plan(saved_plan)
+  outcome =
+    support.update(earlier, workshop_file.replacing(earlier.workshop), applicants, max_steps)
+  Updated { report: report.describe_reallocation(earlier, outcome), plan: take outcome.plan }
+}
+
+fn read_inputs(workshop_path: Path, applicants_path: Path) -> (WorkshopFile, List<Applicant>) {
+  workshop_text = io.read_text(workshop_path)
+  applicants_text = io.read_text(applicants_path)
+  workshop_file = input.read_workshop(workshop_text) catch e {
     fail Refused { reason: "in the workshop: {e}" }
   }
 
@@ -139,7 +143,7 @@ fn read_inputs(
     fail Refused { reason: "in the applicants: {e}" }
   }
 
-  (workshop, applicants)
+  (workshop_file, applicants)
 }
 
 fn read_plan(contents: [u8]) -> Plan {
@@ -155,13 +159,12 @@ fn read_plan(contents: [u8]) -> Plan {
 
 fn run(command: Command) -> Text {
   match command {
-    :allocate(workshop, applicants, options) => allocate(workshop, applicants, options)
-    :decline(file, names, options) => decline(file, names, options)
-    :update(file, workshop_file, applicants_file, options) => {
-      (workshop, applicants) = read_inputs(workshop_file, applicants_file)
-      update(file, workshop, applicants, options)
-    }
-    :show(file) => report.describe(read_plan(io.read(file.path())))
+    :allocate(workshop, applicants, options) =>
+      allocate(workshop.path(), applicants.path(), options)
+    :decline(plan, names, options) => decline(plan.path(), names, options)
+    :update(plan, workshop, applicants, options) =>
+      update(plan.path(), workshop.path(), applicants.path(), options)
+    :show(plan) => report.describe(read_plan(io.read(plan.path())))
   }
 }
 
