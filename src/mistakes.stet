@@ -61,6 +61,20 @@ fn problem_with(applicant: Applicant, edit names: Set<Text>, edit total: Int) ->
   none
 }
 
+// Whether the applicants' costs and priorities are small enough for `check_applicants`.
+internal fn can_add_up(applicants: [Applicant]) -> Bool {
+  claim result == (total_figures(applicants) <= Int.max_value())
+
+  var total = 0
+  for index, applicant in applicants {
+    invariant total == total_figures(applicants[..index])
+
+    total = add_figures(total, applicant) else return false
+  }
+
+  true
+}
+
 fn add_figures(total: Int, applicant: Applicant) -> Int? {
   lodging = try applicant.hotel_per_night.checked_mul(applicant.stay.night_count())
   costs = try lodging.checked_add(applicant.travel_cost)

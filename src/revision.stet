@@ -26,15 +26,16 @@ pub fn carry_over(earlier: Plan, workshop: Workshop, applicants: [Applicant]) ->
   if not found.is_empty() { fail BrokenPromises { obstacles: found } }
 
   newcomers = matching.newcomers(earlier, applicants).map(Entry.without_offer)
-  entries = people.map(revised) + newcomers
+  var entries = people.map(revised) + newcomers
+
+  // The applications add up by themselves, but may not with the saved figures of those left out.
+  if not mistakes.can_add_up(entries.map(entry => entry.applicant)) {
+    entries = people.map(cleared_if_left_out) + newcomers
+  }
+
   proof keeps_the_rules(entries, earlier, workshop, applicants)
   Plan.with_entries(workshop, entries) catch _ {
-    // The applications passed, so it's the saved figures that made the total too large.
-    cleared = people.map(revised_or_cleared) + newcomers
-    proof keeps_the_rules(cleared, earlier, workshop, applicants)
-    Plan.with_entries(workshop, cleared) catch _ {
-      panic("the plan has only the figures of applications that passed")
-    }
+    panic("the names and the minimums have passed, and the figures add up")
   }
 }
 
@@ -111,8 +112,9 @@ fn revised(person: Person) -> Entry {
   }
 }
 
-// Only those who have declined are left out, and nothing depends on their figures.
-fn revised_or_cleared(person: Person) -> Entry {
+// The same, but someone who's left out of the applications has no costs, minimum or priority.
+// Only those who have declined can be, and nothing depends on their figures.
+fn cleared_if_left_out(person: Person) -> Entry {
   claim has_conflict(person, :missing) or is_revision_of(result, person)
 
   if person.application is not none { return revised(person) }

@@ -115,3 +115,12 @@ test "huge saved figures of someone who declined and is left out don't stop an u
   expect statuses(plan) == [Status.declined, offered(huge)]
   expect update(plan, workshop, [person("B", huge)]).plan.entries == plan.entries
 }
+
+test "saved figures are only cleared when they're too large to add up with the applications" {
+  // With B's ¥100, and a priority of 1 each, the first of these just fits.
+  (travel, is_kept) = each((Int.max_value() - 102, true), (Int.max_value() - 101, false))
+  first = decline(allocate(workshop_with(0), [person("A", travel)]).plan, ["A"]).plan
+  plan = update(first, first.workshop, [person("B", 100)]).plan
+  expect plan.entries[0].applicant
+    == if is_kept { person("A", travel) } else { person("A", 0, priority: 0) }
+}
