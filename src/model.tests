@@ -1,9 +1,9 @@
-// A slow, plain version of the rules, which calls none of the helpers that choose or check offers.
+// A slow, plain version of the rules, which works out every figure without the library's helpers.
 // It only knows the first days of March. The tests in drawn.tests compare the library with it.
 import ./obstacles { Obstacle }
 import ./offer { Offer }
 import ./plan { Entry, Plan }
-import ./samples { march, person }
+import ./samples { march }
 import ./workshop { Applicant, Workshop }
 
 pub const last_day = 6
@@ -297,7 +297,8 @@ pub fn with_raises(plan: Plan, workshop: Workshop, rows: [Applicant]) -> Plan {
 
 // What holds after every call
 
-// The rules of NOTES.md. In `before`, the declines are recorded but nothing is reallocated.
+// NOTES.md's rules for offers, with a unit of 1. In `before`, any declines and raises are recorded,
+// but nothing is shared out.
 pub fn expect_rules(before: Plan, after: Plan) {
   awards = after.entries.filter_map(award_of)
   expect fits(awards, before.workshop)

@@ -1,9 +1,7 @@
 import ./plan { Status }
 import ./plan_file
 import ./report
-import ./samples {
-  from_the_7th, march, offered, on_hold, person, statuses, stay, visitor, workshop_with,
-}
+import ./samples { from_the_7th, offered, on_hold, person, statuses, stay, visitor, workshop_with }
 import ./support { allocate, decline, update }
 
 fn a_and_b() -> List<Applicant> { [visitor("A"), visitor("B", priority: 40)] }

@@ -1,4 +1,3 @@
-import ./plan { Status }
 import ./plan_file
 import ./report
 import ./samples {

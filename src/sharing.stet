@@ -37,8 +37,8 @@ pub fn share_what_is_left(edit plan: Plan, floors: Floors, max_steps: Count) -> 
   effort
 }
 
-// People were invited at their minimum until the leftovers could bring nobody else. Only then were
-// the offers topped up, with all of the cash that they had any use for, unless that's on hold.
+// People were invited at their minimum until the leftovers could bring nobody else. Only then, and
+// unless that's on hold, were the offers topped up with all that they could use, and rounded.
 pub spec fn is_shared_out(later: Plan, earlier: Plan) -> Bool {
   any invited: Plan {
     only_invites(invited, earlier)

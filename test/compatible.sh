@@ -1,5 +1,5 @@
 #!/bin/sh
-# Checks what earlier versions of the program gave: the example's offers, and two saved plans.
+# Checks what earlier versions of the program gave: the example's offers, and three saved plans.
 set -e
 here=$(dirname "$0")
 
@@ -21,6 +21,7 @@ Priya Nair   no             61  ¥135,000     ¥99,000
 Can come without support: Tom Becker
 END
 
+# This plan was saved before a bed could be for just a part of its guest's longest open run.
 cp "$here/whole_beds_plan.json" plan.json
 "$PROGRAM" decline plan.json A > out
 grep -q '^B .*¥50,000  2027-03-09 to 2027-03-11' out

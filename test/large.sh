@@ -1,5 +1,6 @@
 #!/bin/sh
-# Runs each command on 10,000 applicants, and adds up the printed offers for itself.
+# Runs each command on 10,000 applicants, and adds up the printed offers for itself. Then it rounds
+# 60,000 offers.
 set -e
 
 awk 'BEGIN {

@@ -1,7 +1,7 @@
 #!/bin/sh
-# Allocates week-long workshops at the default steps. Each has to reach the total priority that the
-# program found when it only gave whole beds. They take well under a second each, and the time limit
-# leaves room for a slow machine.
+# Allocates week-long workshops at the default steps. Each has to reach the total priority that an
+# earlier version found, which only gave people their longest open run. They take well under a
+# second each, and the time limit leaves room for a slow machine.
 set -e
 
 # check APPLICANTS VISITORS BEDS SPREAD PRIORITY
