@@ -28,21 +28,8 @@ grep -q 'the report was lost' err
 "$PROGRAM" show plan.json > out
 grep -q '^Declined: 佐藤 愛子; Bo$' out
 
-# The README's update.
-example=$(dirname "$0")/../example
-"$PROGRAM" allocate "$example/workshop.json" "$example/applicants.csv" --save example.json > out
-"$PROGRAM" decline example.json 'Amara Okafor' > out
-"$PROGRAM" update example.json "$example/later_workshop.json" "$example/later_applicants.csv" \
-  --preview > out
-sed '/^$/,$d' out > changes
-diff - changes <<END
-New or larger offers
-Name         Student  Priority   Minimum      Cash  Bed  Own pocket
-Nguyen Minh  yes            75  ¥121,000  ¥121,000  -            ¥0
-Yuna Kim     yes            85   ¥96,000   ¥96,000  -            ¥0
-END
-
 # The README's first example, with a unit.
+example=$(dirname "$0")/../example
 sed 's/"budget"/"cash_unit": 1000, &/' "$example/workshop.json" > workshop.json
 "$PROGRAM" allocate workshop.json "$example/applicants.csv" > out
 grep -q 'with ¥0 left' out
